@@ -6,3 +6,11 @@ pub fn moment(text: Str) -> Moment { time.parse(text) else panic("that isn't a t
 pub fn hour(number: Int) -> time.TimeOfDay {
   time.TimeOfDay.of(number, 0, 0) else panic("that isn't an hour")
 }
+
+pub const example_rules: Str = embed "../example/rules.json"
+
+// The example's rules, with a piece of their text replaced.
+pub fn rules_with(from: Str, to: Str) -> Text {
+  if not example_rules.contains(from) { panic("the example's rules don't have that text") }
+  example_rules.replace(from, to)
+}
