@@ -1,0 +1,38 @@
+// A case is one request to move some numbers from their carrier, the donor, to the recipient.
+import ./names { Number }
+
+// The donor owes an answer, and the recipient a correction. While a correction is owed, the donor's
+// clock is paused, with this much working time left on it.
+pub type Owed = answer | correction(answer_time_left: Duration)
+
+pub data Wait { owed: Owed, since: Moment, due: Moment }
+
+pub type Ending =
+  | rejected  // The donor's objection was final.
+  | lapsed    // A deadline was missed.
+  | cancelled
+
+pub type Stage =
+  | waiting(Wait)
+  | scheduled(window: Moment)
+  | completed(window: Moment)
+  | ended(Ending)
+
+// All of a case's numbers share its one stage, so they can't go separate ways.
+pub data Case {
+  donor: Text,
+  recipient: Text,
+  numbers: Set<Number>,
+  requested: Moment,
+  stage: Stage,
+  changed: Moment,  // When it reached that stage.
+}
+
+pub fn Stage.is_open(self) -> Bool { self is :waiting(_) | :scheduled(_) }
+
+pub fn Stage.window(self) -> Moment? {
+  match self {
+    :scheduled(window) | :completed(window) => window
+    :waiting(_) | :ended(_) => none
+  }
+}

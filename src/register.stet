@@ -1,0 +1,117 @@
+// The register says who carries each number, and which case has it. Only this module can change it.
+import ./cases { Case, Stage }
+import ./names { Number }
+
+pub type Register {
+  // A Map has one value for each key, so no number has two carriers.
+  pub readonly carriers: Map<Number, Text> = Map(),
+  pub readonly cases: Map<Text, Case> = Map(),
+  pub readonly latest_cases: Map<Number, Text> = Map(),
+}
+  // An open case has all of its numbers to itself, and they're still its donor's.
+  claim every name, case in @cases {
+    if case.stage.is_open() {
+      every number in case.numbers {
+        @latest_cases.get(number) == name and @carriers.get(number) == case.donor
+      }
+    }
+  }
+
+  // No number loses its carrier.
+  claim every method {
+    every number, _ in (old self).carriers { @carriers.has(number) }
+  }
+
+  // A transfer that has been made is never undone or made again.
+  claim every method {
+    every name, case in (old self).cases {
+      if case.stage is :completed(_) { @cases.get(name)?.stage == case.stage }
+    }
+  }
+
+pub proof fn no_number_is_in_two_open_cases(register: Register, a: Text, b: Text, number: Number) {
+  require register.cases.get(a) is some(case) and case.stage.is_open() and case.numbers.has(number)
+  require register.cases.get(b) is some(case) and case.stage.is_open() and case.numbers.has(number)
+  claim a == b
+}
+
+pub fn Register.new() -> Register { Register {} }
+
+pub fn Register.case(self, name: Str) -> read Case {
+  @cases.get(name) else panic("cases are never removed")
+}
+
+// The last case that asked for this number, which may have ended.
+pub fn Register.latest_case(self, number: Number) -> read Case? {
+  @cases.get(try @latest_cases.get(number))
+}
+
+// Gives a new number its first carrier. Returns false if the number belongs to another.
+pub fn Register.allocate(edit self, number: Number, carrier: Str) -> Bool {
+  claim result == (@carriers.get(number) == carrier)
+  claim result or (old @carriers).has(number)
+  claim every known, owner in old @carriers { @carriers.get(known) == owner }
+
+  if @carriers.get(number) is some(owner) { return owner == carrier }
+  @carriers[number] = carrier
+  true
+}
+
+fn Register.is_busy(self, number: Number) -> Bool {
+  @latest_case(number) is some(case) and case.stage.is_open()
+}
+
+pub fn Register.can_open(self, name: Str, case: Case) -> Bool {
+  not @cases.has(name)
+    and case.numbers.all(number => @carriers.get(number) == case.donor and not @is_busy(number))
+}
+
+pub fn Register.open(edit self, name: Str, case: Case) {
+  require case.stage is :waiting(_), @can_open(name, case)
+  claim @cases.get(name) == case
+  claim @carriers == old @carriers
+
+  assign(edit @latest_cases, case.numbers, name)
+  @cases[name] = case
+}
+
+// Whether the case is open, or has lapsed and nobody has asked for its numbers since.
+pub fn Register.can_change(self, name: Str) -> Bool {
+  case = @cases.get(name) else return false
+  if case.stage != :ended(:lapsed) { return case.stage.is_open() }
+  case.numbers.all(number => {
+    @latest_cases.get(number) == name and @carriers.get(number) == case.donor
+  })
+}
+
+pub fn Register.set_stage(edit self, name: Str, stage: Stage, at: Moment) {
+  require @can_change(name), stage is not :completed(_)
+  claim @cases.get(name)?.stage == stage
+  claim @carriers == old @carriers
+
+  @cases[name] = Case { ..@case(name), stage, changed: at }
+}
+
+// This is the only way for a number to change its carrier.
+pub fn Register.complete(edit self, name: Str, window: Moment) {
+  require @cases.get(name)?.stage == :scheduled(window)
+  claim @cases.get(name)?.stage == :completed(window)
+
+  // All of the case's numbers move, and no others.
+  claim (old @cases).get(name) is some(case) and every number: Number {
+    @carriers.get(number)
+      == if case.numbers.has(number) { some(case.recipient) } else { (old @carriers).get(number) }
+  }
+
+  case = Case { ..@case(name), stage: :completed(window), changed: window }
+  assign(edit @carriers, case.numbers, case.recipient)
+  @cases[name] = case
+}
+
+fn assign(edit names: Map<Number, Text>, numbers: Set<Number>, name: Text) {
+  claim every number: Number {
+    names.get(number) == if numbers.has(number) { some(name) } else { (old names).get(number) }
+  }
+
+  for number in numbers { names[number] = name }
+}
