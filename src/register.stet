@@ -1,12 +1,14 @@
 // The register says who carries each number, and which case has it. Only this module can change it.
 import ./cases { Case, Stage }
 import ./names { Number }
+import ./windows { Slot }
 
 pub type Register {
   // A Map has one value for each key, so no number has two carriers.
   pub readonly carriers: Map<Number, Text> = Map(),
   pub readonly cases: Map<Text, Case> = Map(),
   pub readonly latest_cases: Map<Number, Text> = Map(),
+  pub readonly loads: Map<Moment, Int> = Map(),  // How many numbers each window has been given.
 }
   // An open case has all of its numbers to itself, and they're still its donor's.
   claim every name, case in @cases {
@@ -14,6 +16,17 @@ pub type Register {
       every number in case.numbers {
         @latest_cases.get(number) == name and @carriers.get(number) == case.donor
       }
+    }
+  }
+
+  claim every window: Moment {
+    (@loads.get(window) else 0) == @cases.values().sum(case => share_of(case, window))
+  }
+
+  // Only `schedule` adds to a window, and its callers have to prove that there's room.
+  claim every method except [schedule] {
+    every window: Moment {
+      (@loads.get(window) else 0) <= ((old self).loads.get(window) else 0)
     }
   }
 
@@ -28,6 +41,10 @@ pub type Register {
       if case.stage is :completed(_) { @cases.get(name)?.stage == case.stage }
     }
   }
+
+spec fn share_of(case: Case, window: Moment) -> Int {
+  if case.stage.window() == window { case.numbers.size } else { 0 }
+}
 
 pub proof fn no_number_is_in_two_open_cases(register: Register, a: Text, b: Text, number: Number) {
   require register.cases.get(a) is some(case) and case.stage.is_open() and case.numbers.has(number)
@@ -84,12 +101,27 @@ pub fn Register.can_change(self, name: Str) -> Bool {
   })
 }
 
+// Makes a case wait or end. If it had a place in a window, it gives that up.
 pub fn Register.set_stage(edit self, name: Str, stage: Stage, at: Moment) {
-  require @can_change(name), stage is not :completed(_)
+  require @can_change(name), stage.window() is none
   claim @cases.get(name)?.stage == stage
   claim @carriers == old @carriers
 
-  @cases[name] = Case { ..@case(name), stage, changed: at }
+  edit case = @cases.get(name) else panic("the case can change")
+  if case.stage is :scheduled(window) { @loads.get_or_insert(window, 0) -= case.numbers.size }
+  (case.stage, case.changed) = (stage, at)
+}
+
+pub fn Register.schedule(edit self, name: Str, slot: Slot, at: Moment) {
+  require @can_change(name), @case(name).stage.window() is none
+  proved require (@loads.get(slot.window) else 0) + @case(name).numbers.size <= slot.capacity
+  claim @cases.get(name)?.stage == :scheduled(slot.window)
+  claim @cases.values().sum(case => share_of(case, slot.window)) <= slot.capacity
+  claim @carriers == old @carriers
+
+  edit case = @cases.get(name) else panic("the case can change")
+  @loads.get_or_insert(slot.window, 0) += case.numbers.size
+  (case.stage, case.changed) = (:scheduled(slot.window), at)
 }
 
 // This is the only way for a number to change its carrier.

@@ -37,7 +37,7 @@ test "a case needs a new name, and all of its numbers to be free and its donor's
 
 test "completing a case moves its numbers and frees them" {
   var register = sample()
-  register.set_stage("a", :scheduled(noon), noon)
+  register.schedule("a", Slot { window: noon, capacity: 2 }, noon)
   register.complete("a", noon)
   expect register.carriers.values() == ["blue", "blue", "red"]
   expect register.can_open("b", request("blue", [1, 2])) and not register.can_change("a")
@@ -55,4 +55,12 @@ test "a lapsed case can be revived until another asks for one of its numbers" {
   expect register.can_change("a")
   register.open("b", request("red", [2]))
   expect not register.can_change("a")
+}
+
+test "a cancelled case gives up its place in a window" {
+  var register = sample()
+  register.schedule("a", Slot { window: noon, capacity: 2 }, noon)
+  expect register.loads.get(noon) == 2
+  register.set_stage("a", :ended(:cancelled), noon)
+  expect register.loads.get(noon) == 0
 }

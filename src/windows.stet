@@ -1,0 +1,34 @@
+// Finds the changeover window for an approved case.
+import ./calendar { day_after }
+import ./rules { Rules }
+
+// One of the rules' weekly windows, on a particular day.
+pub data Slot { window: Moment, capacity: Int }
+
+// The first window from `earliest` on that has room for all of a case's numbers.
+pub fn first_with_room(
+  rules: Rules,
+  loads: Map<Moment, Int>,
+  earliest: Moment,
+  number_count: Size,
+) -> Slot {
+  require rules.has_window_for(number_count)
+  claim if succeeds {
+    result.window >= earliest
+      and (loads.get(result.window) else 0) + number_count <= result.capacity
+      and rules.windows.any(weekly => weekly.capacity == result.capacity)
+  }
+
+  var date = rules.calendar.date_of(earliest)
+  loop {
+    for weekly in rules.windows {
+      if not rules.calendar.is_held(weekly.days, date) { continue }
+      window = rules.calendar.moment_of(date, weekly.at)
+      if window >= earliest and (loads.get(window) else 0) + number_count <= weekly.capacity {
+        return Slot { window, capacity: weekly.capacity }
+      }
+    }
+
+    date = day_after(date)
+  }
+}
