@@ -1,0 +1,66 @@
+// The carriers' messages, which come in batches of one JSON object to a line.
+import format { Flat }
+import json { Json }
+
+pub type Reply = approval | objection(reason: Text) | correction | cancellation
+
+// A request's numbers are kept as they were sent, so that a wrong one can be refused by a notice.
+pub type Body = request(numbers: List<Text>) | reply(Reply)
+
+pub data Message {
+  sender: Text,
+  id: Text,
+  received: Moment,
+  case: Text,  // The case that it answers, or that it would open.
+  body: Body,
+  details: Text?,  // This is passed on unread. It might name the customer and the account.
+}
+
+pub data InvalidLine { line_number: Int, reason: Text }
+
+type Id = Text where not it.is_empty(), "can't be empty"
+
+data Line { from: Text, id: Id, received: Moment, details: Text?, content: Flat<Content> }
+data Request { numbers: List<Text> }
+data Objection { case: Text, reason: Text }
+data Reference { case: Text }
+
+type Content =
+  | request(Request)
+  | approval(Reference)
+  | objection(Objection)
+  | correction(Reference)
+  | cancellation(Reference)
+
+Line is Json
+Content is Json { tag = :member("type") }
+
+// Each carrier chooses its own ids, so they're only unique together with its name.
+pub fn full_id(sender: Str, id: Str) -> Text { "{sender}/{id}" }
+
+fn Line.message(self) -> Message {
+  (case, body) = match @content.value {
+    :request(request) => (full_id(@from, @id), Body.request(request.numbers))
+    :approval(to) => (to.case, Body.reply(:approval))
+    :objection(to) => (to.case, Body.reply(:objection(to.reason)))
+    :correction(to) => (to.case, Body.reply(:correction))
+    :cancellation(to) => (to.case, Body.reply(:cancellation))
+  }
+
+  Message { sender: @from, id: @id, received: @received, case, body, details: @details }
+}
+
+pub fn parse_batch(text: Str) -> List<Message> {
+  var batch = List<Message>()
+  for index, source in text.lines() {
+    if source.is_blank() { continue }
+    line = json.decode_strict<Line>(source) catch e {
+      // The JSON reader sees one line at a time, so its own line number would mislead.
+      fail InvalidLine { line_number: index + 1, reason: "{e}".trim_prefix("line 1: ") }
+    }
+
+    batch.push(line.message())
+  }
+
+  batch
+}

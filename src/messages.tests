@@ -1,0 +1,50 @@
+import ./helpers { moment }
+
+fn line(fields: Str) -> Text {
+  `{"from": "blue", "id": "7", "received": "2026-12-01T10:00:00+01:00", ` + fields + "}\n"
+}
+
+fn problem(text: Str) -> Text {
+  _ = parse_batch(text) catch e { return "line {e.line_number}: {e.reason}" }
+  "accepted"
+}
+
+test "a request names its case after its sender and its id" {
+  expect parse_batch(line(`"type": "request", "numbers": ["+1", "+2"], "details": "Ann"`)) == [
+    Message {
+      sender: "blue",
+      id: "7",
+      received: moment("2026-12-01T09:00:00Z"),
+      case: "blue/7",
+      body: :request(["+1", "+2"]),
+      details: "Ann",
+    },
+  ]
+}
+
+test "each kind of reply is read, and blank lines are skipped" {
+  batch = parse_batch(
+    line(`"type": "approval", "case": "red/1"`)
+      + line(`"type": "objection", "case": "red/1", "reason": "fraud"`)
+      + " \r\n"
+      + line(`"type": "correction", "case": "red/1"`)
+      + line(`"type": "cancellation", "case": "red/1"`)
+  )
+  replies: List<Reply> = [:approval, :objection("fraud"), :correction, :cancellation]
+  expect batch.map(message => message.body) == replies.map(reply => Body.reply(reply))
+  expect batch.all(message => message.case == "red/1")
+}
+
+test "a malformed line is named, with the reason" {
+  approval = line(`"type": "approval", "case": "red/1"`)
+  expect problem(approval + "\n" + approval[..30]).starts_with("line 3: ")
+  expect problem(approval.replace("+01:00", "")).contains("received")
+  expect problem(approval.replace(`"7"`, `""`)).contains("can't be empty")
+  expect problem(line(`"type": "greeting"`)).contains("type")
+  expect problem(line(`"type": "objection", "case": "red/1"`)).contains("reason")
+}
+
+test "a reply can't pick out some of a case's numbers" {
+  expect problem(line(`"type": "approval", "case": "red/1", "numbers": ["+1"]`))
+    == "line 1: the name at column 107 isn't allowed here"
+}
