@@ -14,3 +14,8 @@ pub fn rules_with(from: Str, to: Str) -> Text {
   if not example_rules.contains(from) { panic("the example's rules don't have that text") }
   example_rules.replace(from, to)
 }
+
+// A time in the example's zone in December 2026, whose first day is a Tuesday.
+pub fn december(day: Int, time_of_day: Str) -> Moment {
+  moment("2026-12-{day.zero_pad(2)}T{time_of_day}:00+01:00")
+}

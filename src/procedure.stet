@@ -1,0 +1,81 @@
+// What a reply, or the lack of one, does to a case. Nothing here knows the time of the run, so a
+// reply can only be judged by when it was received.
+import ./cases { Case, Ending, Owed, Wait }
+import ./messages { Reply }
+import ./rules { Rules }
+
+pub type Decision = wait(Wait) | approve | end(Ending)
+
+pub type Refusal =
+  | unknown_case
+  | wrong_sender    // It's the other party's to send, or the sender isn't a party.
+  | unknown_reason  // The rules don't list this objection.
+  | not_awaited     // The case is past this reply, or isn't ready for it.
+
+// The carrier that has to send this.
+pub fn debtor(case: Case, owed: Owed) -> Str {
+  if owed is :answer { case.donor } else { case.recipient }
+}
+
+pub fn start_clock(rules: Rules, owed: Owed, since: Moment, allowed: Duration) -> Wait {
+  Wait { owed, since, due: rules.calendar.after(since, allowed) }
+}
+
+spec fn awaits_answer(case: Case, at: Moment) -> Bool {
+  case.stage is :waiting(wait) and wait.owed is :answer and wait.since <= at <= wait.due
+}
+
+pub fn on_reply(rules: Rules, case: Case, sender: Str, reply: Reply, received: Moment) -> Decision {
+  // An approval counts if it's the donor's and came in time, and no other reply approves.
+  claim (succeeds and result is :approve)
+    == (reply is :approval and sender == case.donor and awaits_answer(case, received))
+
+  // The recipient can cancel any open case, and nobody else can.
+  claim (succeeds and result is :end(:cancelled))
+    == (reply is :cancellation and sender == case.recipient and case.stage.is_open())
+
+  // A listed objection or a correction is never refused if it came in time.
+  claim if reply is :objection(reason) and rules.objections.has(reason) and sender == case.donor {
+    (fails Refusal) == not awaits_answer(case, received)
+  }
+
+  claim if reply is :correction and sender == case.recipient and case.stage is :waiting(wait) {
+    (fails Refusal) == not (wait.owed is :correction(_) and wait.since <= received <= wait.due)
+  }
+
+  claim if succeeds { case.stage.is_open() }
+
+  is_donors_reply = reply is :approval | :objection(_)
+  if sender != if is_donors_reply { case.donor } else { case.recipient } {
+    fail Refusal.wrong_sender
+  }
+
+  if reply is :cancellation and case.stage.is_open() { return :end(:cancelled) }
+  :waiting(wait) = case.stage else fail Refusal.not_awaited
+  if not (wait.since <= received <= wait.due) { fail Refusal.not_awaited }
+
+  match (wait.owed, reply) {
+    (:answer, :approval) => :approve
+    (:answer, :objection(reason)) => on_objection(rules, reason, received, wait.due)
+    (:correction(time_left), :correction) =>
+      :wait(start_clock(rules, :answer, received, max(time_left, rules.review_time)))
+    else => fail Refusal.not_awaited
+  }
+}
+
+fn on_objection(rules: Rules, reason: Str, received: Moment, answer_due: Moment) -> Decision {
+  effect = rules.objections.get(reason) else fail Refusal.unknown_reason
+  if effect is :reject { return :end(:rejected) }
+  time_left = rules.calendar.working_time(received, answer_due)
+  :wait(start_clock(rules, :correction(time_left), received, rules.correction_time))
+}
+
+pub fn on_silence(rules: Rules, owed: Owed) -> Decision {
+  claim (result is :approve) == (owed is :answer and rules.silence is :approve)
+  claim result is not :wait(_)  // So a deadline can't be missed twice.
+
+  match (owed, rules.silence) {
+    (:answer, :approve) => :approve
+    (:answer, :reject) | (:correction(_), _) => :end(:lapsed)
+  }
+}
