@@ -1,5 +1,6 @@
 // Helpers that the tests of several modules share.
 import time
+import ./register { Register }
 
 pub fn moment(text: Str) -> Moment { time.parse(text) else panic("that isn't a time") }
 
@@ -18,4 +19,13 @@ pub fn rules_with(from: Str, to: Str) -> Text {
 // A time in the example's zone in December 2026, whose first day is a Tuesday.
 pub fn december(day: Int, time_of_day: Str) -> Moment {
   moment("2026-12-{day.zero_pad(2)}T{time_of_day}:00+01:00")
+}
+
+// Red has the numbers 1 to 5, Green has 6 and Blue has 7.
+pub fn sample_register() -> Register {
+  var register = Register.new()
+  for number in 1..=5 { _ = register.allocate(number, "red") }
+  _ = register.allocate(6, "green")
+  _ = register.allocate(7, "blue")
+  register
 }

@@ -7,6 +7,13 @@ import ./rules { Rules }
 pub type Decision = wait(Wait) | approve | end(Ending)
 
 pub type Refusal =
+  | duplicate_id
+  | no_numbers
+  | unknown_number
+  | number_busy  // It's in another open case.
+  | several_donors
+  | already_yours
+  | too_many_numbers  // No window could take them all.
   | unknown_case
   | wrong_sender    // It's the other party's to send, or the sender isn't a party.
   | unknown_reason  // The rules don't list this objection.

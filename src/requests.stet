@@ -1,0 +1,34 @@
+// Decides whether a request opens a case. One number that can't move refuses them all.
+import ./cases { Case }
+import ./messages { Message }
+import ./names { Number, parse_number }
+import ./procedure { Refusal, start_clock }
+import ./register { Register }
+import ./rules { Rules }
+
+pub fn admit(rules: Rules, register: Register, request: Message, asked_for: [Text]) -> Case {
+  var numbers = Set<Number>(), donors = Set<Text>()
+  for text in asked_for {
+    number = parse_number(text) else fail Refusal.unknown_number
+    donors.add(register.carriers.get(number) else fail Refusal.unknown_number)
+    if register.latest_case(number) is some(other) and other.stage.is_open() {
+      fail Refusal.number_busy
+    }
+
+    numbers.add(number)
+  }
+
+  if numbers.is_empty() { fail Refusal.no_numbers }
+  [donor] = donors.keys() else fail Refusal.several_donors
+  if donor == request.sender { fail Refusal.already_yours }
+  if not rules.has_window_for(numbers.size) { fail Refusal.too_many_numbers }
+
+  Case {
+    donor,
+    recipient: request.sender,
+    numbers,
+    requested: request.received,
+    stage: :waiting(start_clock(rules, :answer, request.received, rules.answer_time)),
+    changed: request.received,
+  }
+}

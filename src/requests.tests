@@ -1,0 +1,34 @@
+import ./helpers { december, example_rules, sample_register }
+
+fn ask(register: Register, numbers: [Text]) -> Case {
+  request = Message {
+    sender: "blue",
+    id: "a",
+    received: december(1, "10:00"),
+    case: "blue/a",
+    body: :request(numbers),
+    details: none,
+  }
+
+  admit(rules.parse(example_rules), register, request, numbers)
+}
+
+test "a request starts the clock of the carrier that has its numbers" {
+  case = ask(sample_register(), ["+2", "+1", "+2", "+3"])
+  expect case.donor == "red" and case.recipient == "blue" and case.numbers.keys() == [2, 1, 3]
+  expect case.stage is :waiting(wait) and wait.due == december(2, "10:00")
+}
+
+test "a request is refused whole, with the reason" {
+  expect ask(sample_register(), []) fails :no_numbers
+  expect ask(sample_register(), ["+1", each("+9", "2")]) fails :unknown_number
+  expect ask(sample_register(), ["+1", "+6"]) fails :several_donors
+  expect ask(sample_register(), ["+7"]) fails :already_yours
+  expect ask(sample_register(), ["+1", "+2", "+3", "+4"]) fails :too_many_numbers
+}
+
+test "a number in an open case can't be asked for" {
+  var register = sample_register()
+  register.open("blue/a", ask(register, ["+1"]))
+  expect ask(register, ["+2", "+1"]) fails :number_busy
+}
