@@ -1,5 +1,5 @@
 // A case is one request to move some numbers from their carrier, the donor, to the recipient.
-import ./names { Number }
+import ./names { Number, format_number }
 
 // The donor owes an answer, and the recipient a correction. While a correction is owed, the donor's
 // clock is paused, with this much working time left on it.
@@ -27,6 +27,8 @@ pub data Case {
   stage: Stage,
   changed: Moment,  // When it reached that stage.
 }
+
+pub fn Case.number_texts(self) -> List<Text> { @numbers.map(number => format_number(number)) }
 
 pub fn Stage.is_open(self) -> Bool { self is :waiting(_) | :scheduled(_) }
 

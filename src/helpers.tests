@@ -1,5 +1,6 @@
 // Helpers that the tests of several modules share.
 import time
+import ./messages { Message, Reply }
 import ./register { Register }
 
 pub fn moment(text: Str) -> Moment { time.parse(text) else panic("that isn't a time") }
@@ -28,4 +29,13 @@ pub fn sample_register() -> Register {
   _ = register.allocate(6, "green")
   _ = register.allocate(7, "blue")
   register
+}
+
+pub fn request(sender: Str, id: Str, received: Moment, numbers: [Text]) -> Message {
+  Message { sender, id, received, case: "{sender}/{id}", body: :request(numbers), details: none }
+}
+
+pub fn reply(sender: Str, case: Str, received: Moment, content: Reply) -> Message {
+  id = "{content} for {case} at {received}"
+  Message { sender, id, received, case, body: :reply(content), details: none }
 }

@@ -4,6 +4,10 @@ import json { Json }
 
 pub type Reply = approval | objection(reason: Text) | correction | cancellation
 
+pub fn Reply.reason(self) -> Text? {
+  if self is :objection(reason) { reason } else { none }
+}
+
 // A request's numbers are kept as they were sent, so that a wrong one can be refused by a notice.
 pub type Body = request(numbers: List<Text>) | reply(Reply)
 

@@ -1,16 +1,12 @@
-import ./helpers { december, example_rules, sample_register }
+import ./helpers { december, example_rules, request, sample_register }
 
 fn ask(register: Register, numbers: [Text]) -> Case {
-  request = Message {
-    sender: "blue",
-    id: "a",
-    received: december(1, "10:00"),
-    case: "blue/a",
-    body: :request(numbers),
-    details: none,
-  }
-
-  admit(rules.parse(example_rules), register, request, numbers)
+  admit(
+    rules.parse(example_rules),
+    register,
+    request("blue", "a", december(1, "10:00"), numbers),
+    numbers,
+  )
 }
 
 test "a request starts the clock of the carrier that has its numbers" {

@@ -1,0 +1,146 @@
+// A run plays messages, deadlines and windows in the order they happened, each at its own time. So
+// one late run has the same outcome as many prompt ones.
+import ./agenda { Agenda }
+import ./cases { Wait }
+import ./messages { Message, Reply, full_id }
+import ./notices { Deadline, Event, Miss, Notice, Opened, Refused, Remarks, Transfer }
+import ./procedure { Decision, Refusal }
+import ./registry { Registry }
+import ./requests
+import ./rules { Rules }
+import ./windows
+
+pub data Outcome { registry: Registry, notices: List<Notice> }
+
+type Run {
+  rules: read Rules,
+  registry: Registry,
+  agenda: Agenda,
+  accepted_ids: Set<Text>,
+  notices: List<Notice> = [],
+}
+
+pub fn advance(rules: Rules, take registry: Registry, until: Moment) -> Outcome {
+  require until >= registry.clock
+
+  inbox = registry.inbox(until)
+  agenda = Agenda.of(registry.register)
+  var accepted_ids = Set<Text>()
+  for message, verdict in registry.messages {
+    if verdict is :accepted { accepted_ids.add(full_id(message.sender, message.id)) }
+  }
+
+  var run = Run { rules, registry, agenda, accepted_ids }
+  for message in inbox {
+    run.pass_time(message.received)
+    run.judge(message)
+  }
+
+  run.pass_time(until)
+  run.registry.clock = until
+  Outcome { registry: run.registry, notices: run.notices }
+}
+
+fn Run.pass_time(edit self, until: Moment) {
+  while @agenda.next_before(until, @registry.register) is some(name) {
+    match @registry.register.case(name).stage {
+      :waiting(wait) => @miss(name, wait)
+      :scheduled(window) => {
+        @registry.register.complete(name, window)
+        @announce(name)
+      }
+      :completed(_) | :ended(_) => panic("only open cases are on the agenda")
+    }
+  }
+}
+
+fn Run.miss(edit self, name: Str, wait: Wait) {
+  @registry.misses[name] = wait
+  carrier = procedure.debtor(@registry.register.case(name), wait.owed)
+  @tell_parties(name, wait.due, :deadline_missed(Miss { carrier, due: wait.due }))
+  @carry_out(name, procedure.on_silence(@rules, wait.owed), wait.due)
+  @announce(name)
+}
+
+fn Run.judge(edit self, message: Message) {
+  @accept(message) catch Refusal(reason) {
+    @registry.messages[message] = :refused(reason)
+    event = Event.refused(Refused { id: message.id, reason })
+    @notices.push(Notice { to: message.sender, at: message.received, case: message.case, event })
+    return
+  }
+
+  @registry.messages[message] = :accepted
+}
+
+fn Run.accept(edit self, message: Message) {
+  id = full_id(message.sender, message.id)
+  if @accepted_ids.has(id) { fail Refusal.duplicate_id }
+  match message.body {
+    :request(numbers) => @open_case(message, numbers)
+    :reply(reply) => @apply_reply(message, reply)
+  }
+
+  @accepted_ids.add(id)
+}
+
+fn Run.open_case(edit self, request: Message, numbers: [Text]) {
+  case = requests.admit(@rules, @registry.register, request, numbers)
+  :waiting(wait) = case.stage else panic("a new case waits for an answer")
+  @registry.register.open(request.case, case)
+  @agenda.watch(request.case, case)
+  @tell_parties(request.case, request.received, :opened(Opened {
+    donor: case.donor,
+    recipient: case.recipient,
+    numbers: case.number_texts(),
+    due: wait.due,
+    details: request.details,
+  }))
+}
+
+fn Run.apply_reply(edit self, message: Message, reply: Reply) {
+  case = @registry.register.cases.get(message.case) else fail Refusal.unknown_case
+  decision = procedure.on_reply(@rules, case, message.sender, reply, message.received)
+  @carry_out(message.case, decision, message.received)
+  @announce(message.case, Remarks { reason: reply.reason(), details: message.details })
+}
+
+fn Run.carry_out(edit self, name: Str, decision: Decision, at: Moment) {
+  edit register = @registry.register
+  match decision {
+    :wait(wait) => register.set_stage(name, :waiting(wait), at)
+    :end(ending) => register.set_stage(name, :ended(ending), at)
+    :approve => {
+      // An earlier run has held the windows before its clock, so nothing can be added to those.
+      earliest = max(@rules.calendar.after(at, @rules.lead_time), @registry.clock)
+      number_count = register.case(name).numbers.size
+      slot = windows.first_with_room(@rules, register.loads, earliest, number_count)
+      register.schedule(name, slot, at)
+    }
+  }
+
+  @agenda.watch(name, register.case(name))
+}
+
+// Tells the parties of the stage that their case has just reached.
+fn Run.announce(edit self, name: Str, remarks: Remarks = Remarks {}) {
+  case = @registry.register.case(name)
+  event: Event = match case.stage {
+    :waiting(wait) => {
+      deadline = Deadline { due: wait.due, reason: remarks.reason, details: remarks.details }
+      if wait.owed is :answer { :resumed(deadline) } else { :paused(deadline) }
+    }
+    :scheduled(window) => :scheduled(Transfer { window, numbers: case.number_texts() })
+    :completed(window) => :completed(Transfer { window, numbers: case.number_texts() })
+    :ended(:rejected) => :rejected(remarks)
+    :ended(:cancelled) => :cancelled(remarks)
+    :ended(:lapsed) => :lapsed
+  }
+
+  @tell_parties(name, case.changed, event)
+}
+
+fn Run.tell_parties(edit self, name: Str, at: Moment, event: Event) {
+  case = @registry.register.case(name)
+  for to in [case.donor, case.recipient] { @notices.push(Notice { to, at, case: name, event }) }
+}

@@ -1,0 +1,111 @@
+import ./helpers { december, example_rules, reply, request, rules_with, sample_register }
+
+// A registry that's kept from run to run.
+type Desk { rules: Rules, registry: Registry }
+
+// Blue asks for two of Red's numbers on Tuesday at 10:00, so the answer is due a day later.
+fn desk_with_request(rules_text: Str = example_rules) -> Desk {
+  var desk = Desk {
+    rules: rules.parse(rules_text),
+    registry: Registry { register: sample_register() },
+  }
+
+  expect desk.run(december(1, "10:00"), [request("blue", "a", december(1, "10:00"), ["+1", "+2"])])
+    == ["blue/a opened, due 02T10:00"]
+  desk
+}
+
+fn strict_rules() -> Text { rules_with(`"silence": "approve"`, `"silence": "reject"`) }
+
+// Returns Blue's notices, and anyone's refusals.
+fn Desk.run(edit self, until: Moment, batch: [Message] = []) -> List<Text> {
+  for message in batch { @registry.receive(message) }
+  outcome = advance(@rules, @registry, until)
+  @registry = outcome.registry
+  outcome.notices
+    .filter(notice => notice.to == "blue" or notice.event is :refused(_))
+    .map(notice => "{notice.case} {@describe(notice.event)}")
+}
+
+fn Desk.day_and_time(self, at: Moment) -> Text { @rules.calendar.format(at)[8..16] }
+
+fn Desk.describe(self, event: Event) -> Text {
+  match event {
+    :opened(opened) => "opened, due {@day_and_time(opened.due)}"
+    :paused(deadline) => "paused, due {@day_and_time(deadline.due)}"
+    :resumed(deadline) => "resumed, due {@day_and_time(deadline.due)}"
+    :scheduled(transfer) => "scheduled for {@day_and_time(transfer.window)}"
+    :completed(_) => "completed"
+    :rejected(_) => "rejected"
+    :cancelled(_) => "cancelled"
+    :lapsed => "lapsed"
+    :deadline_missed(miss) => "missed by {miss.carrier}"
+    :refused(refused) => "refused: {refused.reason.name}"
+  }
+}
+
+fn Desk.carriers(self) -> List<Text> { @registry.register.carriers.values().first_items(3) }
+
+test "an approved case moves in its window, and not before" {
+  var desk = desk_with_request()
+  expect desk.run(december(1, "20:00"), [reply("red", "blue/a", december(1, "15:00"), :approval)])
+    == ["blue/a scheduled for 01T20:00"]
+  expect desk.carriers() == ["red", "red", "red"]
+  expect desk.run(december(1, "20:01")) == ["blue/a completed"]
+  expect desk.carriers() == ["blue", "blue", "red"]
+}
+
+test "an approval too close to a window gets the next one" {
+  var desk = desk_with_request()
+  expect desk.run(december(1, "21:00"), [reply("red", "blue/a", december(1, "15:01"), :approval)])
+    == ["blue/a scheduled for 02T20:00"]
+}
+
+test "silence has its consequence once" {
+  var desk = desk_with_request()
+  expect desk.run(december(2, "10:00")) == []
+  expect desk.run(december(2, "10:01")) == ["blue/a missed by red", "blue/a scheduled for 02T20:00"]
+  expect desk.run(december(2, "10:01")) == [] and desk.run(december(2, "19:00")) == []
+}
+
+test "the rules can make silence a no" {
+  var desk = desk_with_request(strict_rules())
+  expect desk.run(december(31, "10:00")) == ["blue/a missed by red", "blue/a lapsed"]
+  expect desk.carriers() == ["red", "red", "red"]
+}
+
+test "a late run judges a jumbled batch by when each message was received" {
+  var desk = desk_with_request(strict_rules())
+  batch = [
+    reply("red", "blue/a", december(3, "16:00"), :approval),
+    reply("blue", "blue/a", december(3, "11:00"), :correction),
+    reply("red", "blue/a", december(1, "13:00"), :objection("wrong_account")),
+  ]
+  expect desk.run(december(31, "10:00"), batch) == [
+    "blue/a paused, due 03T13:00",
+    "blue/a resumed, due 03T16:00",
+    "blue/a scheduled for 04T20:00",
+    "blue/a completed",
+  ]
+  expect desk.run(december(31, "11:00"), batch) == []
+}
+
+test "a case lapses if its correction doesn't come" {
+  var desk = desk_with_request()
+  objection = reply("red", "blue/a", december(1, "13:00"), :objection("wrong_account"))
+  expect desk.run(december(31, "10:00"), [objection])
+    == ["blue/a paused, due 03T13:00", "blue/a missed by blue", "blue/a lapsed"]
+}
+
+test "a message from after the run's end is kept for a later run" {
+  var desk = desk_with_request()
+  cancellation = reply("blue", "blue/a", december(1, "13:00"), :cancellation)
+  expect desk.run(december(1, "12:00"), [cancellation]) == []
+  expect desk.run(december(31, "10:00")) == ["blue/a cancelled"]
+}
+
+test "an accepted message's id can't be used again" {
+  var desk = desk_with_request()
+  expect desk.run(december(1, "12:00"), [request("blue", "a", december(1, "11:00"), ["+3"])])
+    == ["blue/a refused: duplicate_id"]
+}

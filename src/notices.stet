@@ -1,0 +1,24 @@
+// What the registry tells the carriers.
+import ./procedure { Refusal }
+
+pub data Notice { to: Text, at: Moment, case: Text, event: Event }
+
+// Both parties to a case get the same notices, but only its sender is told of a refused message.
+pub type Event =
+  | opened(Opened)
+  | paused(Deadline)
+  | resumed(Deadline)
+  | scheduled(Transfer)
+  | completed(Transfer)
+  | rejected(Remarks)
+  | cancelled(Remarks)
+  | lapsed
+  | deadline_missed(Miss)
+  | refused(Refused)
+
+pub data Opened { donor: Text, recipient: Text, numbers: List<Text>, due: Moment, details: Text? }
+pub data Deadline { due: Moment, reason: Text?, details: Text? }
+pub data Transfer { window: Moment, numbers: List<Text> }
+pub data Remarks { reason: Text? = none, details: Text? = none }
+pub data Miss { carrier: Text, due: Moment }
+pub data Refused { id: Text, reason: Refusal }
