@@ -28,6 +28,12 @@ pub data Case {
   changed: Moment,  // When it reached that stage.
 }
 
+// Whether the case reached its stage after a message from this time. Deadlines and windows come
+// after the messages of the same moment.
+pub fn Case.changed_after(self, received: Moment) -> Bool {
+  if @stage is :completed(_) | :ended(:lapsed) { received <= @changed } else { received < @changed }
+}
+
 pub fn Case.number_texts(self) -> List<Text> { @numbers.map(number => format_number(number)) }
 
 pub fn Stage.is_open(self) -> Bool { self is :waiting(_) | :scheduled(_) }

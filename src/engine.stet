@@ -1,7 +1,7 @@
 // A run plays messages, deadlines and windows in the order they happened, each at its own time. So
 // one late run has the same outcome as many prompt ones.
 import ./agenda { Agenda }
-import ./cases { Wait }
+import ./cases { Case, Wait }
 import ./messages { Message, Reply, full_id }
 import ./notices { Deadline, Event, Miss, Notice, Opened, Refused, Remarks, Transfer }
 import ./procedure { Decision, Refusal }
@@ -17,6 +17,7 @@ type Run {
   registry: Registry,
   agenda: Agenda,
   accepted_ids: Set<Text>,
+  revised_cases: Set<Text> = Set(),  // Those that have accepted a delayed message.
   notices: List<Notice> = [],
 }
 
@@ -56,14 +57,18 @@ fn Run.pass_time(edit self, until: Moment) {
 
 fn Run.miss(edit self, name: Str, wait: Wait) {
   @registry.misses[name] = wait
-  carrier = procedure.debtor(@registry.register.case(name), wait.owed)
-  @tell_parties(name, wait.due, :deadline_missed(Miss { carrier, due: wait.due }))
+  @tell_parties(name, wait.due, :deadline_missed(Miss.of(@registry.register.case(name), wait)))
   @carry_out(name, procedure.on_silence(@rules, wait.owed), wait.due)
   @announce(name)
 }
 
 fn Run.judge(edit self, message: Message) {
+  // A refused reply gets another try if what came before it has changed. It's only refused once.
+  is_retry = @registry.messages.get(message) is some(:refused(_))
+  if is_retry and not @revised_cases.has(message.case) { return }
+
   @accept(message) catch Refusal(reason) {
+    if is_retry { return }
     @registry.messages[message] = :refused(reason)
     event = Event.refused(Refused { id: message.id, reason })
     @notices.push(Notice { to: message.sender, at: message.received, case: message.case, event })
@@ -71,6 +76,7 @@ fn Run.judge(edit self, message: Message) {
   }
 
   @registry.messages[message] = :accepted
+  if @registry.is_delayed(message) { @revised_cases.add(message.case) }
 }
 
 fn Run.accept(edit self, message: Message) {
@@ -100,7 +106,35 @@ fn Run.open_case(edit self, request: Message, numbers: [Text]) {
 
 fn Run.apply_reply(edit self, message: Message, reply: Reply) {
   case = @registry.register.cases.get(message.case) else fail Refusal.unknown_case
-  decision = procedure.on_reply(@rules, case, message.sender, reply, message.received)
+  if message.received < case.requested { fail Refusal.unknown_case }
+  if @registry.misses.get(message.case) is some(wait) and message.received <= wait.due {
+    return @undo_miss(case, wait, message, reply)
+  }
+
+  @follow_reply(message, reply, decide(@rules, case, message, reply))
+}
+
+// Judges a delayed reply as if the case were still waiting for it. If it was in time, the miss is
+// withdrawn, even where it's too late to undo the consequence.
+fn Run.undo_miss(edit self, case: Case, wait: Wait, message: Message, reply: Reply) {
+  as_it_was = Case { ..case, stage: :waiting(wait), changed: wait.since }
+  decision = decide(@rules, as_it_was, message, reply)
+  _ = @registry.misses.swap_remove(message.case)
+  @tell_parties(message.case, message.received, :miss_withdrawn(Miss.of(case, wait)))
+
+  // Silence has approved the case already, and it keeps the window that was announced.
+  if decision is :approve and case.stage.window() is not none { return }
+  if not @registry.register.can_change(message.case) { fail Refusal.overtaken }
+  @follow_reply(message, reply, decision)
+}
+
+fn decide(rules: Rules, case: Case, message: Message, reply: Reply) -> Decision {
+  procedure.on_reply(rules, case, message.sender, reply, message.received) catch :not_awaited {
+    fail if case.changed_after(message.received) { Refusal.overtaken } else { Refusal.not_awaited }
+  }
+}
+
+fn Run.follow_reply(edit self, message: Message, reply: Reply, decision: Decision) {
   @carry_out(message.case, decision, message.received)
   @announce(message.case, Remarks { reason: reply.reason(), details: message.details })
 }

@@ -40,6 +40,7 @@ fn Desk.describe(self, event: Event) -> Text {
     :cancelled(_) => "cancelled"
     :lapsed => "lapsed"
     :deadline_missed(miss) => "missed by {miss.carrier}"
+    :miss_withdrawn(miss) => "not missed by {miss.carrier}"
     :refused(refused) => "refused: {refused.reason.name}"
   }
 }
@@ -108,4 +109,77 @@ test "an accepted message's id can't be used again" {
   var desk = desk_with_request()
   expect desk.run(december(1, "12:00"), [request("blue", "a", december(1, "11:00"), ["+3"])])
     == ["blue/a refused: duplicate_id"]
+}
+
+test "a delayed objection that was in time stops a transfer that silence had approved" {
+  var desk = desk_with_request()
+  _ = desk.run(december(2, "11:00"))
+  objection = reply("red", "blue/a", december(2, "10:00"), :objection("fraud"))
+  expect desk.run(december(31, "10:00"), [objection])
+    == ["blue/a not missed by red", "blue/a rejected"]
+  expect desk.carriers() == ["red", "red", "red"] and desk.registry.misses.is_empty()
+}
+
+test "numbers that have moved stay moved, but the miss is still withdrawn" {
+  var desk = desk_with_request()
+  _ = desk.run(december(3, "11:00"))
+  objection = reply("red", "blue/a", december(2, "10:00"), :objection("fraud"))
+  expect desk.run(december(31, "10:00"), [objection])
+    == ["blue/a not missed by red", "blue/a refused: overtaken"]
+  expect desk.carriers() == ["blue", "blue", "red"] and desk.registry.misses.is_empty()
+}
+
+test "a delayed cancellation from the very moment of the window is overtaken" {
+  var desk = desk_with_request()
+  _ = desk.run(december(3, "11:00"))
+  cancellation = reply("blue", "blue/a", december(2, "20:00"), :cancellation)
+  expect desk.run(december(3, "12:00"), [cancellation]) == ["blue/a refused: overtaken"]
+}
+
+test "a delayed approval only withdraws the miss if silence has approved already" {
+  var desk = desk_with_request()
+  until = december(each(2, 3), "11:00")
+  _ = desk.run(until)
+  expect desk.run(until, [reply("red", "blue/a", december(1, "11:00"), :approval)])
+    == ["blue/a not missed by red"]
+}
+
+test "a delayed approval revives a lapsed case, for a window that's still to come" {
+  var desk = desk_with_request(strict_rules())
+  _ = desk.run(december(4, "11:00"))
+  expect desk.run(december(4, "12:00"), [reply("red", "blue/a", december(1, "11:00"), :approval)])
+    == ["blue/a not missed by red", "blue/a scheduled for 04T20:00"]
+}
+
+test "a lapsed case isn't revived once another has one of its numbers" {
+  var desk = desk_with_request(strict_rules())
+  _ = desk.run(december(4, "11:00"), [request("green", "b", december(4, "10:00"), ["+2"])])
+  expect desk.run(december(4, "12:00"), [reply("red", "blue/a", december(1, "11:00"), :approval)])
+    == ["blue/a not missed by red", "blue/a refused: overtaken"]
+}
+
+test "a cancellation that found its case lapsed counts when the case is revived" {
+  var desk = desk_with_request(strict_rules())
+  _ = desk.run(december(4, "11:00"), [reply("blue", "blue/a", december(3, "11:00"), :cancellation)])
+  expect desk.run(december(31, "12:00"), [reply("red", "blue/a", december(1, "11:00"), :approval)])
+    == ["blue/a not missed by red", "blue/a scheduled for 04T20:00", "blue/a cancelled"]
+}
+
+test "a cancellation counts even if it reaches the command before its request" {
+  var desk = desk_with_request()
+  cancellation = reply("blue", "blue/b", december(1, "12:00"), :cancellation)
+  expect desk.run(december(1, "13:00"), [cancellation]) == ["blue/b refused: unknown_case"]
+  expect desk.run(december(1, "14:00"), [request("blue", "b", december(1, "11:00"), ["+3"])])
+    == ["blue/b opened, due 02T11:00", "blue/b cancelled"]
+}
+
+test "a delayed request is refused if its number was busy then, or has been asked for since" {
+  var desk = desk_with_request()
+  _ = desk.run(december(4, "11:00"))
+  batch = [
+    request("green", "early", december(1, "09:00"), ["+1"]),
+    request("green", "busy", december(1, "11:00"), ["+1"]),
+  ]
+  expect desk.run(december(4, "12:00"), batch)
+    == ["green/early refused: overtaken", "green/busy refused: number_busy"]
 }

@@ -1,5 +1,6 @@
 // What the registry tells the carriers.
-import ./procedure { Refusal }
+import ./cases { Case, Wait }
+import ./procedure { Refusal, debtor }
 
 pub data Notice { to: Text, at: Moment, case: Text, event: Event }
 
@@ -14,6 +15,7 @@ pub type Event =
   | cancelled(Remarks)
   | lapsed
   | deadline_missed(Miss)
+  | miss_withdrawn(Miss)
   | refused(Refused)
 
 pub data Opened { donor: Text, recipient: Text, numbers: List<Text>, due: Moment, details: Text? }
@@ -22,3 +24,7 @@ pub data Transfer { window: Moment, numbers: List<Text> }
 pub data Remarks { reason: Text? = none, details: Text? = none }
 pub data Miss { carrier: Text, due: Moment }
 pub data Refused { id: Text, reason: Refusal }
+
+pub fn Miss.of(case: Case, wait: Wait) -> Miss {
+  Miss { carrier: debtor(case, wait.owed), due: wait.due }
+}

@@ -15,9 +15,10 @@ pub type Refusal =
   | already_yours
   | too_many_numbers  // No window could take them all.
   | unknown_case
-  | wrong_sender    // It's the other party's to send, or the sender isn't a party.
+  | wrong_sender  // It's the other party's to send, or the sender isn't a party.
   | unknown_reason  // The rules don't list this objection.
-  | not_awaited     // The case is past this reply, or isn't ready for it.
+  | not_awaited  // The case is past this reply, or isn't ready for it.
+  | overtaken  // It reached the command after something later had been done, which has to stand.
 
 // The carrier that has to send this.
 pub fn debtor(case: Case, owed: Owed) -> Str {

@@ -18,11 +18,26 @@ pub fn Registry.receive(edit self, message: Message) {
   if not @messages.has(message) { @messages[message] = :pending }
 }
 
-// The messages that a run up to `until` has to judge, in the order they were received.
+// A delayed message is one that reached the command after a run had passed the time it was
+// received.
+pub fn Registry.is_delayed(self, message: Message) -> Bool { message.received < @clock }
+
+// The messages that a run up to `until` has to look at, in the order they were received. They
+// include the refused replies that a delayed message might make good.
 pub fn Registry.inbox(self, until: Moment) -> List<Message> {
-  @messages
-    .filter_map((message, verdict) => {
-      if verdict is :pending and message.received <= until { some(message) } else { none }
-    })
-    .sorted_by(message => message.received)
+  var inbox = List<Message>(), delayed_cases = Set<Text>()
+  for message, verdict in @messages {
+    if verdict is not :pending or message.received > until { continue }
+    inbox.push(message)
+    if @is_delayed(message) { delayed_cases.add(message.case) }
+  }
+
+  for message, verdict in @messages {
+    if verdict is :refused(_) and message.body is :reply(_) and delayed_cases.has(message.case) {
+      inbox.push(message)
+    }
+  }
+
+  inbox.sort_by(message => message.received)
+  inbox
 }

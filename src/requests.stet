@@ -11,8 +11,9 @@ pub fn admit(rules: Rules, register: Register, request: Message, asked_for: [Tex
   for text in asked_for {
     number = parse_number(text) else fail Refusal.unknown_number
     donors.add(register.carriers.get(number) else fail Refusal.unknown_number)
-    if register.latest_case(number) is some(other) and other.stage.is_open() {
-      fail Refusal.number_busy
+    if register.latest_case(number) is some(other) {
+      if other.requested > request.received { fail Refusal.overtaken }
+      if other.stage.is_open() or other.changed_after(request.received) { fail Refusal.number_busy }
     }
 
     numbers.add(number)
