@@ -114,17 +114,21 @@ fn Run.apply_reply(edit self, message: Message, reply: Reply) {
   @follow_reply(message, reply, decide(@rules, case, message, reply))
 }
 
-// Judges a delayed reply as if the case were still waiting for it. If it was in time, the miss is
-// withdrawn, even where it's too late to undo the consequence.
+// Judges a delayed reply as if the case were still waiting for it. A carrier that replied in time
+// has its own miss withdrawn, even where it's too late to undo the consequence.
 fn Run.undo_miss(edit self, case: Case, wait: Wait, message: Message, reply: Reply) {
   as_it_was = Case { ..case, stage: :waiting(wait), changed: wait.since }
   decision = decide(@rules, as_it_was, message, reply)
-  _ = @registry.misses.swap_remove(message.case)
-  @tell_parties(message.case, message.received, :miss_withdrawn(Miss.of(case, wait)))
+  miss = Miss.of(case, wait)
+  can_undo = @registry.register.can_change(message.case)
+  if can_undo or message.sender == miss.carrier {
+    _ = @registry.misses.swap_remove(message.case)
+    @tell_parties(message.case, message.received, :miss_withdrawn(miss))
+  }
 
   // Silence has approved the case already, and it keeps the window that was announced.
   if decision is :approve and case.stage.window() is not none { return }
-  if not @registry.register.can_change(message.case) { fail Refusal.overtaken }
+  if not can_undo { fail Refusal.overtaken }
   @follow_reply(message, reply, decision)
 }
 

@@ -136,6 +136,13 @@ test "a delayed cancellation from the very moment of the window is overtaken" {
   expect desk.run(december(3, "12:00"), [cancellation]) == ["blue/a refused: overtaken"]
 }
 
+test "an overtaken cancellation doesn't excuse the donor's silence" {
+  var desk = desk_with_request()
+  _ = desk.run(december(3, "11:00"))
+  cancellation = reply("blue", "blue/a", december(1, "10:00"), :cancellation)
+  expect desk.run(december(3, "12:00"), [cancellation]) == ["blue/a refused: overtaken"]
+}
+
 test "a delayed approval only withdraws the miss if silence has approved already" {
   var desk = desk_with_request()
   until = december(each(2, 3), "11:00")
