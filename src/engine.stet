@@ -133,7 +133,9 @@ fn Run.undo_miss(edit self, case: Case, wait: Wait, message: Message, reply: Rep
 }
 
 fn decide(rules: Rules, case: Case, message: Message, reply: Reply) -> Decision {
-  procedure.on_reply(rules, case, message.sender, reply, message.received) catch :not_awaited {
+  procedure.on_reply(
+    rules, case, message.sender, reply, message.received,
+  ) catch Refusal.not_awaited {
     fail if case.changed_after(message.received) { Refusal.overtaken } else { Refusal.not_awaited }
   }
 }

@@ -1,11 +1,13 @@
 // Plays generated histories through the engine, cut into runs at generated places.
+import bytes
 import ./engine { Outcome }
-import ./helpers { december, request, rules_with, sample_register }
+import ./helpers { request, rules_with, sample_register }
 import ./messages { Message, Reply }
 import ./model { Action, Letter, Model, Party, moment_of }
 import ./notices { Notice }
 import ./registry { Registry }
 import ./rules { Rules, Silence }
+import ./store { State }
 
 type Kind = ask | approve | query | reject | correct | cancel
 
@@ -74,7 +76,9 @@ fn message_of(letters: [Letter], index: Int) -> Message {
 fn last_hour(letters: [Letter]) -> Int { (letters.last()?.hour else 0) + 24 * 21 }
 
 fn run(edit all: Outcome, in_force: Rules, hour: Int) {
-  outcome = engine.advance(in_force, all.registry, moment_of(hour))
+  saved = bytes.try_decode<State>(bytes.encode(State { registry: all.registry }))
+    else panic("it reads back")
+  outcome = engine.advance(in_force, saved.registry, moment_of(hour))
   all = Outcome { ..outcome, notices: all.notices + outcome.notices }
 }
 
@@ -128,7 +132,9 @@ test "however a history is cut into runs, it matches the model" (
 
   outcome = play(steps, silence, delays: false)
   expect events_of(outcome.notices) == expected.events
-  expect outcome.registry.register.carriers.values() == expected.owners.map(owner => "{owner.text}")
+  for index, owner in expected.owners {
+    expect outcome.registry.register.carriers.get(index + 1) == owner.text
+  }
 }
 
 test "the rules hold however messages are delayed" (steps: List<Step>, silence: Silence) {

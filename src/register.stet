@@ -24,7 +24,7 @@ pub type Register {
   }
 
   // Only `schedule` adds to a window, and its callers have to prove that there's room.
-  claim every method except [schedule] {
+  claim every method except [schedule, restore] {
     every window: Moment {
       (@loads.get(window) else 0) <= ((old self).loads.get(window) else 0)
     }
@@ -146,4 +146,41 @@ fn assign(edit names: Map<Number, Text>, numbers: Set<Number>, name: Text) {
   }
 
   for number in numbers { names[number] = name }
+}
+
+// A register is saved without its indexes, which are rebuilt as it's read.
+pub data Records { numbers: Map<Text, List<Number>>, cases: Map<Text, Case> }
+
+pub Register is StandIn {
+  fn stand_in(self) -> Records {
+    var numbers = Map<Text, List<Number>>()
+    for number, carrier in @carriers { numbers.get_or_insert(carrier, []).push(number) }
+    Records { numbers, cases: @cases }
+  }
+
+  fn from_stand_in(take records: Records) -> Register? {
+    var register = Register.new()
+    for carrier, numbers in records.numbers {
+      for number in numbers {
+        if not register.allocate(number, carrier) { return none }
+      }
+    }
+
+    for name, case in records.cases {
+      if not register.restore(name, case) { return none }
+    }
+
+    register
+  }
+}
+
+// Puts back the next saved case, unless it contradicts those before it.
+fn Register.restore(edit self, name: Str, case: Case) -> Bool {
+  if @cases.has(name) or case.numbers.any(number => @is_busy(number)) { return false }
+  if case.stage.is_open() and not @can_open(name, case) { return false }
+
+  assign(edit @latest_cases, case.numbers, name)
+  if case.stage.window() is some(window) { @loads.get_or_insert(window, 0) += case.numbers.size }
+  @cases[name] = case
+  true
 }

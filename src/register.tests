@@ -64,3 +64,9 @@ test "a cancelled case gives up its place in a window" {
   register.set_stage("a", :ended(:cancelled), noon)
   expect register.loads.get(noon) == 0
 }
+
+test "records that put a number in two open cases aren't read" {
+  var records = sample().stand_in()
+  records.cases["b"] = request("red", [2, 3])
+  expect Register.from_stand_in(records) is none
+}
