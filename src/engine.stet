@@ -10,7 +10,7 @@ import ./requests
 import ./rules { Rules }
 import ./windows
 
-pub data Outcome { registry: Registry, notices: List<Notice> }
+pub data Outcome { registry: Registry, notices: List<Notice>, changed_windows: Set<Moment> }
 
 type Run {
   rules: read Rules,
@@ -19,6 +19,7 @@ type Run {
   accepted_ids: Set<Text>,
   revised_cases: Set<Text> = Set(),  // Those that have accepted a delayed message.
   notices: List<Notice> = [],
+  changed_windows: Set<Moment> = Set(),
 }
 
 pub fn advance(rules: Rules, take registry: Registry, until: Moment) -> Outcome {
@@ -39,7 +40,7 @@ pub fn advance(rules: Rules, take registry: Registry, until: Moment) -> Outcome 
 
   run.pass_time(until)
   run.registry.clock = until
-  Outcome { registry: run.registry, notices: run.notices }
+  Outcome { registry: run.registry, notices: run.notices, changed_windows: run.changed_windows }
 }
 
 fn Run.pass_time(edit self, until: Moment) {
@@ -48,6 +49,7 @@ fn Run.pass_time(edit self, until: Moment) {
       :waiting(wait) => @miss(name, wait)
       :scheduled(window) => {
         @registry.register.complete(name, window)
+        @changed_windows.add(window)
         @announce(name)
       }
       :completed(_) | :ended(_) => panic("only open cases are on the agenda")
@@ -147,6 +149,7 @@ fn Run.follow_reply(edit self, message: Message, reply: Reply, decision: Decisio
 
 fn Run.carry_out(edit self, name: Str, decision: Decision, at: Moment) {
   edit register = @registry.register
+  if register.case(name).stage is :scheduled(window) { @changed_windows.add(window) }
   match decision {
     :wait(wait) => register.set_stage(name, :waiting(wait), at)
     :end(ending) => register.set_stage(name, :ended(ending), at)
@@ -156,6 +159,7 @@ fn Run.carry_out(edit self, name: Str, decision: Decision, at: Moment) {
       number_count = register.case(name).numbers.size
       slot = windows.first_with_room(@rules, register.loads, earliest, number_count)
       register.schedule(name, slot, at)
+      @changed_windows.add(slot.window)
     }
   }
 

@@ -1,4 +1,5 @@
 // What the registry tells the carriers.
+import json { Json }
 import ./cases { Case, Wait }
 import ./procedure { Refusal, debtor }
 
@@ -17,6 +18,8 @@ pub type Event =
   | deadline_missed(Miss)
   | miss_withdrawn(Miss)
   | refused(Refused)
+
+pub Event is Json { tag = :member("type") }
 
 pub data Opened { donor: Text, recipient: Text, numbers: List<Text>, due: Moment, details: Text? }
 pub data Deadline { due: Moment, reason: Text?, details: Text? }

@@ -1,0 +1,64 @@
+import ./helpers { december, example_rules, reply, request, sample_register }
+import ./messages { Message }
+
+type Desk {
+  registry: Registry = Registry { register: sample_register() },
+  notice_counts: Map<Text, Int> = Map(),
+}
+
+// Returns the lines of each file that the run writes.
+fn Desk.run(edit self, until: Moment, batch: [Message]) -> Map<Text, List<Text>> {
+  in_force = rules.parse(example_rules)
+  for message in batch { @registry.receive(message) }
+  outcome = engine.advance(in_force, @registry, until)
+  @registry = outcome.registry
+  files = files_for(in_force, outcome, edit @notice_counts)
+  Map.of(files, file => (file.path, file.text.lines().map(line => "{line}")))
+}
+
+// Red says nothing, so the numbers are due to move on Wednesday evening.
+fn Desk.run_into_silence(edit self) -> Map<Text, List<Text>> {
+  @run(december(2, "11:00"), [request("blue", "a", december(1, "10:00"), ["+1", "+2"])])
+}
+
+test "a miss is listed for the carrier that missed it" {
+  var desk = Desk {}
+  files = desk.run_into_silence()
+  expect files["missed/red.csv"] == ["due,case,owed", "2026-12-02T10:00:00+01:00,blue/a,answer"]
+  expect files["missed/blue.csv"] == ["due,case,owed"]
+}
+
+test "a day's transfers are listed ahead, and again when a later run completes them" {
+  var desk = Desk {}
+  expect desk.run_into_silence()["transfers/2026-12-02.csv"][1..] == [
+    "2026-12-02T20:00:00+01:00,blue/a,+1,red,blue,scheduled",
+    "2026-12-02T20:00:00+01:00,blue/a,+2,red,blue,scheduled",
+  ]
+
+  files = desk.run(december(9, "00:30"), [])
+  expect files["transfers/2026-12-02.csv"].count(row => row.ends_with(",completed")) == 2
+  expect files["transfers/2026-12-09.csv"] == ["window,case,number,donor,recipient,status"]
+}
+
+test "a cancelled transfer leaves the list of its day" {
+  var desk = Desk {}
+  asked = request("blue", "a", december(1, "10:00"), ["+1"])
+  approval = reply("red", "blue/a", december(1, "16:00"), :approval)
+  expect desk.run(december(1, "17:00"), [asked, approval])["transfers/2026-12-02.csv"].size == 2
+  cancellation = reply("blue", "blue/a", december(1, "18:00"), :cancellation)
+  expect desk.run(december(1, "19:00"), [cancellation])["transfers/2026-12-02.csv"].size == 1
+}
+
+test "an overtaken objection clears the miss, and is reported to its sender and the operator" {
+  var desk = Desk {}
+  _ = desk.run_into_silence()
+  _ = desk.run(december(3, "11:00"), [])
+  objection = reply("red", "blue/a", december(2, "09:00"), :objection("fraud"))
+  files = desk.run(december(3, "12:00"), [Message { ..objection, id: "x" }])
+  expect files["missed/red.csv"] == ["due,case,owed"]
+  expect files["operator/overtaken.csv"][1..] == ["2026-12-02T09:00:00+01:00,blue/a,red/x"]
+  expect files["notices/red/000000005.jsonl"][1]
+    == `{"type":"refused","sequence":6,"at":"2026-12-02T08:00:00.000Z","case":"blue/a",`
+      + `"id":"x","reason":"overtaken"}`
+  expect files["notices/blue/000000005.jsonl"].size == 1
+}
