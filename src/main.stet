@@ -3,19 +3,31 @@ import cli
 import io
 import system
 import ./allocations
+import ./calendar { OutOfCalendar }
+import ./engine
 import ./messages { InvalidLine }
 import ./names { parse_number }
+import ./outputs
+import ./registry { Registry }
 import ./rules { InvalidRules, Rules }
 import ./store { StateError }
+import ./windows { NoWindow }
 
 // Advances requests to move phone numbers between carriers. A REGISTRY is a folder with a
 // rules.json in it.
 type Command =
   | check(rules: cli.File)                           // say whether a file of rules is valid
   | allocate(registry: cli.File, numbers: cli.File)  // give numbers their first carriers
-  | lookup(registry: cli.File, number: Text)         // print a number's carrier, and any open case
+  // apply messages and advance the clocks
+  | run(registry: cli.File, batches: List<cli.File>, RunOptions)
+  | lookup(registry: cli.File, number: Text)  // print a number's carrier, and any open case
+
+data RunOptions {
+  until: Moment?,  // advance to this time, and not to the present
+}
 
 Command is cli.Cli
+RunOptions is cli.Cli { until as "--until TIME" }
 
 // Something that the operator has to put right.
 data Problem { message: Text }
@@ -36,6 +48,50 @@ fn allocate(folder: Path, file: Path) {
   })
 }
 
+fn receive_batch(edit registry: Registry, in_force: Rules, file: Path) {
+  text = io.read_text(file)
+  batch = messages.parse_batch(text) catch e { fail problem_in(file, e) }
+  for message in batch {
+    // There's nowhere to send a stranger's refusal.
+    if not in_force.carriers.has(message.sender) and not registry.messages.has(message) {
+      fail Problem { message: "{file}: the rules have no carrier called {message.sender}" }
+    }
+
+    registry.receive(message)
+  }
+}
+
+fn end_of_run(clock: Moment, asked_for: Moment?, now: Moment) -> Moment {
+  claim if succeeds { clock <= result <= now }
+
+  until = asked_for else now
+  if until > now { fail Problem { message: "{until} is still to come" } }
+  if until < clock {
+    fail Problem { message: "the registry has already run until {clock}" }
+  }
+
+  until
+}
+
+fn run(folder: Path, batches: [cli.File], options: RunOptions) -> u8 {
+  in_force = read_rules(folder)
+  var overtaken = 0
+  store.update(folder, may_create: false, (edit state) => {
+    until = end_of_run(state.registry.clock, options.until, Clock.now())
+    for batch in batches { receive_batch(edit state.registry, in_force, batch.path()) }
+
+    outcome = engine.advance(in_force, replace(edit state.registry, Registry {}), until)
+    overtaken = outcome.notices.count(
+      notice => notice.event is :refused(refused) and refused.reason is :overtaken
+    )
+    state.outbox += outputs.files_for(in_force, outcome, edit state.notice_counts)
+    state.registry = outcome.registry
+  })
+
+  if overtaken == 0 { return 0 }
+  io.report(1, "portclock: {overtaken} overtaken by later events: see operator/overtaken.csv")
+}
+
 fn look_up(folder: Path, text: Str) {
   number = parse_number(text) else fail Problem { message: "write a number as in +49301234567" }
   state = store.load(folder)
@@ -54,12 +110,15 @@ fn look_up(folder: Path, text: Str) {
   }
 }
 
-fn perform(command: Command) {
+fn perform(command: Command) -> u8 {
   match command {
     :check(file) => _ = rules.parse(io.read_text(file.path()))
     :allocate(folder, file) => allocate(folder.path(), file.path())
+    :run(folder, batches, options) => return run(folder.path(), batches, options)
     :lookup(folder, number) => look_up(folder.path(), number)
   }
+
+  0
 }
 
 fn main() -> u8 {
@@ -69,11 +128,12 @@ fn main() -> u8 {
       Problem(problem) => problem.message
       InvalidRules(invalid) => "the rules are invalid: {invalid.reason}"
       StateError(error) => "{error.message}"
+      NoWindow(needed) =>
+        "a case needs a window for {needed.number_count} numbers, and the rules no longer have one"
+      OutOfCalendar(_) => "a deadline or a window would fall after the year 9999"
       io.Error(reason) => "{reason}"
     }
 
-    return io.report(2, "portclock: {system.unquoted_line(message)}")
+    io.report(2, "portclock: {system.unquoted_line(message)}")
   }
-
-  0
 }

@@ -1,14 +1,25 @@
 // These tests run the real main on a simulated machine.
-import server/scenarios { CommandResult, read_file, run_command, write_file }
-import ./helpers { example_rules }
+import server/scenarios {
+  CommandResult, checkpoint, move_clock, read_file, remove_file, run_command, write_file,
+}
+import ./helpers { december, example_rules, rules_with }
 
 const example_numbers: Str = embed "../example/numbers.csv"
+const tuesday: Str = embed "../example/tuesday.jsonl"
+const wednesday: Str = embed "../example/wednesday.jsonl"
 
 // Runs a test's commands on a machine whose registry, r, has the example's rules and numbers.
+// It's the evening of Friday 4 December 2026 there.
 fn with_registry(scene: fn()) {
-  files = [("r/rules.json", example_rules.bytes), ("numbers", example_numbers.bytes)]
+  files = [
+    ("r/rules.json", example_rules.bytes),
+    ("numbers", example_numbers.bytes),
+    ("tuesday", tuesday.bytes),
+    ("wednesday", wednesday.bytes),
+  ]
   scenarios.run(main, autostart: false, files: files, () => {
     expect run_command("allocate r numbers") == CommandResult {}
+    move_clock(december(4, "18:00") - Moment.from_ms(checkpoint().at))
     scene()
   })
 }
@@ -51,5 +62,79 @@ test "a damaged state is left as it is" with scenarios {
     write_file("r/state", "nonsense")
     expect run_command("allocate r numbers") == failure(StateError.damaged.message)
     expect read_file("r/state") == "nonsense"
+  })
+}
+
+const run_tuesday = "run r tuesday --until 2026-12-01T18:00:00+01:00"
+
+test "cases are carried from one run to the next" with scenarios {
+  with_registry(() => {
+    expect run_command(run_tuesday) == CommandResult {}
+    expect run_command("lookup r +49301000001").stdout
+      == "red\nblue/1 awaits a correction by 2026-12-03T12:00:00.000Z\n"
+
+    expect run_command("run r wednesday") == CommandResult {}
+    expect run_command("lookup r +49301000001").stdout == "blue\n"
+    expect read_file("r/transfers/2026-12-03.csv") == """
+      window,case,number,donor,recipient,status
+      2026-12-03T20:00:00+01:00,blue/1,+49301000001,red,blue,completed
+      2026-12-03T20:00:00+01:00,blue/1,+49301000002,red,blue,completed
+
+      """
+    expect read_file("r/missed/red.csv")
+      == "due,case,owed\n2026-12-02T11:00:00+01:00,green/1,answer\n"
+    expect read_file("r/notices/red/000000004.jsonl")?.contains("account 4712") == true
+  })
+}
+
+test "notices that have been collected aren't written again" with scenarios {
+  with_registry(() => {
+    expect run_command(run_tuesday) == CommandResult {}
+    remove_file("r/notices/red/000000001.jsonl")
+    expect run_command(run_tuesday) == CommandResult {}
+    expect read_file("r/notices/red/000000001.jsonl") is none
+    expect read_file("r/notices/red/000000004.jsonl") is none
+  })
+}
+
+test "a run that can't go ahead changes nothing" with scenarios {
+  with_registry(() => {
+    expect run_command(run_tuesday) == CommandResult {}
+    state = scenarios.read_file_bytes("r/state")
+    write_file("stranger", wednesday.replace("red", "pink"))
+    write_file("torn", wednesday[..200])
+    expect run_command("run r stranger")
+      == failure("stranger: the rules have no carrier called pink")
+    expect run_command("run r torn").stderr.starts_with("portclock: torn: line 2: ")
+    expect run_command("run r --until 2026-12-05T00:00:00Z")
+      == failure("2026-12-05T00:00:00.000Z is still to come")
+    expect run_command("run r --until 2026-12-01T00:00:00Z")
+      == failure("the registry has already run until 2026-12-01T17:00:00.000Z")
+
+    write_file("r/rules.json", rules_with(`"capacity": 3`, `"capacity": 1`))
+    expect run_command("run r")
+      == failure("a case needs a window for 2 numbers, and the rules no longer have one")
+    expect scenarios.read_file_bytes("r/state") == state
+  })
+}
+
+test "a run doesn't start afresh if the state has gone" with scenarios {
+  with_registry(() => {
+    remove_file("r/state")
+    expect run_command(run_tuesday) == failure(StateError.missing.message)
+  })
+}
+
+test "the operator is told once of a message that was overtaken" with scenarios {
+  with_registry(() => {
+    expect run_command("run r tuesday") == CommandResult {}
+    write_file(
+      "found",
+      `{"from": "green", "id": "2", "received": "2026-12-01T12:00:00Z", `
+        + `"type": "cancellation", "case": "green/1"}`,
+    )
+    expect run_command("run r found").exit_code == 1
+    expect run_command("run r found") == CommandResult {}
+    expect read_file("r/operator/overtaken.csv")?.contains("green/2") == true
   })
 }

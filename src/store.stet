@@ -1,9 +1,15 @@
 // A registry's folder. All of its state is in one file, which is replaced whole or not at all.
 import bytes { Bytes }
 import io
+import ./outputs { File }
 import ./registry { Registry }
 
-pub data State { registry: Registry = Registry {} }
+pub data State {
+  registry: Registry = Registry {},
+  notice_counts: Map<Text, Int> = Map(),
+  outbox: List<File> = [],  // Files that may not have been written yet.
+}
+
 pub State is Bytes { is_saved = true }
 
 pub table StateError | message: Str {
@@ -21,10 +27,25 @@ pub fn load(folder: Path) -> State {
 
 // Every change goes through here, one command at a time. If `change` fails, nothing is saved.
 pub fn update<E>(folder: Path, may_create: Bool, change: fn(edit State) fails E) {
+  claim before write(_, _) { save returned _ }
+
   _lock = io.lock("{folder}/")
   var state = if may_create and not io.exists("{folder}/state") { State {} } else { load(folder) }
   change(edit state)
   save(folder, state)
+
+  // Files are saved with the change that caused them before they're written. So a crash can't lose
+  // a notice, or leave one about something that the registry has forgotten.
+  if state.outbox.is_empty() { return }
+  for file in state.outbox { write(folder, file) }
+  state.outbox.clear()
+  save(folder, state)
+}
+
+fn write(folder: Path, file: File) {
+  (parent, _) = file.path.cut_last('/')
+  io.make_folders(folder.inside(parent) else panic("its path has only plain names"))
+  io.save(folder.inside(file.path) else panic("its path has only plain names"), file.text)
 }
 
 fn save(folder: Path, state: State) { io.save("{folder}/state", bytes.encode(state)) }

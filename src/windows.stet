@@ -5,6 +5,9 @@ import ./rules { Rules }
 // One of the rules' weekly windows, on a particular day.
 pub data Slot { window: Moment, capacity: Int }
 
+// The windows have been made too small for a case that was admitted under earlier rules.
+pub data NoWindow { number_count: Int }
+
 // The first window from `earliest` on that has room for all of a case's numbers.
 pub fn first_with_room(
   rules: Rules,
@@ -12,13 +15,13 @@ pub fn first_with_room(
   earliest: Moment,
   number_count: Size,
 ) -> Slot {
-  require rules.has_window_for(number_count)
   claim if succeeds {
     result.window >= earliest
       and (loads.get(result.window) else 0) + number_count <= result.capacity
       and rules.windows.any(weekly => weekly.capacity == result.capacity)
   }
 
+  if not rules.has_window_for(number_count) { fail NoWindow { number_count } }
   var date = rules.calendar.date_of(earliest)
   loop {
     for weekly in rules.windows {
