@@ -138,3 +138,30 @@ test "the operator is told once of a message that was overtaken" with scenarios 
     expect read_file("r/operator/overtaken.csv")?.contains("green/2") == true
   })
 }
+
+const lookups: List<Text> = ["lookup r +49301000001", "lookup r +49301000003", "lookup r +1"]
+const run_week = "run r tuesday wednesday --until 2026-12-04T12:00:00+01:00"
+
+test "whatever fails, running again writes each notice once" with scenarios {
+  with_registry(() => {
+    expect run_command(run_tuesday) == CommandResult {}
+    scenarios.check_all_or_nothing(run_week, reads: lookups)
+  })
+}
+
+table Concurrent | arguments: Str {
+  run_one_batch  | "run r tuesday --until 2026-12-04T12:00:00+01:00"
+  run_both       | run_week
+  allocate       | "allocate r more"
+  lookup         | "lookup r +49301000001"
+}
+
+test "two commands at once act as if one ran after the other" (
+  first: Concurrent,
+  second: Concurrent,
+) with scenarios {
+  with_registry(() => {
+    write_file("more", "+1,blue\n")
+    scenarios.check_concurrent(first.arguments, second.arguments)
+  })
+}
