@@ -24,7 +24,10 @@ pub data InvalidLine { line_number: Int, reason: Text }
 
 type Id = Text where not it.is_empty(), "can't be empty"
 
-data Line { from: Text, id: Id, received: Moment, details: Text?, content: Flat<Content> }
+// A time that was left unset reads as 1970 or the year 1, and would miss its deadline at once.
+type Stamp = Moment where it > Moment.epoch(), "must be after the start of 1970"
+
+data Line { from: Text, id: Id, received: Stamp, details: Text?, content: Flat<Content> }
 data Request { numbers: List<Text> }
 data Objection { case: Text, reason: Text }
 data Reference { case: Text }

@@ -40,6 +40,7 @@ test "a malformed line is named, with the reason" {
   expect problem(approval + "\n" + approval[..30]).starts_with("line 3: ")
   expect problem(approval.replace("+01:00", "")).contains("received")
   expect problem(approval.replace(`"7"`, `""`)).contains("can't be empty")
+  expect problem(approval.replace("2026-12", "0001-01")).contains("after the start of 1970")
   expect problem(line(`"type": "greeting"`)).contains("type")
   expect problem(line(`"type": "objection", "case": "red/1"`)).contains("reason")
 }

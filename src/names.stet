@@ -12,10 +12,14 @@ pub fn parse_number(text: Str) -> Number? {
 pub fn format_number(number: Number) -> Text { "+{number}" }
 
 // A carrier's name is also the name of its files, and the start of the names of its cases.
-pub type Carrier = Text where is_carrier_name(it), "must be lower-case letters, digits, - or _"
+pub type Carrier = Text
+  where is_carrier_name(it), "must be lower-case letters, digits, - or _, and fit in a file's name"
+
+const max_file_name_bytes = 255
 
 fn is_carrier_name(text: Str) -> Bool {
-  not text.is_empty() and text.bytes.all(byte => byte is 'a'..='z' | '0'..='9' | '-' | '_')
+  1 <= text.size <= max_file_name_bytes - ".csv".size
+    and text.bytes.all(byte => byte is 'a'..='z' | '0'..='9' | '-' | '_')
 }
 
 test "a number reads back as it was written" (number: Number) {

@@ -23,6 +23,7 @@ test "rules that can't work are refused, with the reason" {
   expect problem(`"17:00"`, `"08:00"`).contains("must end after it starts")
   expect problem(`"mon", "tue", "wed", "thu", "fri"`, "").contains("must name a day")
   expect problem(`"blue"`, `"../blue"`).contains("must be lower-case letters")
+  expect problem("blue", "b".repeat(252)).contains("fit in a file's name")
   expect problem(`"answer_hours": 8`, `"answer_hours": 0`).contains("must be more than 0")
   expect problem(`"lead_hours": 2`, `"lead_hours": -1`).contains("can't be negative")
   expect problem(`"capacity": 3`, `"capacity": 0`).contains("capacity")
