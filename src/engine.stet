@@ -5,6 +5,7 @@ import ./cases { Case, Wait }
 import ./messages { Message, Reply, full_id }
 import ./notices { Deadline, Event, Miss, Notice, Opened, Refused, Remarks, Transfer }
 import ./procedure { Decision, Refusal }
+import ./register { Register }
 import ./registry { Registry }
 import ./requests
 import ./rules { Rules }
@@ -58,6 +59,11 @@ fn Run.pass_time(edit self, until: Moment) {
 }
 
 fn Run.miss(edit self, name: Str, wait: Wait) {
+  // Silence only wins a window if it's the donor's, and the rules make it a yes.
+  claim before Register.schedule(_, booked, _, _) {
+    booked == name and wait.owed is :answer and procedure.on_silence returned :approve
+  }
+
   @registry.misses[name] = wait
   @tell_parties(name, wait.due, :deadline_missed(Miss.of(@registry.register.case(name), wait)))
   @carry_out(name, procedure.on_silence(@rules, wait.owed), wait.due)
@@ -82,6 +88,12 @@ fn Run.judge(edit self, message: Message) {
 }
 
 fn Run.accept(edit self, message: Message) {
+  // A message only wins a window if it's an approval that counts, and then only for its own case.
+  claim before Register.schedule(_, booked, _, _) {
+    booked == message.case
+      and procedure.on_reply(sender: message.sender, received: message.received) returned :approve
+  }
+
   id = full_id(message.sender, message.id)
   if @accepted_ids.has(id) { fail Refusal.duplicate_id }
   match message.body {

@@ -105,6 +105,12 @@ test "a message from after the run's end is kept for a later run" {
   expect desk.run(december(31, "10:00")) == ["blue/a cancelled"]
 }
 
+test "a reply from before its request has no case" {
+  var desk = desk_with_request()
+  expect desk.run(december(1, "12:00"), [reply("red", "blue/a", december(1, "09:00"), :approval)])
+    == ["blue/a refused: unknown_case"]
+}
+
 test "an accepted message's id can't be used again" {
   var desk = desk_with_request()
   expect desk.run(december(1, "12:00"), [request("blue", "a", december(1, "11:00"), ["+3"])])

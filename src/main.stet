@@ -16,11 +16,14 @@ import ./windows { NoWindow }
 // Advances requests to move phone numbers between carriers. A REGISTRY is a folder with a
 // rules.json in it.
 type Command =
-  | check(rules: cli.File)                           // say whether a file of rules is valid
-  | allocate(registry: cli.File, numbers: cli.File)  // give numbers their first carriers
+  // say whether a file of rules is valid
+  | check(rules: cli.File)
+  // give numbers their first carriers
+  | allocate(registry: cli.File, numbers: cli.File)
   // apply messages and advance the clocks
   | run(registry: cli.File, batches: List<cli.File>, RunOptions)
-  | lookup(registry: cli.File, number: Text)  // print a number's carrier, and any open case
+  // print a number's carrier, and any open case
+  | lookup(registry: cli.File, number: Text)
 
 data RunOptions {
   until: Moment?,  // advance to this time, and not to the present

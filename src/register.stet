@@ -35,12 +35,20 @@ pub type Register {
     every number, _ in (old self).carriers { @carriers.has(number) }
   }
 
-  // A transfer that has been made is never undone or made again.
-  claim every method {
-    every name, case in (old self).cases {
-      if case.stage is :completed(_) { @cases.get(name)?.stage == case.stage }
-    }
+  claim every method except [complete] {
+    every number, carrier in (old self).carriers { @carriers.get(number) == carrier }
   }
+
+  // A case keeps its numbers and its parties. Once it's completed, cancelled or rejected, it stays
+  // so.
+  claim every method {
+    every name, was in (old self).cases { @cases.get(name) is some(now) and may_become(was, now) }
+  }
+
+spec fn may_become(was: Case, now: Case) -> Bool {
+  identical(now, Case { ..was, stage: now.stage, changed: now.changed })
+    and (now.stage == was.stage or was.stage is not :completed(_) | :ended(:cancelled | :rejected))
+}
 
 spec fn share_of(case: Case, window: Moment) -> Int {
   if case.stage.window() == window { case.numbers.size } else { 0 }
@@ -83,6 +91,7 @@ pub fn Register.can_open(self, name: Str, case: Case) -> Bool {
     and case.numbers.all(number => @carriers.get(number) == case.donor and not @is_busy(number))
 }
 
+// allow(slow-guard): it only goes through one case's numbers.
 pub fn Register.open(edit self, name: Str, case: Case) {
   require case.stage is :waiting(_), @can_open(name, case)
   claim @cases.get(name) == case
@@ -102,6 +111,7 @@ pub fn Register.can_change(self, name: Str) -> Bool {
 }
 
 // Makes a case wait or end. If it had a place in a window, it gives that up.
+// allow(slow-guard): it only goes through one case's numbers.
 pub fn Register.set_stage(edit self, name: Str, stage: Stage, at: Moment) {
   require @can_change(name), stage.window() is none
   claim @cases.get(name)?.stage == stage
@@ -112,6 +122,7 @@ pub fn Register.set_stage(edit self, name: Str, stage: Stage, at: Moment) {
   (case.stage, case.changed) = (stage, at)
 }
 
+// allow(slow-guard): it only goes through one case's numbers.
 pub fn Register.schedule(edit self, name: Str, slot: Slot, at: Moment) {
   require @can_change(name), @case(name).stage.window() is none
   proved require (@loads.get(slot.window) else 0) + @case(name).numbers.size <= slot.capacity
