@@ -4,14 +4,17 @@
 
 1. **What if a message reaches the command after a run has passed the time it was received?**
    It's still judged by that time. If it met a deadline that was recorded as missed, the miss is
-   withdrawn and its consequence undone. A number that has moved is never moved back, so then the
-   message is refused as `overtaken`, and the operator is told.
+   withdrawn and its consequence undone. But a number that has moved is never moved back, and what a
+   later message has done stands. Then the message is refused as `overtaken`, and the operator is
+   told. Its sender's own miss is withdrawn even so, if it met that deadline.
 2. **Does a clock start when a message is received, or when the notice about it goes out?**
    When it's received, so that the outcome doesn't depend on when the command is run. A very late run
    can therefore announce a deadline or a window that has already passed. Run it often.
 3. **How does a correction arrive?** The spec lists four kinds of message, and none is a correction.
    It's a fifth kind here. It can't change a case's numbers, since those stay together.
 4. **Does a window's capacity count numbers or cases?** Numbers.
+5. **May a donor object again after each correction?** Yes, with no limit. If `review_hours` is above
+   0, a donor can stall a case that way.
 
 ## Rules that must always hold
 
@@ -23,3 +26,29 @@
 6. No changeover window is given more numbers than it can take.
 7. My number moves only if its carrier approved, or stayed silent where the rules make that a yes,
    and never once the request has been cancelled.
+
+## Other rules
+
+- A message received at the very moment of a deadline or a window comes first. So a run `--until`
+  that moment leaves the deadline or the window to the next run.
+- Messages received at the same moment go in the order they were given. Cases with the same deadline
+  go in the order they were requested, and then by name.
+- A message received after the end of a run is kept for a later one. A run can't end in the future,
+  or before the last run's end.
+- An exact copy of a known message is ignored. Any other message with the id of one that was
+  accepted from that sender is refused. A refused message's id can be used again.
+- A malformed line, a time of receipt at or before the start of 1970, or a sender that the rules don't
+  list stops the whole run, since skipping an objection could let a number move. Any other fault in a
+  message gets its sender one `refused` notice, and the case's clock keeps running.
+- A request is refused whole unless all of its numbers are allocated, free, and with one donor that
+  isn't the sender, and some window is large enough for them. A repeated number counts once.
+- Numbers are written as + and up to 15 digits. `allocate` can't change a number's carrier.
+- Windows go to cases in the order they're approved. A small case may take room that a larger, earlier
+  one couldn't use. Room that's given up goes to later approvals, and no booking is moved forward.
+- No window is booked on a holiday, or at a time that an earlier run has passed.
+- A delayed reply revives a lapsed case only if no other case has been opened for its numbers since.
+  When a case accepts a delayed message, its later replies that were refused are tried again.
+- A delayed approval of a case that silence has approved keeps the window that was announced.
+- New rules don't move deadlines or bookings that have been announced. If they leave no window large
+  enough for a case, the run that has to book it fails until they're mended.
+- A local time that the clocks skip comes at the jump, and one that they repeat comes the first time.
