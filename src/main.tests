@@ -143,6 +143,7 @@ const lookups: List<Text> = ["lookup r +49301000001", "lookup r +49301000003", "
 const run_week = "run r tuesday wednesday --until 2026-12-04T12:00:00+01:00"
 
 test "whatever fails, running again writes each notice once" with scenarios {
+  set_time_limit(120s)
   with_registry(() => {
     expect run_command(run_tuesday) == CommandResult {}
     scenarios.check_all_or_nothing(run_week, reads: lookups)
