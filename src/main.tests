@@ -161,6 +161,7 @@ test "two commands at once act as if one ran after the other" (
   first: Concurrent,
   second: Concurrent,
 ) with scenarios {
+  set_time_limit(120s)
   with_registry(() => {
     write_file("more", "+1,blue\n")
     scenarios.check_concurrent(first.arguments, second.arguments)
