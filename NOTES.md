@@ -4,9 +4,14 @@
 
 1. **What if a message reaches the command after a run has passed the time it was received?**
    It's still judged by that time. If it met a deadline that was recorded as missed, the miss is
-   withdrawn and its consequence undone. But a number that has moved is never moved back, and what a
-   later message has done stands. Then the message is refused as `overtaken`, and the operator is
-   told. Its sender's own miss is withdrawn even so, if it met that deadline.
+   withdrawn and its consequence undone. An approval, a final objection or a cancellation also takes
+   the place of any later pause, correction or approval. A reply that would have counted is refused
+   as `overtaken`, and the operator is told, in just two situations:
+   - Its case is closed for good: the numbers have moved, it was cancelled or rejected, or it lapsed
+     and another case has been opened for one of its numbers. The sender's own miss is withdrawn.
+   - It would only pause or resume the case, and its sender's later reply has met the same deadline.
+     The deadlines or the booking that the later one led to stand, since both parties have gone by
+     them. So a donor that objects twice isn't given back the hours between its two objections.
 2. **Does a clock start when a message is received, or when the notice about it goes out?**
    When it's received, so that the outcome doesn't depend on when the command is run. A very late run
    can therefore announce a deadline or a window that has already passed. Run it often.

@@ -34,6 +34,11 @@ pub fn Case.changed_after(self, received: Moment) -> Bool {
   if @stage is :completed(_) | :ended(:lapsed) { received <= @changed } else { received < @changed }
 }
 
+// The case as it was during an earlier wait.
+pub fn Case.during(self, wait: Wait) -> Case {
+  Case { ..self, stage: :waiting(wait), changed: wait.since }
+}
+
 pub fn Case.number_texts(self) -> List<Text> { @numbers.map(number => format_number(number)) }
 
 pub fn Stage.is_open(self) -> Bool { self is :waiting(_) | :scheduled(_) }

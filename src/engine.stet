@@ -9,6 +9,7 @@ import ./register { Register }
 import ./registry { Registry }
 import ./requests
 import ./rules { Rules }
+import ./turns { Accepted }
 import ./windows
 
 pub data Outcome { registry: Registry, notices: List<Notice>, changed_windows: Set<Moment> }
@@ -18,7 +19,8 @@ type Run {
   registry: Registry,
   agenda: Agenda,
   accepted_ids: Set<Text>,
-  revised_cases: Set<Text> = Set(),  // Those that have accepted a delayed message.
+  accepted_replies: Map<Text, List<Accepted>>,  // Only for cases that have a delayed message.
+  revised_cases: Set<Text> = Set(),             // Those that have accepted a delayed message.
   notices: List<Notice> = [],
   changed_windows: Set<Moment> = Set(),
 }
@@ -28,12 +30,18 @@ pub fn advance(rules: Rules, take registry: Registry, until: Moment) -> Outcome 
 
   inbox = registry.inbox(until)
   agenda = Agenda.of(registry.register)
-  var accepted_ids = Set<Text>()
-  for message, verdict in registry.messages {
-    if verdict is :accepted { accepted_ids.add(full_id(message.sender, message.id)) }
+  var accepted_ids = Set<Text>(), accepted_replies = Map<Text, List<Accepted>>()
+  for message in inbox {
+    if registry.is_delayed(message) { accepted_replies[message.case] = [] }
   }
 
-  var run = Run { rules, registry, agenda, accepted_ids }
+  for message, verdict in registry.messages {
+    if verdict is not :accepted { continue }
+    accepted_ids.add(full_id(message.sender, message.id))
+    note_reply(edit accepted_replies, message)
+  }
+
+  var run = Run { rules, registry, agenda, accepted_ids, accepted_replies }
   for message in inbox {
     run.pass_time(message.received)
     run.judge(message)
@@ -42,6 +50,12 @@ pub fn advance(rules: Rules, take registry: Registry, until: Moment) -> Outcome 
   run.pass_time(until)
   run.registry.clock = until
   Outcome { registry: run.registry, notices: run.notices, changed_windows: run.changed_windows }
+}
+
+fn note_reply(edit by_case: Map<Text, List<Accepted>>, message: Message) {
+  :reply(reply) = message.body else return
+  edit replies = by_case.get(message.case) else return
+  replies.push(Accepted { reply, received: message.received })
 }
 
 fn Run.pass_time(edit self, until: Moment) {
@@ -102,6 +116,7 @@ fn Run.accept(edit self, message: Message) {
   }
 
   @accepted_ids.add(id)
+  note_reply(edit @accepted_replies, message)
 }
 
 fn Run.open_case(edit self, request: Message, numbers: [Text]) {
@@ -121,26 +136,38 @@ fn Run.open_case(edit self, request: Message, numbers: [Text]) {
 fn Run.apply_reply(edit self, message: Message, reply: Reply) {
   case = @registry.register.cases.get(message.case) else fail Refusal.unknown_case
   if message.received < case.requested { fail Refusal.unknown_case }
-  if @registry.misses.get(message.case) is some(wait) and message.received <= wait.due {
-    return @undo_miss(case, wait, message, reply)
-  }
+  if @met_wait(case, message) is some(wait) {
+    decision = decide(@rules, case.during(wait), message, reply)
 
-  @follow_reply(message, reply, decide(@rules, case, message, reply))
+    // The later reply's pause, resumption or booking stands, since both parties have gone by it.
+    if decision is :wait(_) { fail Refusal.overtaken }
+    @revise(case, message, reply, decision)
+  } else if @registry.misses.get(message.case) is some(wait) and message.received <= wait.due {
+    @revise(case, message, reply, decide(@rules, case.during(wait), message, reply))
+  } else {
+    @follow_reply(message, reply, decide(@rules, case, message, reply))
+  }
 }
 
-// Judges a delayed reply as if the case were still waiting for it. A carrier that replied in time
-// has its own miss withdrawn, even where it's too late to undo the consequence.
-fn Run.undo_miss(edit self, case: Case, wait: Wait, message: Message, reply: Reply) {
-  as_it_was = Case { ..case, stage: :waiting(wait), changed: wait.since }
-  decision = decide(@rules, as_it_was, message, reply)
-  miss = Miss.of(case, wait)
+// The wait in which a delayed message was received, if a later reply has ended it.
+fn Run.met_wait(self, case: Case, message: Message) -> Wait? {
+  if not case.changed_after(message.received) { return none }
+  turns.met_wait(try @accepted_replies.get(message.case), message.received)
+}
+
+// Follows a delayed reply in place of all that its case has done since. A carrier that replied in
+// time has its own miss withdrawn, even where it's too late to undo the consequence.
+fn Run.revise(edit self, case: Case, message: Message, reply: Reply, decision: Decision) {
   can_undo = @registry.register.can_change(message.case)
-  if can_undo or message.sender == miss.carrier {
-    _ = @registry.misses.swap_remove(message.case)
-    @tell_parties(message.case, message.received, :miss_withdrawn(miss))
+  if @registry.misses.get(message.case) is some(wait) {
+    miss = Miss.of(case, wait)
+    if can_undo or message.sender == miss.carrier {
+      _ = @registry.misses.swap_remove(message.case)
+      @tell_parties(message.case, message.received, :miss_withdrawn(miss))
+    }
   }
 
-  // Silence has approved the case already, and it keeps the window that was announced.
+  // The case has been approved already, and it keeps the window that was announced.
   if decision is :approve and case.stage.window() is not none { return }
   if not can_undo { fail Refusal.overtaken }
   @follow_reply(message, reply, decision)

@@ -196,3 +196,57 @@ test "a delayed request is refused if its number was busy then, or has been aske
   expect desk.run(december(4, "12:00"), batch)
     == ["green/early refused: overtaken", "green/busy refused: number_busy"]
 }
+
+// Red objects at 12:00 and Blue corrects at 13:00, so the answer is now due on Wednesday at 11:00.
+fn Desk.pause_and_resume(edit self) {
+  batch = [
+    reply("red", "blue/a", december(1, "12:00"), :objection("wrong_account")),
+    reply("blue", "blue/a", december(1, "13:00"), :correction),
+  ]
+  expect @run(december(1, "14:00"), batch)
+    == ["blue/a paused, due 03T12:00", "blue/a resumed, due 02T11:00"]
+}
+
+fn early_reply(content: Reply) -> Message { reply("red", "blue/a", december(1, "11:00"), content) }
+
+test "a delayed final objection from before a pause ends its case" {
+  var desk = desk_with_request()
+  desk.pause_and_resume()
+  expect desk.run(december(1, "15:00"), [early_reply(:objection("fraud"))]) == ["blue/a rejected"]
+  expect desk.run(december(31, "10:00")) == []
+  expect desk.carriers() == ["red", "red", "red"] and desk.registry.misses.is_empty()
+}
+
+test "a delayed final objection from before a pause undoes the silence after it" {
+  var desk = desk_with_request()
+  desk.pause_and_resume()
+  _ = desk.run(december(2, "20:00"))
+  expect desk.run(december(31, "10:00"), [early_reply(:objection("fraud"))])
+    == ["blue/a not missed by red", "blue/a rejected"]
+  expect desk.carriers() == ["red", "red", "red"]
+}
+
+test "a delayed final objection stops a transfer that a later approval had booked" {
+  var desk = desk_with_request()
+  _ = desk.run(december(1, "14:00"), [reply("red", "blue/a", december(1, "12:00"), :approval)])
+  expect desk.run(december(31, "10:00"), [early_reply(:objection("fraud"))]) == ["blue/a rejected"]
+}
+
+test "a delayed approval from before a pause leaves no correction owing" {
+  var desk = desk_with_request()
+  objection = reply("red", "blue/a", december(1, "12:00"), :objection("wrong_account"))
+  _ = desk.run(december(4, "11:00"), [objection])
+  expect desk.run(december(4, "12:00"), [early_reply(:approval)])
+    == ["blue/a not missed by blue", "blue/a scheduled for 04T20:00"]
+}
+
+test "a delayed pause or correction that was sent again moves no deadline" {
+  var desk = desk_with_request()
+  desk.pause_and_resume()
+  first_try = each(
+    early_reply(:objection("wrong_account")),
+    reply("blue", "blue/a", december(1, "12:30"), :correction),
+  )
+  expect desk.run(december(2, "11:00"), [first_try]) == ["blue/a refused: overtaken"]
+  expect desk.run(december(2, "11:01")) == ["blue/a missed by red", "blue/a scheduled for 02T20:00"]
+}
