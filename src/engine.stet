@@ -134,6 +134,11 @@ fn Run.open_case(edit self, request: Message, numbers: [Text]) {
 }
 
 fn Run.apply_reply(edit self, message: Message, reply: Reply) {
+  // While a case can still change, no reply that would settle it is overtaken.
+  claim if settles(@rules, reply) and (old @registry).register.can_change(message.case) {
+    never fails Refusal.overtaken
+  }
+
   case = @registry.register.cases.get(message.case) else fail Refusal.unknown_case
   if message.received < case.requested { fail Refusal.unknown_case }
   if @met_wait(case, message) is some(wait) {
@@ -145,8 +150,26 @@ fn Run.apply_reply(edit self, message: Message, reply: Reply) {
   } else if @registry.misses.get(message.case) is some(wait) and message.received <= wait.due {
     @revise(case, message, reply, decide(@rules, case.during(wait), message, reply))
   } else {
-    @follow_reply(message, reply, decide(@rules, case, message, reply))
+    decision = decide(@rules, case, message, reply) catch Refusal.not_awaited {
+      fail if @was_cut_off(case, message, reply) { Refusal.overtaken } else { Refusal.not_awaited }
+    }
+
+    @follow_reply(message, reply, decision)
   }
+}
+
+spec fn settles(rules: Rules, reply: Reply) -> Bool {
+  reply is :approval | :cancellation
+    or (reply is :objection(reason) and rules.objections.get(reason) == :reject)
+}
+
+// Whether a case that's closed now was ready for this reply when it was received.
+fn Run.was_cut_off(self, case: Case, message: Message, reply: Reply) -> Bool {
+  is_closed = not @registry.register.can_change(message.case)
+  if not (is_closed and case.changed_after(message.received)) { return false }
+  if reply is :cancellation { return true }
+  accepted = @accepted_replies.get(message.case) else return false
+  not @registry.misses.has(message.case) and turns.is_in_turn(accepted, reply, message.received)
 }
 
 // The wait in which a delayed message was received, if a later reply has ended it.
@@ -174,11 +197,7 @@ fn Run.revise(edit self, case: Case, message: Message, reply: Reply, decision: D
 }
 
 fn decide(rules: Rules, case: Case, message: Message, reply: Reply) -> Decision {
-  procedure.on_reply(
-    rules, case, message.sender, reply, message.received,
-  ) catch Refusal.not_awaited {
-    fail if case.changed_after(message.received) { Refusal.overtaken } else { Refusal.not_awaited }
-  }
+  procedure.on_reply(rules, case, message.sender, reply, message.received)
 }
 
 fn Run.follow_reply(edit self, message: Message, reply: Reply, decision: Decision) {

@@ -250,3 +250,22 @@ test "a delayed pause or correction that was sent again moves no deadline" {
   expect desk.run(december(2, "11:00"), [first_try]) == ["blue/a refused: overtaken"]
   expect desk.run(december(2, "11:01")) == ["blue/a missed by red", "blue/a scheduled for 02T20:00"]
 }
+
+test "a delayed reply that was late or out of turn anyway isn't called overtaken" {
+  var desk = desk_with_request()
+  desk.pause_and_resume()
+  until = december(each(2, 3), "13:00")
+  _ = desk.run(until)
+  misplaced = each(
+    reply("blue", "blue/a", december(1, "11:00"), :correction),
+    reply("red", "blue/a", december(1, "12:30"), :approval),
+    reply("red", "blue/a", december(2, "11:01"), :objection("fraud")),
+  )
+  expect desk.run(until, [misplaced]) == ["blue/a refused: not_awaited"]
+}
+
+test "a delayed answer is overtaken by a cancellation" {
+  var desk = desk_with_request()
+  _ = desk.run(december(1, "14:00"), [reply("blue", "blue/a", december(1, "12:00"), :cancellation)])
+  expect desk.run(december(1, "15:00"), [early_reply(:approval)]) == ["blue/a refused: overtaken"]
+}

@@ -20,6 +20,10 @@ fn owed_at(accepted: [Accepted], at: Moment) -> Owed? {
   if pauses > earlier.count(reply => reply is :correction) { :correction(0s) } else { :answer }
 }
 
+pub fn is_in_turn(accepted: [Accepted], reply: Reply, at: Moment) -> Bool {
+  owed_at(accepted, at) is some(owed) and meets(reply, owed)
+}
+
 // The rest of the wait that the case was in at this time, if a later reply met its deadline. That
 // reply was in time, so anything before it was too.
 pub fn met_wait(accepted: [Accepted], at: Moment) -> Wait? {
