@@ -139,6 +139,20 @@ fn Run.apply_reply(edit self, message: Message, reply: Reply) {
     never fails Refusal.overtaken
   }
 
+  // However late it turns up, the recipient's cancellation stops any case that's still open.
+  claim if (old @registry).register.cases.get(message.case) is some(was) and was.stage.is_open() {
+    if reply is :cancellation
+        and message.sender == was.recipient
+        and message.received >= was.requested {
+      succeeds and @registry.register.cases.get(message.case)?.stage == :ended(:cancelled)
+    }
+  }
+
+  // A final objection that's accepted ends its case, whatever had been booked.
+  claim if succeeds and reply is :objection(_) and settles(@rules, reply) {
+    @registry.register.cases.get(message.case)?.stage == :ended(:rejected)
+  }
+
   case = @registry.register.cases.get(message.case) else fail Refusal.unknown_case
   if message.received < case.requested { fail Refusal.unknown_case }
   if @met_wait(case, message) is some(wait) {
