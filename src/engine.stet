@@ -27,6 +27,7 @@ type Run {
 
 pub fn advance(rules: Rules, take registry: Registry, until: Moment) -> Outcome {
   require until >= registry.clock
+  claim before Register.schedule(_, _, slot, _) { windows.is_offered(rules, slot) }
 
   inbox = registry.inbox(until)
   agenda = Agenda.of(registry.register)

@@ -8,6 +8,7 @@ import ./engine
 import ./messages { InvalidLine }
 import ./names { parse_number }
 import ./outputs
+import ./register { Register }
 import ./registry { Registry }
 import ./rules { InvalidRules, Rules }
 import ./store { StateError }
@@ -31,6 +32,10 @@ data RunOptions {
 
 Command is cli.Cli
 RunOptions is cli.Cli { until as "--until TIME" }
+
+// No other command can book or move a number, so the engine's claims cover the whole program.
+claim never uses Register.schedule except [engine.advance]
+claim never uses Register.complete except [engine.advance]
 
 // Something that the operator has to put right.
 data Problem { message: Text }

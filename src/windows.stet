@@ -1,4 +1,5 @@
 // Finds the changeover window for an approved case.
+import time { Date }
 import ./calendar { day_after }
 import ./rules { Rules }
 
@@ -7,6 +8,17 @@ pub data Slot { window: Moment, capacity: Int }
 
 // The windows have been made too small for a case that was admitted under earlier rules.
 pub data NoWindow { number_count: Int }
+
+// The rules have a window at the slot's own day and time, and that window has the slot's capacity.
+pub spec fn is_offered(rules: Rules, slot: Slot) -> Bool {
+  any date: Date {
+    any weekly in rules.windows {
+      rules.calendar.is_held(weekly.days, date)
+        and slot.window == rules.calendar.moment_of(date, weekly.at)
+        and slot.capacity == weekly.capacity
+    }
+  }
+}
 
 // The first window from `earliest` on that has room for all of a case's numbers.
 pub fn first_with_room(
@@ -18,7 +30,7 @@ pub fn first_with_room(
   claim if succeeds {
     result.window >= earliest
       and (loads.get(result.window) else 0) + number_count <= result.capacity
-      and rules.windows.any(weekly => weekly.capacity == result.capacity)
+      and is_offered(rules, result)
   }
 
   if not rules.has_window_for(number_count) { fail NoWindow { number_count } }
