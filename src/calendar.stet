@@ -1,4 +1,6 @@
 // The registry's working calendar, and arithmetic on working time.
+part working_time
+
 import json { Json }
 import time { Date, TimeOfDay }
 import zone { LocalTime, Zone }
@@ -17,6 +19,9 @@ pub data Shift { days: Weekdays, from: TimeOfDay, to: TimeOfDay }
 pub Shift is Json
 
 pub type Calendar { zone: Zone, shifts: List<Shift>, holidays: Set<Date> }
+  claim every later in 0..@shifts.size {
+    every earlier in 0..later { @shifts[earlier].from <= @shifts[later].from }
+  }
 
 // Dates end with the year 9999, and the time that was asked for would come later.
 pub data OutOfCalendar {}
@@ -40,26 +45,61 @@ pub fn Calendar.is_held(self, days: [Weekday], date: Date) -> Bool {
 // The first moment at which the local clock shows this time, or has jumped past it. So a later
 // time of day never gives an earlier moment.
 pub fn Calendar.moment_of(self, date: Date, time_of_day: TimeOfDay) -> Moment {
+  claim result == @instant(date, time_of_day)
+
   match @zone.to_moment(LocalTime { date, time: time_of_day }) {
     :unique(moment) | :ambiguous(moment, _) => moment
     :skipped(before, _) => @zone.next_change(before) else panic("a skipped time is in a change")
   }
 }
 
-pub fn day_after(date: Date) -> Date { date.plus_days(1) else fail OutOfCalendar {} }
+pub fn day_after(date: Date) -> Date {
+  claim if succeeds {
+    every day: Date { (day < result) == (day <= date) }
+  }
+
+  date.plus_days(1) else fail OutOfCalendar {}
+}
 
 // The first stretch of working time that's left from this moment on.
 fn Calendar.next_span(self, from: Moment) -> Span {
   claim if succeeds { from <= result.start < result.end }
+  claim if succeeds {
+    every tick in result.start.micros()..result.end.micros() { @is_working(tick) }
+  }
+
+  claim if succeeds and @keeps_order() {
+    every tick in from.micros()..result.start.micros() { not @is_working(tick) }
+  }
 
   var date = @date_of(from)
   loop {
+    invariant every day: Date {
+      if @date_of(from) <= day < date {
+        every shift in @shifts { @is_over(day, shift, from) }
+      }
+    }
+
     tomorrow = day_after(date)
-    for shift in @shifts {
+    for index, shift in @shifts {
+      invariant every earlier in 0..index { @is_over(date, @shifts[earlier], from) }
+
       if not @is_held(shift.days, date) { continue }
       start = max(from, @moment_of(date, shift.from))
       end = @moment_of(if shift.to == midnight { tomorrow } else { date }, shift.to)
-      if start < end { return Span { start, end } }
+      if start < end {
+        prove every tick in start.micros()..end.micros() { @is_working(tick) } by {
+          prove @covers(date, shift, tick)
+        }
+
+        prove if @keeps_order() {
+          every tick in from.micros()..start.micros() { not @is_working(tick) }
+        } by {
+          none_is_skipped(self, from, date, index)
+        }
+
+        return Span { start, end }
+      }
     }
 
     date = tomorrow
@@ -68,10 +108,26 @@ fn Calendar.next_span(self, from: Moment) -> Span {
 
 // The earliest moment by which this much working time has passed since `start`.
 pub fn Calendar.after(self, start: Moment, working_time: Duration) -> Moment {
+  claim if succeeds and @keeps_order() { @is_deadline(result, start, working_time) }
+
   var at = start, left = working_time
   while left > 0s {
+    invariant start <= at
+      and (left >= 0s or at == start)
+      and (at > start) == (left < working_time)
+      and left <= working_time
+    invariant at == start or @is_working(at.micros() - 1)
+    invariant if @keeps_order() { @worked(start, at) + left.micros() == working_time.micros() }
+
     span = @next_span(at)
     used = min(left, span.end - span.start)
+    proof counts_up(
+      self,
+      start.micros(),
+      at.micros(),
+      span.start.micros(),
+      (span.start + used).micros(),
+    )
     at = span.start + used
     left -= used
   }
@@ -80,9 +136,21 @@ pub fn Calendar.after(self, start: Moment, working_time: Duration) -> Moment {
 }
 
 pub fn Calendar.working_time(self, from: Moment, to: Moment) -> Duration {
+  claim if succeeds and @keeps_order() { result.micros() == @worked(from, to) }
+
   var at = from, total = 0s
   while at < to {
+    invariant from <= at <= max(from, to) and 0s <= total <= at - from
+    invariant if @keeps_order() { total.micros() == @worked(from, at) }
+
     span = @next_span(at)
+    proof counts_up(
+      self,
+      from.micros(),
+      at.micros(),
+      min(span.start, to).micros(),
+      min(span.end, to).micros(),
+    )
     if span.start >= to { break }
     at = min(span.end, to)
     total += at - span.start

@@ -92,3 +92,39 @@ test "working time matches a count of quarter hours" (
   expect calendar.working_time(start, start + 15m * length) == counted
   expect calendar.after(start, counted) == last_worked
 }
+
+// Tries `keeps_order` on the times from a day before this moment to a day after it.
+fn Calendar.expect_order_around(self, middle: Moment) {
+  wall = @zone.to_local(middle)
+  var moments = List<Moment>()
+  for step in -50..=50 {
+    if wall.plus(30m * step) is some(local) { moments.push(@moment_of(local.date, local.time)) }
+    at = middle + 30m * step
+    expect @date_of(at) == first_day or @moment_of(@date_of(at), midnight) <= at
+  }
+
+  expect moments.is_sorted()
+}
+
+// Among these are zones that change at midnight or across it, by half an hour, and by a whole day.
+test "time zones keep the order that the proofs take for granted" {
+  name = each(
+    "UTC",
+    "Europe/Berlin",
+    "America/Havana",
+    "America/Nuuk",
+    "America/Goose_Bay",
+    "America/Juneau",
+    "Australia/Lord_Howe",
+    "Pacific/Apia",
+    "Africa/Casablanca",
+  )
+  calendar = Calendar.new(tzdata.load(name) else panic("that's a zone"), [], [])
+  calendar.expect_order_around(Moment.from_ms(time.min_millis))
+  calendar.expect_order_around(Moment.from_ms(time.max_millis))
+  var at = moment("1800-01-01T00:00:00Z")
+  while calendar.zone.next_change(at) is some(change) and time.date(change).year <= 2060 {
+    calendar.expect_order_around(change)
+    at = change
+  }
+}
