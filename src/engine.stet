@@ -221,6 +221,9 @@ fn Run.follow_reply(edit self, message: Message, reply: Reply, decision: Decisio
 }
 
 fn Run.carry_out(edit self, name: Str, decision: Decision, at: Moment) {
+  // The deadline that's saved is the one that was decided.
+  claim if decision is :wait(wait) { @registry.register.cases.get(name)?.stage == :waiting(wait) }
+
   edit register = @registry.register
   if register.case(name).stage is :scheduled(window) { @changed_windows.add(window) }
   match decision {

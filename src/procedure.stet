@@ -1,5 +1,6 @@
 // What a reply, or the lack of one, does to a case. Nothing here knows the time of the run, so a
 // reply can only be judged by when it was received.
+import ./calendar { adds_up }
 import ./cases { Case, Ending, Owed, Wait }
 import ./messages { Reply }
 import ./rules { Rules }
@@ -23,6 +24,11 @@ pub type Refusal =
 // The carrier that has to send this.
 pub fn debtor(case: Case, owed: Owed) -> Str {
   if owed is :answer { case.donor } else { case.recipient }
+}
+
+// The wait starts at `since`, and is due when exactly this much working time has passed.
+pub spec fn allows(rules: Rules, wait: Wait, since: Moment, allowed: Duration) -> Bool {
+  wait.since == since and rules.calendar.is_deadline(wait.due, since, allowed)
 }
 
 pub fn start_clock(rules: Rules, owed: Owed, since: Moment, allowed: Duration) -> Wait {
@@ -53,6 +59,27 @@ pub fn on_reply(rules: Rules, case: Case, sender: Str, reply: Reply, received: M
 
   claim if succeeds { case.stage.is_open() }
 
+  // A pause keeps all the working time that the donor had left, and starts the recipient's clock.
+  claim if succeeds
+      and reply is :objection(reason)
+      and rules.objections.get(reason) == :pause
+      and rules.calendar.keeps_order() {
+    case.stage is :waiting(running)
+      and result is :wait(paused)
+      and paused.owed is :correction(time_left)
+      and time_left.micros() == rules.calendar.worked(received, running.due)
+      and allows(rules, paused, received, rules.correction_time)
+  }
+
+  // A correction gives the donor that time back, or the time for a review if that's longer.
+  claim if succeeds and reply is :correction and rules.calendar.keeps_order() {
+    case.stage is :waiting(paused)
+      and paused.owed is :correction(time_left)
+      and result is :wait(resumed)
+      and resumed.owed is :answer
+      and allows(rules, resumed, received, max(time_left, rules.review_time))
+  }
+
   is_donors_reply = reply is :approval | :objection(_)
   if sender != if is_donors_reply { case.donor } else { case.recipient } {
     fail Refusal.wrong_sender
@@ -76,6 +103,38 @@ fn on_objection(rules: Rules, reason: Str, received: Moment, answer_due: Moment)
   if effect is :reject { return :end(:rejected) }
   time_left = rules.calendar.working_time(received, answer_due)
   :wait(start_clock(rules, :correction(time_left), received, rules.correction_time))
+}
+
+// A pause never costs the donor any time, however long the correction takes: its working time
+// before and after the pause adds up to at least what it had without one.
+pub proof fn a_pause_costs_the_donor_nothing(
+  rules: Rules,
+  case: Case,
+  running: Wait,
+  reason: Text,
+  objected: Moment,
+  corrected: Moment,
+) {
+  require rules.calendar.keeps_order()
+  claim if on_reply(
+    rules,
+    case.during(running),
+    case.donor,
+    :objection(reason),
+    objected,
+  ) returns :wait(paused)
+      and on_reply(
+        rules,
+        case.during(paused),
+        case.recipient,
+        :correction,
+        corrected,
+      ) returns :wait(resumed) {
+    rules.calendar.worked(running.since, objected) + rules.calendar.worked(corrected, resumed.due)
+      >= rules.calendar.worked(running.since, running.due)
+  }
+
+  adds_up(rules.calendar, running.since.micros(), objected.micros(), running.due.micros())
 }
 
 pub fn on_silence(rules: Rules, owed: Owed) -> Decision {

@@ -2,11 +2,18 @@
 import ./cases { Case }
 import ./messages { Message }
 import ./names { Number, parse_number }
-import ./procedure { Refusal, start_clock }
+import ./procedure { Refusal, allows, start_clock }
 import ./register { Register }
 import ./rules { Rules }
 
 pub fn admit(rules: Rules, register: Register, request: Message, asked_for: [Text]) -> Case {
+  // The donor's clock starts when the request was received, with all of the time for an answer.
+  claim if succeeds and rules.calendar.keeps_order() {
+    result.stage is :waiting(wait)
+      and wait.owed is :answer
+      and allows(rules, wait, request.received, rules.answer_time)
+  }
+
   var numbers = Set<Number>(), donors = Set<Text>()
   for text in asked_for {
     number = parse_number(text) else fail Refusal.unknown_number

@@ -93,3 +93,10 @@ proof fn counts_up(calendar: Calendar, from: Int, at: Int, start: Int, end: Int)
 
   if end > at { counts_up(calendar, from, at, min(start, end - 1), end - 1) }
 }
+
+pub proof fn adds_up(calendar: Calendar, from: Int, middle: Int, to: Int) {
+  claim if from <= middle <= to {
+    calendar.working_ticks(from, middle) + calendar.working_ticks(middle, to)
+      == calendar.working_ticks(from, to)
+  }
+}
