@@ -1,17 +1,21 @@
 // Plays generated histories through the engine, cut into runs at generated places.
 import bytes
-import ./engine { Outcome }
-import ./helpers { request, rules_with, sample_register }
+import ./engine
+import ./helpers { request, sample_register }
 import ./messages { Message, Reply }
-import ./model { Action, Letter, Model, Party, moment_of }
+import ./model { Action, Letter, Model, NoRoom, Party, moment_of }
 import ./notices { Notice }
+import ./policies { Policy }
 import ./registry { Registry }
-import ./rules { Rules, Silence }
 import ./store { State }
+import ./windows { NoWindow }
 
 type Kind = ask | approve | query | reject | correct | cancel
 
 data Step { kind: Kind, pause: u8, choice: u8, size: u8, is_run: Bool, is_held_back: Bool }
+
+// What one run is given. Its letters are places in the list of them all.
+data Batch { policy: Policy, letters: List<Int>, until: Int }
 
 // Whole days make messages land exactly on deadlines, and 11 hours on windows.
 const pauses = [0, 0, 1, 1, 2, 5, 11, 13, 24, 24, 48]
@@ -73,30 +77,47 @@ fn message_of(letters: [Letter], index: Int) -> Message {
   Message { sender, id, received, case, body: :reply(reply), details: none }
 }
 
-fn last_hour(letters: [Letter]) -> Int { (letters.last()?.hour else 0) + 24 * 21 }
-
-fn run(edit all: Outcome, in_force: Rules, hour: Int) {
-  saved = bytes.try_decode<State>(bytes.encode(State { registry: all.registry }))
-    else panic("it reads back")
-  outcome = engine.advance(in_force, saved.registry, moment_of(hour))
-  all = Outcome { ..outcome, notices: all.notices + outcome.notices }
-}
-
-// With `delays`, some messages are kept from the command until the next run is over.
-fn play(steps: [Step], silence: Silence, delays: Bool) -> Outcome {
-  in_force = rules.parse(rules_with(`"silence": "approve"`, "\"silence\": \"{silence.name}\""))
+// With `delays`, some messages are kept from the command until the next run is over. The rules
+// change after each run, for as long as there are `changes`. The last run leaves no case open.
+fn batches_of(steps: [Step], first: Policy, changes: [Policy], delays: Bool) -> List<Batch> {
   letters = letters_of(steps)
-  var all = engine.advance(in_force, Registry { register: sample_register() }, moment_of(0))
+  var batches = List<Batch>(), given = List<Int>(), held = List<Int>(), policy = first
   for index, step in steps {
-    if not (delays and step.is_held_back) { all.registry.receive(message_of(letters, index)) }
+    if delays and step.is_held_back { held.push(index) } else { given.push(index) }
     if step.is_run or index == steps.size - 1 {
-      run(edit all, in_force, letters.get(index + 1)?.hour else (letters[index].hour + 30))
-      for earlier in 0..=index { all.registry.receive(message_of(letters, earlier)) }
+      until = letters.get(index + 1)?.hour else (letters[index].hour + 30)
+      batches.push(Batch { policy, letters: given, until })
+      given = replace(edit held, [])
+      policy = changes.get(batches.size - 1) else policy
     }
   }
 
-  run(edit all, in_force, last_hour(letters))
-  all
+  batches + [Batch { policy, letters: given, until: (letters.last()?.hour else 0) + 24 * 90 }]
+}
+
+// A registry that's saved and read back between its runs.
+type Desk {
+  registry: Registry = Registry { register: sample_register() },
+  notices: List<Notice> = [],
+}
+
+fn Desk.try_run(edit self, letters: [Letter], batch: Batch) {
+  var saved =
+    bytes.try_decode<State>(bytes.encode(State { registry: @registry })) else panic("it reads back")
+  for index in batch.letters { saved.registry.receive(message_of(letters, index)) }
+  outcome = engine.advance(batch.policy.rules(), saved.registry, moment_of(batch.until))
+  @registry = outcome.registry
+  @notices += outcome.notices
+}
+
+// Returns the rules that the run went ahead with.
+fn Desk.run(edit self, letters: [Letter], batch: Batch) -> Policy {
+  @try_run(letters, batch) catch NoWindow(_) {
+    @try_run(letters, Batch { ..batch, policy: batch.policy.mended() })
+    return batch.policy.mended()
+  }
+
+  batch.policy
 }
 
 // The refusals, and each case's events as its recipient heard of them, in the model's form.
@@ -122,25 +143,38 @@ fn events_of(notices: [Notice]) -> List<(Int, Int, Text)> {
   })
 }
 
-test "however a history is cut into runs, it matches the model" (
+test "however a history is cut into runs, and whatever its rules, it matches the model" (
   steps: List<Step>,
-  silence: Silence,
+  first: Policy,
+  changes: List<Policy>,
 ) {
   letters = letters_of(steps)
-  var expected = Model.new(silence_approves: silence is :approve)
-  expected.play(letters, last_hour(letters))
+  var desk = Desk {}, expected = Model.new(first)
+  for batch in batches_of(steps, first, changes, delays: false) {
+    given = batch.letters.map(index => letters[index])
+    policy = desk.run(letters, batch)
+    if policy != batch.policy {
+      var stuck = copy expected
+      expect stuck.run(batch.policy, given, batch.until) fails NoRoom {}
+    }
 
-  outcome = play(steps, silence, delays: false)
-  expect events_of(outcome.notices) == expected.events
-  for index, owner in expected.owners {
-    expect outcome.registry.register.carriers.get(index + 1) == owner.text
+    expected.run(policy, given, batch.until)
+    expect events_of(desk.notices) == expected.events
+    for index, owner in expected.owners {
+      expect desk.registry.register.carriers.get(index + 1) == owner.text
+    }
   }
 }
 
-test "the rules hold however messages are delayed" (steps: List<Step>, silence: Silence) {
-  outcome = play(steps, silence, delays: true)
-  (registry, events) = (outcome.registry, events_of(outcome.notices))
-  expect registry.register.loads.all((_, load) => load <= 3)
+test "the rules hold however messages are delayed" (steps: List<Step>, policy: Policy) {
+  var desk = Desk {}
+  for batch in batches_of(steps, policy, [], delays: true) {
+    _ = desk.run(letters_of(steps), batch)
+  }
+
+  (registry, events) = (desk.registry, events_of(desk.notices))
+  empty = Model.new(policy)
+  expect registry.register.loads.all((window, load) => empty.has_room(hour_of(window), load))
   expect not registry.messages.any((_, verdict) => verdict is :pending)
 
   for name, case in registry.register.cases {
@@ -167,6 +201,6 @@ test "the rules hold however messages are delayed" (steps: List<Step>, silence: 
       from_donor.any(entry => entry.key.body == :reply(:approval) and entry.value is :accepted)
     seemed_silent = registry.misses.get(name)?.owed == :answer
       or from_donor.any(entry => entry.value == :refused(:overtaken))
-    expect is_approved or (silence is :approve and seemed_silent)
+    expect is_approved or (policy.silence is :approve and seemed_silent)
   }
 }

@@ -1,8 +1,9 @@
-// A slow model of the registry, which shares no logic with the real one. It counts its clocks down
-// an hour at a time, from midnight on Tuesday 22 December 2026, by the example's rules.
+// A slow model of the registry, which shares no logic with the real one. It reads the wall clock
+// an hour at a time, from midnight on Tuesday 22 December 2026.
 import tzdata
 import zone { LocalTime, Zone }
 import ./helpers { december }
+import ./policies { Days, Policy }
 
 pub table Party | text: Str {
   blue          | "blue"
@@ -23,40 +24,58 @@ data File {
   numbers: List<Int>,
   opened: Int,
   status: Status = :answering,
-  answer_hours: Int = 8,
-  correction_hours: Int = 0,
+  due: Int,
+  answer_hours: Int = 0,  // What the donor had left when the case was paused.
 }
 
 pub data Model {
-  silence_approves: Bool,
+  policy: Policy,
   zone: Zone,
+  clock: Int = 0,
   owners: List<Party> = [:red, :red, :red, :red, :red, :green, :blue],  // Of the numbers 1 to 7.
   files: Map<Int, File> = Map(),
   events: List<(Int, Int, Text)> = [],  // The case, the hour and what happened.
 }
 
-pub fn Model.new(silence_approves: Bool) -> Model {
-  Model { silence_approves, zone: tzdata.load("Europe/Berlin") else panic("that's a zone") }
+pub data NoRoom {}
+
+pub fn Model.new(policy: Policy) -> Model {
+  Model { policy, zone: tzdata.load("Europe/Berlin") else panic("that's a zone") }
 }
 
 const start = december(22, "00:00")
 
 pub fn moment_of(hour: Int) -> Moment { start + 1h * hour }
 
-// The hour that the office clock shows, or none at a weekend or on a holiday.
-fn Model.office_hour(self, hour: Int) -> Int? {
+// The hour that the office clock shows, or none on a holiday or on any but these days.
+fn Model.office_hour(self, hour: Int, days: Days) -> Int? {
   LocalTime { date, time } = @zone.to_local(moment_of(hour))
-  is_holiday = (date.year, date.month, date.day) is (2026, 12, 25) | (2027, 1, 1)
-  if date.weekday() > 5 or is_holiday { none } else { time.hour }
+  if days.has(date) and not @policy.holidays().has(date) { time.hour } else { none }
 }
 
-fn Model.is_working_hour(self, hour: Int) -> Bool { @office_hour(hour) is some(9..=16) }
+fn Model.is_working_hour(self, hour: Int) -> Bool {
+  @policy.shifts.any(
+    shift => @office_hour(hour, shift.days) is some(shown)
+      and shift.span.from <= shown < shift.span.to
+  )
+}
+
+fn Model.count_down(self, from: Int, working_hours: Int) -> Int {
+  var hour = from, left = working_hours
+  while left > 0 {
+    if @is_working_hour(hour) { left -= 1 }
+    hour += 1
+  }
+
+  hour
+}
 
 fn File.is_open(self) -> Bool { @status is :answering | :correcting | :booked(_) }
 
 // Plays up to the messages of the last hour, without its deadlines and windows.
-pub fn Model.play(edit self, letters: [Letter], last_hour: Int) {
-  for hour in 0..=last_hour {
+pub fn Model.run(edit self, policy: Policy, letters: [Letter], last_hour: Int) {
+  @policy = policy
+  for hour in replace(edit @clock, last_hour)..=last_hour {
     for letter in letters {
       if letter.hour == hour and not @accepts(letter) {
         @events.push((letter.case, hour, "refused"))
@@ -64,7 +83,11 @@ pub fn Model.play(edit self, letters: [Letter], last_hour: Int) {
     }
 
     if hour == last_hour { break }
-    queue = @files.map((case, file) => (file.opened, "{file.recipient.text}/{case}", case))
+    queue = @files.filter_map((case, file) => {
+      if file.is_open() { some((file.opened, "{file.recipient.text}/{case}", case)) } else { none }
+    })
+
+    if queue.is_empty() and letters.all(letter => letter.hour <= hour) { break }
     for (_, _, case) in queue.sorted() { @tick(case, hour) }
   }
 }
@@ -74,9 +97,10 @@ fn Model.accepts(edit self, letter: Letter) -> Bool {
   if action is :ask(numbers) {
     donor = @owners[numbers[0] - 1]
     is_busy = @files.any((_, file) => file.is_open() and numbers.any(n => file.numbers.has(n)))
-    if is_busy or donor == sender or numbers.size > 3 { return false }
+    if is_busy or donor == sender or not @could_fit(numbers.size) { return false }
     if numbers.any(number => @owners[number - 1] != donor) { return false }
-    @files[case] = File { donor, recipient: sender, numbers, opened: hour }
+    due = @count_down(hour, @policy.answer_hours)
+    @files[case] = File { donor, recipient: sender, numbers, opened: hour, due }
     @events.push((case, hour, "opened"))
     return true
   }
@@ -87,11 +111,17 @@ fn Model.accepts(edit self, letter: Letter) -> Bool {
     :approve if may_answer => @book(case, hour)
     :reject if may_answer => @change(case, hour, :closed, "rejected")
     :query if may_answer => {
-      @files[case].correction_hours = 16
+      var hours_left = 0
+      for later in hour..file.due {
+        if @is_working_hour(later) { hours_left += 1 }
+      }
+
+      @files[case].answer_hours = hours_left
+      @files[case].due = @count_down(hour, @policy.correction_hours)
       @change(case, hour, :correcting, "paused")
     }
     :correct if sender == file.recipient and file.status is :correcting => {
-      @files[case].answer_hours = max(file.answer_hours, 1)
+      @files[case].due = @count_down(hour, max(file.answer_hours, @policy.review_hours))
       @change(case, hour, :answering, "resumed")
     }
     :cancel if sender == file.recipient and file.is_open() =>
@@ -104,39 +134,43 @@ fn Model.accepts(edit self, letter: Letter) -> Bool {
 
 fn Model.tick(edit self, case: Int, hour: Int) {
   file = @files[case]
-  is_silent = file.status is :answering and file.answer_hours == 0
-  if is_silent or (file.status is :correcting and file.correction_hours == 0) {
+  if file.status is :answering | :correcting and file.due == hour {
+    is_silent = file.status is :answering
     culprit = if is_silent { file.donor } else { file.recipient }
     @events.push((case, hour, "missed by {culprit.text}"))
-    if is_silent and @silence_approves {
+    if is_silent and @policy.silence is :approve {
       @book(case, hour)
     } else {
       @change(case, hour, :closed, "lapsed")
     }
-  } else if file.status == :booked(hour) {
+  }
+
+  if @files[case].status == :booked(hour) {
     for number in file.numbers { @owners[number - 1] = file.recipient }
     @change(case, hour, :moved(hour), "completed")
-  } else if @is_working_hour(hour) {
-    if file.status is :answering { @files[case].answer_hours -= 1 }
-    if file.status is :correcting { @files[case].correction_hours -= 1 }
   }
 }
 
 fn Model.book(edit self, case: Int, hour: Int) {
-  var window = hour, worked = 0
-  while worked < 2 or not @has_room(window, @files[case].numbers.size) {
-    if @is_working_hour(window) { worked += 1 }
-    window += 1
-  }
-
+  wanted = @files[case].numbers.size
+  if not @could_fit(wanted) { fail NoRoom {} }
+  var window = @count_down(hour, @policy.lead_hours)
+  while not @has_room(window, wanted) { window += 1 }
   @change(case, hour, :booked(window), "scheduled for {window}")
 }
 
-fn Model.has_room(self, hour: Int, wanted: Int) -> Bool {
-  if @office_hour(hour) != 20 { return false }
-  taken =
-    @files.values().filter(file => file.status == :booked(hour)).sum(file => file.numbers.size)
-  taken + wanted <= 3
+fn Model.could_fit(self, wanted: Int) -> Bool {
+  @policy.held_windows().any(window => wanted <= window.room)
+}
+
+pub fn Model.has_room(self, hour: Int, wanted: Int) -> Bool {
+  taken = @files.values()
+    .filter(file => file.status == :booked(hour) or file.status == :moved(hour))
+    .sum(file => file.numbers.size)
+  @policy.held_windows().any(
+    window => @office_hour(hour, window.days) == window.opening.hour
+      and taken + wanted <= window.room
+  )
 }
 
 fn Model.change(edit self, case: Int, hour: Int, status: Status, event: Str) {
