@@ -22,6 +22,13 @@ pub fn december(day: Int, time_of_day: Str) -> Moment {
   moment("2026-12-{day.zero_pad(2)}T{time_of_day}:00+01:00")
 }
 
+// Generated histories count their hours from midnight on Tuesday 22 December 2026.
+const first_hour = december(22, "00:00")
+
+pub fn moment_of(hours: Int) -> Moment { first_hour + 1h * hours }
+
+pub fn hour_of(at: Moment) -> Int { (at - first_hour) / 1h }
+
 // Red has the numbers 1 to 5, Green has 6 and Blue has 7.
 pub fn sample_register() -> Register {
   var register = Register.new()

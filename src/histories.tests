@@ -1,10 +1,12 @@
 // Plays generated histories through the engine, cut into runs at generated places.
 import bytes
 import ./engine
-import ./helpers { request, sample_register }
-import ./messages { Message, Reply }
-import ./model { Action, Letter, Model, NoRoom, Party, moment_of }
+import ./helpers { hour_of, moment_of, sample_register }
+import ./messages { Body, Message }
+import ./model { Action, Letter, Model, NoRoom, Party }
 import ./notices { Notice }
+import ./outputs
+import ./paperwork { Entry, News, Paperwork }
 import ./policies { Policy }
 import ./registry { Registry }
 import ./store { State }
@@ -14,13 +16,11 @@ type Kind = ask | approve | query | reject | correct | cancel
 
 data Step { kind: Kind, pause: u8, choice: u8, size: u8, is_run: Bool, is_held_back: Bool }
 
-// What one run is given. Its letters are places in the list of them all.
-data Batch { policy: Policy, letters: List<Int>, until: Int }
+// What one run is given.
+data Batch { policy: Policy, letters: List<Letter>, until: Int }
 
 // Whole days make messages land exactly on deadlines, and 11 hours on windows.
 const pauses = [0, 0, 1, 1, 2, 5, 11, 13, 24, 24, 48]
-
-fn hour_of(moment: Moment) -> Int { (moment - moment_of(0)).seconds() / 3600 }
 
 // Most replies are to a recent request, and from the party that's likely to owe them.
 fn letters_of(steps: [Step]) -> List<Letter> {
@@ -31,13 +31,9 @@ fn letters_of(steps: [Step]) -> List<Letter> {
     recent = letters.filter(letter => letter.action is :ask(_)).reversed()
     if step.kind is :ask or recent.is_empty() {
       numbers = List.filled_by([1, 1, 2, 2, 3, 4][size % 6], offset => (choice + offset) % 7 + 1)
-      letters.push(Letter {
-        hour,
-        sender: Party.all[choice % 5 % 3],
-        case: index,
-        action: :ask(numbers),
-      })
-
+      sender = Party.all[choice % 5 % 3]
+      case = "{sender.text}/{index}"
+      letters.push(Letter { id: index, hour, sender, case, action: :ask(numbers) })
       continue
     }
 
@@ -51,6 +47,7 @@ fn letters_of(steps: [Step]) -> List<Letter> {
     }
 
     letters.push(Letter {
+      id: index,
       hour,
       sender: if size % 5 == 4 { Party.all[size % 3] } else { sender },
       case: asked.case,
@@ -61,29 +58,32 @@ fn letters_of(steps: [Step]) -> List<Letter> {
   letters
 }
 
-fn message_of(letters: [Letter], index: Int) -> Message {
-  letter = letters[index]
-  (sender, id, received) = (letter.sender.text, "{index}", moment_of(letter.hour))
-  reply: Reply = match letter.action {
-    :ask(numbers) => return request(sender, id, received, numbers.map(number => "+{number}"))
-    :approve => :approval
-    :query => :objection("wrong_account")
-    :reject => :objection("fraud")
-    :correct => :correction
-    :cancel => :cancellation
+fn message_of(letter: Letter) -> Message {
+  body: Body = match letter.action {
+    :ask(numbers) => :request(numbers.map(number => "+{number}"))
+    :approve => :reply(:approval)
+    :query => :reply(:objection("wrong_account"))
+    :reject => :reply(:objection("fraud"))
+    :correct => :reply(:correction)
+    :cancel => :reply(:cancellation)
   }
 
-  case = "{letters[letter.case].sender.text}/{letter.case}"
-  Message { sender, id, received, case, body: :reply(reply), details: none }
+  (sender, id, received) = (letter.sender.text, "{letter.id}", moment_of(letter.hour))
+  Message { sender, id, received, case: letter.case, body, details: letter.details() }
 }
 
 // With `delays`, some messages are kept from the command until the next run is over. The rules
 // change after each run, for as long as there are `changes`. The last run leaves no case open.
 fn batches_of(steps: [Step], first: Policy, changes: [Policy], delays: Bool) -> List<Batch> {
   letters = letters_of(steps)
-  var batches = List<Batch>(), given = List<Int>(), held = List<Int>(), policy = first
+  var batches = List<Batch>(), given = List<Letter>(), held = List<Letter>(), policy = first
   for index, step in steps {
-    if delays and step.is_held_back { held.push(index) } else { given.push(index) }
+    if delays and step.is_held_back {
+      held.push(letters[index])
+    } else {
+      given.push(letters[index])
+    }
+
     if step.is_run or index == steps.size - 1 {
       until = letters.get(index + 1)?.hour else (letters[index].hour + 30)
       batches.push(Batch { policy, letters: given, until })
@@ -97,93 +97,106 @@ fn batches_of(steps: [Step], first: Policy, changes: [Policy], delays: Bool) -> 
 
 // A registry that's saved and read back between its runs.
 type Desk {
-  registry: Registry = Registry { register: sample_register() },
+  state: State = State { registry: Registry { register: sample_register() } },
   notices: List<Notice> = [],
+  folder: Map<Text, Text> = Map(),
 }
 
-fn Desk.try_run(edit self, letters: [Letter], batch: Batch) {
-  var saved =
-    bytes.try_decode<State>(bytes.encode(State { registry: @registry })) else panic("it reads back")
-  for index in batch.letters { saved.registry.receive(message_of(letters, index)) }
-  outcome = engine.advance(batch.policy.rules(), saved.registry, moment_of(batch.until))
-  @registry = outcome.registry
+fn Desk.try_run(edit self, batch: Batch) {
+  var state = bytes.try_decode<State>(bytes.encode(@state)) else panic("it reads back")
+  for letter in batch.letters { state.registry.receive(message_of(letter)) }
+
+  // Every batch so far is given again, which should change nothing.
+  for message, _ in @state.registry.messages { state.registry.receive(message) }
+
+  in_force = batch.policy.rules()
+  outcome = engine.advance(in_force, state.registry, moment_of(batch.until))
+  for file in outputs.files_for(in_force, outcome, edit state.notice_counts) {
+    @folder[file.path] = file.text
+  }
+
+  @state = State { ..state, registry: outcome.registry }
   @notices += outcome.notices
 }
 
 // Returns the rules that the run went ahead with.
-fn Desk.run(edit self, letters: [Letter], batch: Batch) -> Policy {
-  @try_run(letters, batch) catch NoWindow(_) {
-    @try_run(letters, Batch { ..batch, policy: batch.policy.mended() })
+fn Desk.run(edit self, batch: Batch) -> Policy {
+  @try_run(batch) catch NoWindow(_) {
+    @try_run(Batch { ..batch, policy: batch.policy.mended() })
     return batch.policy.mended()
   }
 
   batch.policy
 }
 
-// The refusals, and each case's events as its recipient heard of them, in the model's form.
-fn events_of(notices: [Notice]) -> List<(Int, Int, Text)> {
-  notices.filter_map(notice => {
-    (recipient, id) = notice.case.cut('/')
-    if notice.to != recipient and notice.event is not :refused(_) { return none }
-    event: Text = match notice.event {
-      :opened(_) => "opened"
-      :paused(_) => "paused"
-      :resumed(_) => "resumed"
-      :scheduled(transfer) => "scheduled for {hour_of(transfer.window)}"
-      :completed(_) => "completed"
-      :rejected(_) => "rejected"
-      :cancelled(_) => "cancelled"
-      :lapsed => "lapsed"
-      :deadline_missed(miss) => "missed by {miss.carrier}"
-      :miss_withdrawn(_) => "withdrawn"
-      :refused(_) => "refused"
-    }
-
-    some((id?.to_int() else panic("the ids are numbers"), hour_of(notice.at), event))
-  })
+fn Desk.expect_files(self, papers: Paperwork) {
+  expect @folder.keys().sorted() == papers.folder.keys().sorted()
+  for path, text in @folder { expect text == papers.folder[path] }
 }
+
+// The refusals, and each case's events as its recipient heard of them, in the model's form.
+fn entries_of(notices: [Notice]) -> List<Entry> {
+  notices
+    .filter(notice => notice.case.starts_with(notice.to) or notice.event is :refused(_))
+    .map(notice => Entry { case: notice.case, hour: hour_of(notice.at), news: news_of(notice) })
+}
+
+fn news_of(notice: Notice) -> News {
+  match notice.event {
+    :opened(case) =>
+      :opened(case.donor, case.numbers.map(int_of), hour_of(case.due), case.details else "")
+    :paused(deadline) => :paused(hour_of(deadline.due), deadline.details else "")
+    :resumed(deadline) => :resumed(hour_of(deadline.due), deadline.details else "")
+    :scheduled(transfer) => :scheduled(hour_of(transfer.window))
+    :completed(_) => :completed
+    :rejected(remarks) => :rejected(remarks.details else "")
+    :cancelled(remarks) => :cancelled(remarks.details else "")
+    :lapsed => :lapsed
+    :deadline_missed(miss) => :missed(miss.carrier)
+    :miss_withdrawn(miss) => :withdrawn(miss.carrier, hour_of(miss.due))
+    :refused(refused) => :refused(notice.to, int_of(refused.id), refused.reason.name)
+  }
+}
+
+fn int_of(text: Text) -> Int { text.to_int() else panic("that's a number") }
 
 test "however a history is cut into runs, and whatever its rules, it matches the model" (
   steps: List<Step>,
   first: Policy,
   changes: List<Policy>,
 ) {
-  letters = letters_of(steps)
-  var desk = Desk {}, expected = Model.new(first)
+  var desk = Desk {}, expected = Model.new(first), papers = Paperwork.new()
   for batch in batches_of(steps, first, changes, delays: false) {
-    given = batch.letters.map(index => letters[index])
-    policy = desk.run(letters, batch)
+    policy = desk.run(batch)
     if policy != batch.policy {
       var stuck = copy expected
-      expect stuck.run(batch.policy, given, batch.until) fails NoRoom {}
+      expect stuck.run(batch.policy, batch.letters, batch.until) fails NoRoom {}
     }
 
-    expected.run(policy, given, batch.until)
-    expect events_of(desk.notices) == expected.events
+    expected.run(policy, batch.letters, batch.until)
+    papers.add_run(expected.entries, batch.until)
+    desk.expect_files(papers)
     for index, owner in expected.owners {
-      expect desk.registry.register.carriers.get(index + 1) == owner.text
+      expect desk.state.registry.register.carriers.get(index + 1) == owner.text
     }
   }
 }
 
 test "the rules hold however messages are delayed" (steps: List<Step>, policy: Policy) {
   var desk = Desk {}
-  for batch in batches_of(steps, policy, [], delays: true) {
-    _ = desk.run(letters_of(steps), batch)
-  }
-
-  (registry, events) = (desk.registry, events_of(desk.notices))
+  for batch in batches_of(steps, policy, [], delays: true) { _ = desk.run(batch) }
+  (registry, entries) = (desk.state.registry, entries_of(desk.notices))
   empty = Model.new(policy)
   expect registry.register.loads.all((window, load) => empty.has_room(hour_of(window), load))
   expect not registry.messages.any((_, verdict) => verdict is :pending)
 
   for name, case in registry.register.cases {
     expect not case.stage.is_open()
-    heard = events.filter(event => name.ends_with("/{event.0}")).map(event => event.2)
+    heard = entries.filter(entry => entry.case == name).map(entry => entry.news)
     standing_misses =
-      heard.count(event => event.starts_with("missed")) - heard.count(event => event == "withdrawn")
+      heard.count(news => news is :missed(_)) - heard.count(news => news is :withdrawn(..))
     expect standing_misses == if registry.misses.has(name) { 1 } else { 0 }
-    expect heard.count(event => event == "completed")
+    expect heard.count(news => news is :completed)
       == if case.stage is :completed(_) { 1 } else { 0 }
 
     :completed(window) = case.stage else continue

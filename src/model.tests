@@ -1,8 +1,9 @@
 // A slow model of the registry, which shares no logic with the real one. It reads the wall clock
-// an hour at a time, from midnight on Tuesday 22 December 2026.
+// an hour at a time.
 import tzdata
 import zone { LocalTime, Zone }
-import ./helpers { december }
+import ./helpers { moment_of }
+import ./paperwork { Entry, News }
 import ./policies { Days, Policy }
 
 pub table Party | text: Str {
@@ -13,8 +14,10 @@ pub table Party | text: Str {
 
 pub type Action = ask(numbers: List<Int>) | approve | query | reject | correct | cancel
 
-// A request's case is its own place in the list of letters.
-pub data Letter { hour: Int, sender: Party, case: Int, action: Action }
+// A letter's id is its place in the list of letters.
+pub data Letter { id: Int, hour: Int, sender: Party, case: Text, action: Action }
+
+pub fn Letter.details(self) -> Text { "letter {@id}" }
 
 type Status = answering | correcting | booked(hour: Int) | moved(hour: Int) | closed
 
@@ -33,8 +36,8 @@ pub data Model {
   zone: Zone,
   clock: Int = 0,
   owners: List<Party> = [:red, :red, :red, :red, :red, :green, :blue],  // Of the numbers 1 to 7.
-  files: Map<Int, File> = Map(),
-  events: List<(Int, Int, Text)> = [],  // The case, the hour and what happened.
+  files: Map<Text, File> = Map(),
+  entries: List<Entry> = [],  // What happened in the last run.
 }
 
 pub data NoRoom {}
@@ -42,10 +45,6 @@ pub data NoRoom {}
 pub fn Model.new(policy: Policy) -> Model {
   Model { policy, zone: tzdata.load("Europe/Berlin") else panic("that's a zone") }
 }
-
-const start = december(22, "00:00")
-
-pub fn moment_of(hour: Int) -> Moment { start + 1h * hour }
 
 // The hour that the office clock shows, or none on a holiday or on any but these days.
 fn Model.office_hour(self, hour: Int, days: Days) -> Int? {
@@ -70,93 +69,99 @@ fn Model.count_down(self, from: Int, working_hours: Int) -> Int {
   hour
 }
 
+fn Model.count_hours(self, from: Int, to: Int) -> Int {
+  List.filled_by(to - from, offset => from + offset).count(hour => @is_working_hour(hour))
+}
+
 fn File.is_open(self) -> Bool { @status is :answering | :correcting | :booked(_) }
 
 // Plays up to the messages of the last hour, without its deadlines and windows.
 pub fn Model.run(edit self, policy: Policy, letters: [Letter], last_hour: Int) {
   @policy = policy
+  @entries.clear()
   for hour in replace(edit @clock, last_hour)..=last_hour {
     for letter in letters {
-      if letter.hour == hour and not @accepts(letter) {
-        @events.push((letter.case, hour, "refused"))
+      if letter.hour == hour and @follow(letter) is some(reason) {
+        @note(letter.case, hour, :refused(letter.sender.text, letter.id, reason))
       }
     }
 
     if hour == last_hour { break }
     queue = @files.filter_map((case, file) => {
-      if file.is_open() { some((file.opened, "{file.recipient.text}/{case}", case)) } else { none }
+      if file.is_open() { some((file.opened, case)) } else { none }
     })
 
     if queue.is_empty() and letters.all(letter => letter.hour <= hour) { break }
-    for (_, _, case) in queue.sorted() { @tick(case, hour) }
+    for (_, case) in queue.sorted() { @tick(case, hour) }
   }
 }
 
-fn Model.accepts(edit self, letter: Letter) -> Bool {
-  Letter { hour, sender, case, action } = letter
-  if action is :ask(numbers) {
-    donor = @owners[numbers[0] - 1]
-    is_busy = @files.any((_, file) => file.is_open() and numbers.any(n => file.numbers.has(n)))
-    if is_busy or donor == sender or not @could_fit(numbers.size) { return false }
-    if numbers.any(number => @owners[number - 1] != donor) { return false }
-    due = @count_down(hour, @policy.answer_hours)
-    @files[case] = File { donor, recipient: sender, numbers, opened: hour, due }
-    @events.push((case, hour, "opened"))
-    return true
-  }
+// Returns the reason if the letter is refused.
+fn Model.follow(edit self, letter: Letter) -> Text? {
+  Letter { hour, sender, case, action, .. } = letter
+  if action is :ask(numbers) { return @open(letter, numbers) }
 
-  file = @files.get(case) else return false
-  may_answer = sender == file.donor and file.status is :answering
-  match action {
-    :approve if may_answer => @book(case, hour)
-    :reject if may_answer => @change(case, hour, :closed, "rejected")
-    :query if may_answer => {
-      var hours_left = 0
-      for later in hour..file.due {
-        if @is_working_hour(later) { hours_left += 1 }
-      }
-
-      @files[case].answer_hours = hours_left
+  file = @files.get(case) else return "unknown_case"
+  writer = if action is :correct | :cancel { file.recipient } else { file.donor }
+  if sender != writer { return "wrong_sender" }
+  match (action, file.status) {
+    (:approve, :answering) => @book(case, hour)
+    (:reject, :answering) => @change(case, hour, :closed, :rejected(letter.details()))
+    (:query, :answering) => {
+      @files[case].answer_hours = @count_hours(hour, file.due)
       @files[case].due = @count_down(hour, @policy.correction_hours)
-      @change(case, hour, :correcting, "paused")
+      @change(case, hour, :correcting, :paused(@files[case].due, letter.details()))
     }
-    :correct if sender == file.recipient and file.status is :correcting => {
+    (:correct, :correcting) => {
       @files[case].due = @count_down(hour, max(file.answer_hours, @policy.review_hours))
-      @change(case, hour, :answering, "resumed")
+      @change(case, hour, :answering, :resumed(@files[case].due, letter.details()))
     }
-    :cancel if sender == file.recipient and file.is_open() =>
-      @change(case, hour, :closed, "cancelled")
-    else => return false
+    (:cancel, _) if file.is_open() => @change(case, hour, :closed, :cancelled(letter.details()))
+    else => return "not_awaited"
   }
 
-  true
+  none
 }
 
-fn Model.tick(edit self, case: Int, hour: Int) {
+fn Model.open(edit self, letter: Letter, numbers: [Int]) -> Text? {
+  donor = @owners[numbers[0] - 1]
+  is_busy = @files.any((_, file) => file.is_open() and numbers.any(n => file.numbers.has(n)))
+  if is_busy { return "number_busy" }
+  if numbers.any(number => @owners[number - 1] != donor) { return "several_donors" }
+  if donor == letter.sender { return "already_yours" }
+  if not @could_fit(numbers.size) { return "too_many_numbers" }
+
+  due = @count_down(letter.hour, @policy.answer_hours)
+  @files[letter.case] = File { donor, recipient: letter.sender, numbers, opened: letter.hour, due }
+  @note(letter.case, letter.hour, :opened(donor.text, numbers, due, letter.details()))
+  none
+}
+
+fn Model.tick(edit self, case: Str, hour: Int) {
   file = @files[case]
   if file.status is :answering | :correcting and file.due == hour {
     is_silent = file.status is :answering
     culprit = if is_silent { file.donor } else { file.recipient }
-    @events.push((case, hour, "missed by {culprit.text}"))
+    @note(case, hour, :missed(culprit.text))
     if is_silent and @policy.silence is :approve {
       @book(case, hour)
     } else {
-      @change(case, hour, :closed, "lapsed")
+      @change(case, hour, :closed, :lapsed)
     }
   }
 
   if @files[case].status == :booked(hour) {
     for number in file.numbers { @owners[number - 1] = file.recipient }
-    @change(case, hour, :moved(hour), "completed")
+    @change(case, hour, :moved(hour), :completed)
   }
 }
 
-fn Model.book(edit self, case: Int, hour: Int) {
+fn Model.book(edit self, case: Str, hour: Int) {
   wanted = @files[case].numbers.size
   if not @could_fit(wanted) { fail NoRoom {} }
   var window = @count_down(hour, @policy.lead_hours)
   while not @has_room(window, wanted) { window += 1 }
-  @change(case, hour, :booked(window), "scheduled for {window}")
+  @change(case, hour, :booked(window), :scheduled(window))
 }
 
 fn Model.could_fit(self, wanted: Int) -> Bool {
@@ -173,7 +178,11 @@ pub fn Model.has_room(self, hour: Int, wanted: Int) -> Bool {
   )
 }
 
-fn Model.change(edit self, case: Int, hour: Int, status: Status, event: Str) {
+fn Model.change(edit self, case: Str, hour: Int, status: Status, news: News) {
   @files[case].status = status
-  @events.push((case, hour, event))
+  @note(case, hour, news)
+}
+
+fn Model.note(edit self, case: Str, hour: Int, news: News) {
+  @entries.push(Entry { case, hour, news })
 }
