@@ -52,8 +52,10 @@
   one couldn't use. Room that's given up goes to later approvals, and no booking is moved forward.
 - No window is booked on a holiday, or at a time that an earlier run has passed.
 - A delayed reply revives a lapsed case only if no other case has been opened for its numbers since.
-  When a case accepts a delayed message, its later replies that were refused are tried again.
-- A delayed approval of a case that silence has approved keeps the window that was announced.
+  When a case accepts a delayed message, its later replies that were refused are tried again, and so
+  are those from the same moment as the run's first delayed message for it. A refused request isn't.
+- A delayed request is refused as `overtaken` if a later one has opened a case for any of its numbers.
+- A delayed approval of a case that's approved already keeps the window that was announced.
 - New rules don't move deadlines or bookings that have been announced. If they leave no window large
   enough for a case, the run that has to book it fails until they're mended.
 - A local time that the clocks skip comes at the jump, and one that they repeat comes the first time.

@@ -269,3 +269,23 @@ test "a delayed answer is overtaken by a cancellation" {
   _ = desk.run(december(1, "14:00"), [reply("blue", "blue/a", december(1, "12:00"), :cancellation)])
   expect desk.run(december(1, "15:00"), [early_reply(:approval)]) == ["blue/a refused: overtaken"]
 }
+
+test "a reply that's tried again keeps its place among the messages of its moment" {
+  var desk = desk_with_request()
+  noon = december(1, "12:00")
+  _ = desk.run(noon, [reply("red", "blue/b", noon, :objection("fraud"))])
+  batch = [
+    request("blue", "b", december(1, "11:00"), ["+3"]),
+    reply("red", "blue/b", noon, :approval),
+  ]
+  expect desk.run(december(1, "13:00"), batch)
+    == ["blue/b opened, due 02T11:00", "blue/b rejected", "blue/b refused: not_awaited"]
+}
+
+test "a reply is tried again after a delayed message from the same moment" {
+  var desk = desk_with_request()
+  noon = december(1, "12:00")
+  _ = desk.run(december(1, "13:00"), [reply("blue", "blue/b", noon, :cancellation)])
+  expect desk.run(december(1, "14:00"), [request("blue", "b", noon, ["+3"])])
+    == ["blue/b opened, due 02T12:00", "blue/b cancelled"]
+}

@@ -1,23 +1,23 @@
 // Plays generated histories through the engine, cut into runs at generated places.
 import bytes
 import ./engine
-import ./helpers { hour_of, moment_of, sample_register }
+import ./helpers { moment_of, sample_register }
 import ./messages { Body, Message }
 import ./model { Action, Letter, Model, NoRoom, Party }
 import ./notices { Notice }
 import ./outputs
-import ./paperwork { Entry, News, Paperwork }
+import ./paperwork { Paperwork }
 import ./policies { Policy }
 import ./registry { Registry }
 import ./store { State }
 import ./windows { NoWindow }
 
-type Kind = ask | approve | query | reject | correct | cancel
+pub type Kind = ask | approve | query | reject | correct | cancel
 
-data Step { kind: Kind, pause: u8, choice: u8, size: u8, is_run: Bool, is_held_back: Bool }
+pub data Step { kind: Kind, pause: u8, choice: u8, size: u8, is_run: Bool, is_held_back: Bool }
 
 // What one run is given.
-data Batch { policy: Policy, letters: List<Letter>, until: Int }
+pub data Batch { policy: Policy, letters: List<Letter>, until: Int }
 
 // Whole days make messages land exactly on deadlines, and 11 hours on windows.
 const pauses = [0, 0, 1, 1, 2, 5, 11, 13, 24, 24, 48]
@@ -58,7 +58,7 @@ fn letters_of(steps: [Step]) -> List<Letter> {
   letters
 }
 
-fn message_of(letter: Letter) -> Message {
+pub fn message_of(letter: Letter) -> Message {
   body: Body = match letter.action {
     :ask(numbers) => :request(numbers.map(number => "+{number}"))
     :approve => :reply(:approval)
@@ -74,7 +74,7 @@ fn message_of(letter: Letter) -> Message {
 
 // With `delays`, some messages are kept from the command until the next run is over. The rules
 // change after each run, for as long as there are `changes`. The last run leaves no case open.
-fn batches_of(steps: [Step], first: Policy, changes: [Policy], delays: Bool) -> List<Batch> {
+pub fn batches_of(steps: [Step], first: Policy, changes: [Policy], delays: Bool) -> List<Batch> {
   letters = letters_of(steps)
   var batches = List<Batch>(), given = List<Letter>(), held = List<Letter>(), policy = first
   for index, step in steps {
@@ -96,7 +96,7 @@ fn batches_of(steps: [Step], first: Policy, changes: [Policy], delays: Bool) -> 
 }
 
 // A registry that's saved and read back between its runs.
-type Desk {
+pub data Desk {
   state: State = State { registry: Registry { register: sample_register() } },
   notices: List<Notice> = [],
   folder: Map<Text, Text> = Map(),
@@ -120,7 +120,7 @@ fn Desk.try_run(edit self, batch: Batch) {
 }
 
 // Returns the rules that the run went ahead with.
-fn Desk.run(edit self, batch: Batch) -> Policy {
+pub fn Desk.run(edit self, batch: Batch) -> Policy {
   @try_run(batch) catch NoWindow(_) {
     @try_run(Batch { ..batch, policy: batch.policy.mended() })
     return batch.policy.mended()
@@ -129,36 +129,10 @@ fn Desk.run(edit self, batch: Batch) -> Policy {
   batch.policy
 }
 
-fn Desk.expect_files(self, papers: Paperwork) {
+pub fn Desk.expect_files(self, papers: Paperwork) {
   expect @folder.keys().sorted() == papers.folder.keys().sorted()
   for path, text in @folder { expect text == papers.folder[path] }
 }
-
-// The refusals, and each case's events as its recipient heard of them, in the model's form.
-fn entries_of(notices: [Notice]) -> List<Entry> {
-  notices
-    .filter(notice => notice.case.starts_with(notice.to) or notice.event is :refused(_))
-    .map(notice => Entry { case: notice.case, hour: hour_of(notice.at), news: news_of(notice) })
-}
-
-fn news_of(notice: Notice) -> News {
-  match notice.event {
-    :opened(case) =>
-      :opened(case.donor, case.numbers.map(int_of), hour_of(case.due), case.details else "")
-    :paused(deadline) => :paused(hour_of(deadline.due), deadline.details else "")
-    :resumed(deadline) => :resumed(hour_of(deadline.due), deadline.details else "")
-    :scheduled(transfer) => :scheduled(hour_of(transfer.window))
-    :completed(_) => :completed
-    :rejected(remarks) => :rejected(remarks.details else "")
-    :cancelled(remarks) => :cancelled(remarks.details else "")
-    :lapsed => :lapsed
-    :deadline_missed(miss) => :missed(miss.carrier)
-    :miss_withdrawn(miss) => :withdrawn(miss.carrier, hour_of(miss.due))
-    :refused(refused) => :refused(notice.to, int_of(refused.id), refused.reason.name)
-  }
-}
-
-fn int_of(text: Text) -> Int { text.to_int() else panic("that's a number") }
 
 test "however a history is cut into runs, and whatever its rules, it matches the model" (
   steps: List<Step>,
@@ -179,41 +153,5 @@ test "however a history is cut into runs, and whatever its rules, it matches the
     for index, owner in expected.owners {
       expect desk.state.registry.register.carriers.get(index + 1) == owner.text
     }
-  }
-}
-
-test "the rules hold however messages are delayed" (steps: List<Step>, policy: Policy) {
-  var desk = Desk {}
-  for batch in batches_of(steps, policy, [], delays: true) { _ = desk.run(batch) }
-  (registry, entries) = (desk.state.registry, entries_of(desk.notices))
-  empty = Model.new(policy)
-  expect registry.register.loads.all((window, load) => empty.has_room(hour_of(window), load))
-  expect not registry.messages.any((_, verdict) => verdict is :pending)
-
-  for name, case in registry.register.cases {
-    expect not case.stage.is_open()
-    heard = entries.filter(entry => entry.case == name).map(entry => entry.news)
-    standing_misses =
-      heard.count(news => news is :missed(_)) - heard.count(news => news is :withdrawn(..))
-    expect standing_misses == if registry.misses.has(name) { 1 } else { 0 }
-    expect heard.count(news => news is :completed)
-      == if case.stage is :completed(_) { 1 } else { 0 }
-
-    :completed(window) = case.stage else continue
-    sent = registry.messages.entry_list().filter(entry => entry.key.case == name)
-    for entry in sent {
-      is_cancellation =
-        entry.key.body == :reply(:cancellation) and entry.key.sender == case.recipient
-      if is_cancellation and case.requested < entry.key.received <= window {
-        expect entry.value == :refused(:overtaken)
-      }
-    }
-
-    from_donor = sent.filter(entry => entry.key.sender == case.donor)
-    is_approved =
-      from_donor.any(entry => entry.key.body == :reply(:approval) and entry.value is :accepted)
-    seemed_silent = registry.misses.get(name)?.owed == :answer
-      or from_donor.any(entry => entry.value == :refused(:overtaken))
-    expect is_approved or (policy.silence is :approve and seemed_silent)
   }
 }

@@ -25,19 +25,26 @@ pub fn Registry.is_delayed(self, message: Message) -> Bool { message.received < 
 // The messages that a run up to `until` has to look at, in the order they were received. They
 // include the refused replies that a delayed message might make good.
 pub fn Registry.inbox(self, until: Moment) -> List<Message> {
-  var inbox = List<Message>(), delayed_cases = Set<Text>()
+  var pending = List<Message>(), first_delayed = Map<Text, Moment>()
   for message, verdict in @messages {
     if verdict is not :pending or message.received > until { continue }
-    inbox.push(message)
-    if @is_delayed(message) { delayed_cases.add(message.case) }
-  }
-
-  for message, verdict in @messages {
-    if verdict is :refused(_) and message.body is :reply(_) and delayed_cases.has(message.case) {
-      inbox.push(message)
+    pending.push(message)
+    if @is_delayed(message) {
+      edit first = first_delayed.get_or_insert(message.case, message.received)
+      first = min(first, message.received)
     }
   }
 
+  // A refused reply was given before any pending message of the same moment, so it goes first,
+  // unless it would then come before all that could make it good.
+  var ahead = List<Message>(), behind = List<Message>()
+  for message, verdict in @messages {
+    if verdict is not :refused(_) or message.body is not :reply(_) { continue }
+    first = first_delayed.get(message.case) else continue
+    if message.received > first { ahead.push(message) } else { behind.push(message) }
+  }
+
+  var inbox = ahead + pending + behind
   inbox.sort_by(message => message.received)
   inbox
 }

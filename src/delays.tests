@@ -1,0 +1,243 @@
+// Histories in which messages reach the command after a run has passed the time they were received.
+import ./cases { Case }
+import ./helpers { hour_of, moment_of }
+import ./histories { Batch, Desk, Step, batches_of, message_of }
+import ./model { Action, Letter, Model, Party }
+import ./notices { Notice }
+import ./paperwork { Entry, News, Paperwork }
+import ./policies { Policy }
+import ./registry { Verdict }
+
+// The refusals, and each case's events as its recipient heard of them, in the model's form.
+fn entries_of(notices: [Notice]) -> List<Entry> {
+  notices
+    .filter(notice => notice.case.starts_with(notice.to) or notice.event is :refused(_))
+    .map(notice => Entry { case: notice.case, hour: hour_of(notice.at), news: news_of(notice) })
+}
+
+fn news_of(notice: Notice) -> News {
+  match notice.event {
+    :opened(case) =>
+      :opened(case.donor, case.numbers.map(int_of), hour_of(case.due), case.details else "")
+    :paused(deadline) => :paused(hour_of(deadline.due), deadline.details else "")
+    :resumed(deadline) => :resumed(hour_of(deadline.due), deadline.details else "")
+    :scheduled(transfer) => :scheduled(hour_of(transfer.window))
+    :completed(_) => :completed
+    :rejected(remarks) => :rejected(remarks.details else "")
+    :cancelled(remarks) => :cancelled(remarks.details else "")
+    :lapsed => :lapsed
+    :deadline_missed(miss) => :missed(miss.carrier)
+    :miss_withdrawn(miss) => :withdrawn(miss.carrier, hour_of(miss.due))
+    :refused(refused) => :refused(notice.to, int_of(refused.id), refused.reason.name)
+  }
+}
+
+fn int_of(text: Text) -> Int { text.to_int() else panic("that's a number") }
+
+// All that a registry was given and all that it said, each in order.
+data Record {
+  desk: Desk = Desk {},
+  letters: List<Letter> = [],
+  delayed: List<Letter> = [],
+  entries: List<Entry> = [],
+  clock: Int = 0,
+}
+
+fn Record.verdict(self, letter: Letter) -> Verdict {
+  @desk.state.registry.messages[message_of(letter)]
+}
+
+fn Record.refusals(self, letter: Letter) -> Int {
+  @entries.count(entry => entry.news is :refused(_, id, _) and id == letter.id)
+}
+
+fn story_of(entries: [Entry], case: Str) -> List<News> {
+  entries.filter(entry => entry.case == case).map(entry => entry.news)
+}
+
+fn last_stage(story: [News]) -> News? {
+  story.last_where(news => news is not :missed(_) | :withdrawn(..) | :refused(..))
+}
+
+// The carrier and the hour of the case's miss, unless that has been withdrawn.
+fn standing_miss(entries: [Entry], case: Str) -> (Text, Int)? {
+  var standing: (Text, Int)? = none
+  for entry in entries {
+    if entry.case != case { continue }
+    if entry.news is :missed(carrier) {
+      expect standing is none
+      standing = (carrier, entry.hour)
+    } else if entry.news is :withdrawn(carrier, due) {
+      expect standing.take() == (carrier, due)
+    }
+  }
+
+  standing
+}
+
+// Checks the rules that hold even if the registry's own rules change along the way.
+fn play(batches: [Batch]) -> Record {
+  var record = Record {}, papers = Paperwork.new()
+  for batch in batches {
+    known = record.desk.notices.size
+    empty = Model.new(record.desk.run(batch))
+    entries = entries_of(record.desk.notices[known..])
+    papers.add_run(entries, batch.until)
+    record.desk.expect_files(papers)
+
+    record.letters += batch.letters
+    record.delayed += batch.letters.filter(letter => letter.hour < record.clock)
+    for entry in entries {
+      if entry.news is :scheduled(window) {
+        expect window >= record.clock
+        expect empty.has_room(window, record.desk.state.registry.register.loads[moment_of(window)])
+      } else if entry.news is :refused(_, id, "overtaken") {
+        expect record.letters.any(letter => letter.id == id and record.had_to_overtake(letter))
+      }
+
+      record.entries.push(entry)
+    }
+
+    record.clock = batch.until
+  }
+
+  for letter in record.letters {
+    refusals = record.refusals(letter)
+    expect refusals == 1 or (refusals == 0 and record.verdict(letter) is :accepted)
+    expect record.verdict(letter) is not :pending
+  }
+
+  for name, case in record.desk.state.registry.register.cases { record.expect_settled(name, case) }
+  record
+}
+
+// Whether what has been announced so far leaves no way to follow this letter.
+fn Record.had_to_overtake(self, letter: Letter) -> Bool {
+  if letter.action is :ask(numbers) {
+    return @entries.any(entry => entry.hour > letter.hour and asks_for_any(entry, numbers))
+  }
+
+  is_replaced = @letters.any(later => {
+    later.case == letter.case
+      and later.sender == letter.sender
+      and later.hour > letter.hour
+      and @verdict(later) is :accepted
+  })
+
+  @is_closed_for_good(letter.case) or (letter.action is :query | :correct and is_replaced)
+}
+
+fn Record.is_closed_for_good(self, case: Str) -> Bool {
+  story = story_of(@entries, case)
+  if last_stage(story) != :lapsed {
+    return last_stage(story) is some(:completed | :rejected(_) | :cancelled(_))
+  }
+
+  numbers = @desk.state.registry.register.case(case).numbers.map(number => Int(number))
+  @entries.last_where(entry => asks_for_any(entry, numbers))?.case != case
+}
+
+fn asks_for_any(entry: Entry, numbers: [Int]) -> Bool {
+  entry.news is :opened(_, asked, _, _) and asked.any(number => numbers.has(number))
+}
+
+fn Record.expect_settled(self, name: Str, case: Case) {
+  expect not case.stage.is_open()
+  expect (standing_miss(@entries, name) is not none) == @desk.state.registry.misses.has(name)
+  expect story_of(@entries, name).count(news => news is :completed)
+    == if case.stage is :completed(_) { 1 } else { 0 }
+
+  :completed(window) = case.stage else return
+  for letter in @letters {
+    is_cancellation =
+      letter.case == name and letter.action is :cancel and letter.sender.text == case.recipient
+    if is_cancellation and case.requested < moment_of(letter.hour) <= window {
+      expect @verdict(letter) == :refused(:overtaken)
+    }
+  }
+}
+
+// Each case ends as the model's would, given the same letters with no delay. Those that were
+// overtaken are left out, and `play` has checked that they had to be.
+fn Record.expect_prompt_outcomes(self, policy: Policy) {
+  for name, case in @desk.state.registry.register.cases {
+    letters = @letters.filter(letter => letter.case == name)
+    overtaken = letters.filter(letter => @verdict(letter) == :refused(:overtaken))
+    miss = standing_miss(@entries, name)
+    if case.stage is :completed(_) {
+      is_approved = letters.any(
+        letter => letter.action is :approve
+          and letter.sender.text == case.donor
+          and @verdict(letter) is :accepted
+      )
+      moved = @entries.find_where(entry => entry.case == name and entry.news is :completed)
+        else panic("it was announced")
+      was_silent = standing_miss(@entries[..moved], name)?.0 == case.donor
+      expect is_approved or (policy.silence is :approve and was_silent)
+    }
+
+    if @has_retried_tie(letters) { continue }
+    var prompt = Model.new(policy)
+    prompt.owners = List.filled(7, Party.from_name(case.donor) else panic("that's a carrier"))
+    prompt.run(policy, letters.filter(letter => not overtaken.has(letter)), @clock)
+
+    // The model has the windows to itself, so it may move the numbers before a cancellation.
+    (ending, expected) =
+      (last_stage(story_of(@entries, name)), last_stage(story_of(prompt.entries, name)))
+    expect ending == expected or (ending is some(:cancelled(_)) and expected == :completed)
+
+    expected_miss = standing_miss(prompt.entries, name)
+    is_excused = miss is none and overtaken.any(letter => expected_miss?.0 == letter.sender.text)
+    expect miss == expected_miss or is_excused
+  }
+}
+
+// A reply that was refused is tried again after a delayed letter from the same hour. So it has two
+// places in the order, where the model gives it one.
+fn Record.has_retried_tie(self, letters: [Letter]) -> Bool {
+  letters.any(retried => {
+    @refusals(retried) > 0
+      and @verdict(retried) is :accepted
+      and letters.any(
+        other => other.hour == retried.hour and other != retried and @delayed.has(other)
+      )
+  })
+}
+
+test "the rules hold however messages are delayed" (steps: List<Step>, policy: Policy) {
+  play(batches_of(steps, policy, [], delays: true)).expect_prompt_outcomes(policy)
+}
+
+test "the rules hold if messages are delayed while the registry's rules change" (
+  steps: List<Step>,
+  first: Policy,
+  changes: List<Policy>,
+) {
+  _ = play(batches_of(steps, first, changes, delays: true))
+}
+
+// A reply that comes some hours after the one before it, and reaches the command some hours later.
+data Move { action: u8, pause: u8, delay: u8 }
+
+const actions: List<Action> = [:query, :correct, :approve, :reject, :query, :correct, :cancel]
+const pauses = [1, 1, 2, 5, 24]
+const delays = [0, 3, 0, 12, 0, 48, 200]
+
+// Histories of many cases seldom pause and resume one of them and then delay a reply to it.
+test "the rules hold however one case's replies are delayed" (moves: [Move; 6], policy: Policy) {
+  var hour = 10
+  var post: List<(Int, Letter)> = [
+    (hour, Letter { id: 0, hour, sender: :blue, case: "blue/0", action: :ask([1]) }),
+  ]
+  for move in moves {
+    hour += pauses[Int(move.pause) % pauses.size]
+    action = actions[Int(move.action) % actions.size]
+    sender = if action is :correct | :cancel { Party.blue } else { Party.red }
+    arrival = hour + delays[Int(move.delay) % delays.size]
+    post.push((arrival, Letter { id: post.size, hour, sender, case: "blue/0", action }))
+  }
+
+  post.sort_by(((arrival, _)) => arrival)
+  batches = post.map(((arrival, letter)) => Batch { policy, letters: [letter], until: arrival })
+  play(batches + [Batch { policy, letters: [], until: 24 * 90 }]).expect_prompt_outcomes(policy)
+}
