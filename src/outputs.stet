@@ -21,7 +21,7 @@ pub fn files_for(rules: Rules, outcome: Outcome, edit notice_counts: Map<Text, I
 
   notice_files(outcome.notices, edit notice_counts)
     + transfer_files(rules, registry.register, days)
-    + miss_files(rules, registry)
+    + miss_files(rules, registry, outcome.notices)
     + [overtaken_file(rules, registry)]
 }
 
@@ -69,8 +69,14 @@ fn transfer_files(rules: Rules, register: Register, days: Set<Date>) -> List<Fil
   by_day.map((day, rows) => csv_file("transfers/{day}.csv", header, rows))
 }
 
-fn miss_files(rules: Rules, registry: Registry) -> List<File> {
+fn miss_files(rules: Rules, registry: Registry, notices: [Notice]) -> List<File> {
   var by_carrier = Map.of(rules.carriers.keys(), carrier => (carrier, List<Row>()))
+
+  // A carrier that the rules have dropped still has a list, which may just have lost its last row.
+  for notice in notices {
+    if notice.event is :miss_withdrawn(miss) { by_carrier[miss.carrier] = [] }
+  }
+
   for name, wait in registry.misses {
     miss = Miss.of(registry.register.case(name), wait)
     owed = if wait.owed is :answer { "answer" } else { "correction" }

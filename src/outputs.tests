@@ -1,14 +1,15 @@
-import ./helpers { december, example_rules, reply, request, sample_register }
+import ./helpers { december, example_rules, reply, request, rules_with, sample_register }
 import ./messages { Message }
 
 type Desk {
+  rules_text: Text = example_rules,
   registry: Registry = Registry { register: sample_register() },
   notice_counts: Map<Text, Int> = Map(),
 }
 
 // Returns the lines of each file that the run writes.
 fn Desk.run(edit self, until: Moment, batch: [Message]) -> Map<Text, List<Text>> {
-  in_force = rules.parse(example_rules)
+  in_force = rules.parse(@rules_text)
   for message in batch { @registry.receive(message) }
   outcome = engine.advance(in_force, @registry, until)
   @registry = outcome.registry
@@ -61,4 +62,12 @@ test "an overtaken objection clears the miss, and is reported to its sender and 
     == `{"type":"refused","sequence":6,"at":"2026-12-02T08:00:00.000Z","case":"blue/a",`
       + `"id":"x","reason":"overtaken"}`
   expect files["notices/blue/000000005.jsonl"].size == 1
+}
+
+test "a withdrawn miss leaves the list of a carrier that the rules have dropped" {
+  var desk = Desk {}
+  _ = desk.run_into_silence()
+  desk.rules_text = rules_with(`, "red"`, "")
+  cancellation = reply("blue", "blue/a", december(1, "12:00"), :cancellation)
+  expect desk.run(december(2, "12:00"), [cancellation]).get("missed/red.csv") == ["due,case,owed"]
 }
