@@ -1,7 +1,7 @@
 // Histories in which messages reach the command after a run has passed the time they were received.
 import ./cases { Case }
 import ./helpers { hour_of, moment_of }
-import ./histories { Batch, Desk, Step, batches_of, message_of }
+import ./histories { Batch, Desk, History, batches_of, message_of }
 import ./model { Action, Letter, Model, Party }
 import ./notices { Notice }
 import ./paperwork { Entry, News, Paperwork }
@@ -204,16 +204,16 @@ fn Record.has_retried_tie(self, letters: [Letter]) -> Bool {
   })
 }
 
-test "the rules hold however messages are delayed" (steps: List<Step>, policy: Policy) {
-  play(batches_of(steps, policy, [], delays: true)).expect_prompt_outcomes(policy)
+test "the rules hold however messages are delayed" (history: History, policy: Policy) {
+  play(batches_of(history, policy, [], delays: true)).expect_prompt_outcomes(policy)
 }
 
 test "the rules hold if messages are delayed while the registry's rules change" (
-  steps: List<Step>,
+  history: History,
   first: Policy,
   changes: List<Policy>,
 ) {
-  _ = play(batches_of(steps, first, changes, delays: true))
+  _ = play(batches_of(history, first, changes, delays: true))
 }
 
 // A reply that comes some hours after the one before it, and reaches the command some hours later.

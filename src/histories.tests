@@ -16,6 +16,9 @@ pub type Kind = ask | approve | query | reject | correct | cancel
 
 pub data Step { kind: Kind, pause: u8, choice: u8, size: u8, is_run: Bool, is_held_back: Bool }
 
+// A generated list tends to be short, so some histories go on for longer.
+pub data History { steps: List<Step>, more_steps: [Step; 32]? }
+
 // What one run is given.
 pub data Batch { policy: Policy, letters: List<Letter>, until: Int }
 
@@ -37,7 +40,11 @@ fn letters_of(steps: [Step]) -> List<Letter> {
       continue
     }
 
-    asked = recent[choice % min(recent.size, 3)]
+    queried = letters.last_where(letter => letter.action is :query)?.case
+    to_correct = recent.find_where(
+      letter => step.kind is :correct and choice % 4 < 3 and letter.case == queried
+    )
+    asked = recent[to_correct else (choice % min(recent.size, 3))]
     (sender, action) = match step.kind {
       :ask | :approve => (Party.red, Action.approve)
       :query => (Party.red, Action.query)
@@ -74,7 +81,9 @@ pub fn message_of(letter: Letter) -> Message {
 
 // With `delays`, some messages are kept from the command until the next run is over. The rules
 // change after each run, for as long as there are `changes`. The last run leaves no case open.
-pub fn batches_of(steps: [Step], first: Policy, changes: [Policy], delays: Bool) -> List<Batch> {
+pub fn batches_of(history: History, first: Policy, changes: [Policy], delays: Bool) -> List<Batch> {
+  var steps = copy history.steps
+  if history.more_steps is some(more) { steps.extend(more) }
   letters = letters_of(steps)
   var batches = List<Batch>(), given = List<Letter>(), held = List<Letter>(), policy = first
   for index, step in steps {
@@ -135,12 +144,12 @@ pub fn Desk.expect_files(self, papers: Paperwork) {
 }
 
 test "however a history is cut into runs, and whatever its rules, it matches the model" (
-  steps: List<Step>,
+  history: History,
   first: Policy,
   changes: List<Policy>,
 ) {
   var desk = Desk {}, expected = Model.new(first), papers = Paperwork.new()
-  for batch in batches_of(steps, first, changes, delays: false) {
+  for batch in batches_of(history, first, changes, delays: false) {
     policy = desk.run(batch)
     if policy != batch.policy {
       var stuck = copy expected
