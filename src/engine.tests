@@ -289,3 +289,24 @@ test "a reply is tried again after a delayed message from the same moment" {
   expect desk.run(december(1, "14:00"), [request("blue", "b", noon, ["+3"])])
     == ["blue/b opened, due 02T12:00", "blue/b cancelled"]
 }
+
+test "nothing is awaited after a delayed reply has settled a case" {
+  var desk = desk_with_request()
+  desk.pause_and_resume()
+  _ = desk.run(december(1, "15:00"), [reply("red", "blue/a", december(1, "15:00"), :approval)])
+  next = each(
+    reply("red", "blue/a", december(1, "11:30"), :objection("fraud")),
+    reply("blue", "blue/a", december(1, "11:30"), :correction),
+  )
+  first = early_reply(each(Reply.approval, Reply.objection("fraud")))
+  expect desk.run(december(1, "16:00"), [first, next]).last() == "blue/a refused: not_awaited"
+}
+
+test "a delayed objection counts after a pause and a correction from its own moment" {
+  var desk = desk_with_request()
+  objection = early_reply(:objection("wrong_account"))
+  correction = reply("blue", "blue/a", objection.received, :correction)
+  _ = desk.run(december(2, "11:00"), [objection, correction])
+  expect desk.run(december(2, "12:00"), [Message { ..objection, id: "again" }])
+    == ["blue/a not missed by red", "blue/a paused, due 03T11:00"]
+}
