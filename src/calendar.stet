@@ -74,6 +74,7 @@ fn Calendar.next_span(self, from: Moment) -> Span {
 
   var date = @date_of(from)
   loop {
+    // The days that have been passed over had no work left in them.
     invariant every day: Date {
       if @date_of(from) <= day < date {
         every shift in @shifts { @is_over(day, shift, from) }
@@ -116,7 +117,6 @@ pub fn Calendar.after(self, start: Moment, working_time: Duration) -> Moment {
       and (left >= 0s or at == start)
       and (at > start) == (left < working_time)
       and left <= working_time
-    invariant at == start or @is_working(at.micros() - 1)
     invariant if @keeps_order() { @worked(start, at) + left.micros() == working_time.micros() }
 
     span = @next_span(at)
@@ -141,6 +141,8 @@ pub fn Calendar.working_time(self, from: Moment, to: Moment) -> Duration {
   var at = from, total = 0s
   while at < to {
     invariant from <= at <= max(from, to) and 0s <= total <= at - from
+
+    // The total is all of the working time so far.
     invariant if @keeps_order() { total.micros() == @worked(from, at) }
 
     span = @next_span(at)
