@@ -20,6 +20,9 @@
 4. **Does a window's capacity count numbers or cases?** Numbers.
 5. **May a donor object again after each correction?** Yes, with no limit. If `review_hours` is above
    0, a donor can stall a case that way.
+6. **May a donor make a final objection while its case is paused?** No. It's refused as `not_awaited`,
+   and has to be sent again after the correction. If `review_hours` is 0, a donor that objected at
+   its deadline has no time for that, and silence may then move the number.
 
 ## Rules that must always hold
 
@@ -57,5 +60,7 @@
 - A delayed request is refused as `overtaken` if a later one has opened a case for any of its numbers.
 - A delayed approval of a case that's approved already keeps the window that was announced.
 - New rules don't move deadlines or bookings that have been announced. If they leave no window large
-  enough for a case, the run that has to book it fails until they're mended.
+  enough for a case, the run that has to book it fails until they're mended. A pause counts the
+  donor's remaining time by the calendar that's in force then. A new time zone doesn't move a
+  transfer off the list of the day that it was announced for.
 - A local time that the clocks skip comes at the jump, and one that they repeat comes the first time.

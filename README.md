@@ -32,8 +32,8 @@ The *recipient* asks for numbers that the *donor* has, and the case is named `RE
 | `cancellation` | recipient | `case` | Ends the case, at any time up to its window |
 
 A message is judged by when it was received, even if it turns up after a run has passed that time.
-A miss that it disproves is withdrawn. If something later has been done that has to stand, such as
-the transfer itself, the message is refused as `overtaken`. NOTES.md has the finer rules.
+A miss that it disproves is withdrawn. It's refused as `overtaken` if something later has to stand,
+such as the transfer itself, or a pause that its sender asked for again. NOTES.md has the finer rules.
 
 ## rules.json
 
@@ -70,16 +70,35 @@ the transfer itself, the message is refused as `overtaken`. NOTES.md has the fin
 - A number changes carrier only when a scheduled case is completed, which moves all of that case's
   numbers and no others. A case that's completed, cancelled or rejected stays so. (That a run only
   opens cases for free numbers, and only changes cases that can change, is checked on every call.)
-- No booking takes a window past the capacity that it's booked under. That this is the capacity for
-  that day and time, and that the window is the first with room, is only tested.
+- Each booking is for a window that the run's rules hold on that day and at that time, and doesn't
+  take it past that window's capacity. That it's the first with room after the lead time is only
+  tested.
 - An approval counts just when it's the donor's and was received while the case awaited it, and only
   the recipient can cancel. No other message wins a window, and silence does only if it's the donor's
-  and the rules make it a yes. Working out the deadline is only tested.
+  and the rules make it a yes. Finding the wait that a delayed reply was received in is only tested.
+- However late it turns up, the recipient's cancellation ends a case that's still open, unless it
+  reuses an id or was received before the request. A final objection that's accepted ends its case.
+  Neither of those, nor an approval, is `overtaken` while its case is open or can be revived.
+- A deadline is the first moment at which the allowed working time has passed since its message was
+  received. A pause keeps exactly the working time that the donor had left, and a correction gives
+  that back, or `review_hours` if that's more. So under the same rules, a pause costs the donor no
+  time. That a run acts on each deadline, and that the notices state it, is only tested.
+
+The proofs about windows and deadlines share the code that finds a date's weekday, looks up holidays
+and turns a local time into a moment, which is only tested. Those about deadlines also take for
+granted that the time zone keeps local times and dates in order. That's tested around every clock
+change of nine zones, up to 2060.
 
 **Only tested:**
-- Working hours, pauses and deadlines, and that it makes no difference when the command is run.
-  Generated histories are compared with a separate model that counts down by the hour.
-- What happens to messages that turn up after a run has passed them.
+- That it makes no difference when the command is run. Generated histories, under generated rules
+  that may change between runs, are compared with a separate model that counts by the hour. After
+  each run, every notice and every list of transfers and misses has to match it exactly. These
+  histories use one time zone and whole hours, and don't change the carriers or the objections.
+- The rest of what happens to delayed messages. In generated histories, each `overtaken` refusal has
+  to have one of the causes in NOTES.md, and the files have to agree with the notices. If the rules
+  don't change, each case also has to end as it would have with no delays and without the overtaken
+  messages, apart from its window. That comparison leaves out a case in which a refused reply is
+  made good at the same moment as a delayed one, which has only examples.
 - That each consequence and notice is issued once, across reruns, kills, power cuts, failing disks
   and commands that run at the same time.
-- Reading the inputs, saving and restoring the state, and what the output files say.
+- Reading the inputs, and saving and restoring the state.
