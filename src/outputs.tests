@@ -71,3 +71,18 @@ test "a withdrawn miss leaves the list of a carrier that the rules have dropped"
   cancellation = reply("blue", "blue/a", december(1, "12:00"), :cancellation)
   expect desk.run(december(2, "12:00"), [cancellation]).get("missed/red.csv") == ["due,case,owed"]
 }
+
+// Tuesday's window at 20:00 in Berlin is on Wednesday in Tokyo.
+test "a new time zone leaves a transfer on the list of its day, until it's cancelled" {
+  var desk = Desk {}
+  asked = request("blue", "a", december(1, "10:00"), ["+1"])
+  approval = reply("red", "blue/a", december(1, "11:00"), :approval)
+  listed = desk.run(december(1, "12:00"), [asked, approval])["transfers/2026-12-01.csv"]
+  expect listed[1..] == ["2026-12-01T20:00:00+01:00,blue/a,+1,red,blue,scheduled"]
+
+  desk.rules_text = rules_with("Europe/Berlin", "Asia/Tokyo")
+  expect desk.run(december(1, "13:00"), [])["transfers/2026-12-01.csv"] == listed
+  cancellation = reply("blue", "blue/a", december(1, "17:00"), :cancellation)
+  expect desk.run(december(1, "18:00"), [cancellation]).get("transfers/2026-12-01.csv")
+    == listed[..1]
+}
