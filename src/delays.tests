@@ -82,7 +82,7 @@ fn play(batches: [Batch]) -> Record {
     known = record.desk.notices.size
     empty = Model.new(record.desk.run(batch))
     entries = entries_of(record.desk.notices[known..])
-    papers.add_run(entries, batch.until)
+    papers.add_run(batch.policy.place, entries, batch.until)
     record.desk.expect_files(papers)
 
     record.letters += batch.letters

@@ -157,7 +157,7 @@ test "however a history is cut into runs, and whatever its rules, it matches the
     }
 
     expected.run(policy, batch.letters, batch.until)
-    papers.add_run(expected.entries, batch.until)
+    papers.add_run(policy.place, expected.entries, batch.until)
     desk.expect_files(papers)
     for index, owner in expected.owners {
       expect desk.state.registry.register.carriers.get(index + 1) == owner.text

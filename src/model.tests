@@ -1,6 +1,5 @@
 // A slow model of the registry, which shares no logic with the real one. It reads the wall clock
 // an hour at a time.
-import tzdata
 import zone { LocalTime, Zone }
 import ./helpers { moment_of }
 import ./paperwork { Entry, News }
@@ -42,9 +41,7 @@ pub data Model {
 
 pub data NoRoom {}
 
-pub fn Model.new(policy: Policy) -> Model {
-  Model { policy, zone: tzdata.load("Europe/Berlin") else panic("that's a zone") }
-}
+pub fn Model.new(policy: Policy) -> Model { Model { policy, zone: policy.place.zone() } }
 
 // The hour that the office clock shows, or none on a holiday or on any but these days.
 fn Model.office_hour(self, hour: Int, days: Days) -> Int? {
@@ -77,7 +74,7 @@ fn File.is_open(self) -> Bool { @status is :answering | :correcting | :booked(_)
 
 // Plays up to the messages of the last hour, without its deadlines and windows.
 pub fn Model.run(edit self, policy: Policy, letters: [Letter], last_hour: Int) {
-  @policy = policy
+  (@policy, @zone) = (policy, policy.place.zone())
   @entries.clear()
   for hour in replace(edit @clock, last_hour)..=last_hour {
     for letter in letters {

@@ -1,7 +1,7 @@
 // What a registry's folder should hold, written out by hand from a plain list of what happened.
-import tzdata
 import zone { Zone }
 import ./helpers { moment_of }
+import ./policies { Place }
 
 pub type News =
   | opened(donor: Text, numbers: List<Int>, due: Int, details: Text)
@@ -33,15 +33,15 @@ pub type Paperwork {
   sheets: Map<Text, Sheet> = Map(),
   sent: Map<Text, Int> = Map(),
   days: Set<Text> = Set(),  // Those that have had a run or a booking.
-  overtaken: List<Text> = [],
+  announced: Map<Int, Text> = Map(),  // Each window's local time when it was first booked.
+  overtaken: List<(Int, Text)> = [],
   pub readonly folder: Map<Text, Text> = Map(),
 }
 
-pub fn Paperwork.new() -> Paperwork {
-  Paperwork { zone: tzdata.load("Europe/Berlin") else panic("that's a zone") }
-}
+pub fn Paperwork.new() -> Paperwork { Paperwork { zone: Place.berlin.zone() } }
 
-pub fn Paperwork.add_run(edit self, entries: [Entry], last_hour: Int) {
+pub fn Paperwork.add_run(edit self, place: Place, entries: [Entry], last_hour: Int) {
+  @zone = place.zone()
   sent_before = @sent
   for entry in entries {
     @record(entry)
@@ -55,10 +55,11 @@ pub fn Paperwork.add_run(edit self, entries: [Entry], last_hour: Int) {
     }
   }
 
-  @days.add(@day(last_hour))
+  @days.add(day_of(@local(last_hour)))
   for day in @days.keys() { @list_transfers(day) }
   for carrier in carriers { @list_misses(carrier) }
-  @folder["operator/overtaken.csv"] = listing("received,case,message", @overtaken)
+  overtaken = @overtaken.map(((hour, rest)) => "{@local(hour)},{rest}")
+  @folder["operator/overtaken.csv"] = listing("received,case,message", overtaken)
 }
 
 fn Paperwork.record(edit self, entry: Entry) {
@@ -71,7 +72,8 @@ fn Paperwork.record(edit self, entry: Entry) {
     }
     :scheduled(window) => {
       @sheets[case].booking = (window, "scheduled")
-      @days.add(@day(window))
+      if not @announced.has(window) { @announced[window] = @local(window) }
+      @days.add(day_of(@announced[window]))
     }
     :completed => @sheets[case].booking = (hour, "completed")
     :paused(..) | :resumed(..) | :rejected(_) | :cancelled(_) | :lapsed =>
@@ -79,7 +81,7 @@ fn Paperwork.record(edit self, entry: Entry) {
     :missed(carrier) => @sheets[case].miss = (carrier, hour)
     :withdrawn(..) => @sheets[case].miss = none
     :refused(sender, id, reason) => if reason == "overtaken" {
-      @overtaken.push("{@local(hour)},{case},{sender}/{id}")
+      @overtaken.push((hour, "{case},{sender}/{id}"))
     }
   }
 }
@@ -118,9 +120,9 @@ fn Paperwork.list_transfers(edit self, day: Str) {
   var rows = List<Text>()
   for case, sheet in @sheets {
     (window, status) = sheet.booking else continue
-    if @day(window) != day { continue }
+    if day_of(@announced[window]) != day { continue }
     for number in sheet.numbers {
-      rows.push("{@local(window)},{case},+{number},{sheet.donor},{sheet.recipient},{status}")
+      rows.push("{@announced[window]},{case},+{number},{sheet.donor},{sheet.recipient},{status}")
     }
   }
 
@@ -140,7 +142,7 @@ fn Paperwork.list_misses(edit self, carrier: Str) {
 
 fn Paperwork.local(self, hour: Int) -> Text { @zone.format("%FT%H:00:00%:z", moment_of(hour)) }
 
-fn Paperwork.day(self, hour: Int) -> Text { @local(hour)[..10] }
+fn day_of(local: Str) -> Text { local[..10] }
 
 fn listing(header: Str, rows: [Text]) -> Text {
   "{header}\n" + rows.sorted().map(row => "{row}\n").join("")

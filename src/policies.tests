@@ -1,7 +1,18 @@
 // Rules in a form that tests can generate and the model can read. The program gets them as JSON.
 import json
 import time { Date }
+import tzdata
+import zone { Zone }
 import ./rules { Rules, Silence }
+
+// These are far enough apart that a window's moment often has different dates in them.
+pub table Place | zone_name: Str {
+  berlin        | "Europe/Berlin"
+  tokyo         | "Asia/Tokyo"
+  honolulu      | "Pacific/Honolulu"
+}
+
+pub fn Place.zone(self) -> Zone { tzdata.load(@zone_name) else panic("that's a zone") }
 
 pub table Days | names: Str {
   weekdays     | "mon tue wed thu fri"
@@ -37,6 +48,7 @@ pub data Shift { days: Days, span: Span }
 pub data Window { days: Days, opening: Opening, room: Room }
 
 pub data Policy {
+  place: Place,
   shifts: [Shift; 2],
   windows: [Window; 3],
   has_holidays: Bool,
@@ -87,7 +99,7 @@ pub fn Policy.rules(self) -> Rules {
   holidays = json.encode(@holidays().map(date => "{date}"))
   rules.parse("""
     \{
-      "time_zone": "Europe/Berlin",
+      "time_zone": "{@place.zone_name}",
       "working_hours": [{shifts.join(", ")}],
       "holidays": {holidays},
       "carriers": ["blue", "green", "red"],
