@@ -61,6 +61,6 @@
 - A delayed approval of a case that's approved already keeps the window that was announced.
 - New rules don't move deadlines or bookings that have been announced. If they leave no window large
   enough for a case, the run that has to book it fails until they're mended. A pause counts the
-  donor's remaining time by the calendar that's in force then. A new time zone doesn't move a
-  transfer off the list of the day that it was announced for.
+  donor's remaining time by the calendar that's in force then. A new time zone doesn't change the
+  day or the local time that a window is listed under, once it has had a booking.
 - A local time that the clocks skip comes at the jump, and one that they repeat comes the first time.

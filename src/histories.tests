@@ -120,7 +120,7 @@ fn Desk.try_run(edit self, batch: Batch) {
 
   in_force = batch.policy.rules()
   outcome = engine.advance(in_force, state.registry, moment_of(batch.until))
-  for file in outputs.files_for(in_force, outcome, edit state.notice_counts) {
+  for file in outputs.files_for(in_force, outcome, edit state.notice_counts, edit state.listings) {
     @folder[file.path] = file.text
   }
 

@@ -92,7 +92,12 @@ fn run(folder: Path, batches: [cli.File], options: RunOptions) -> u8 {
     overtaken = outcome.notices.count(
       notice => notice.event is :refused(refused) and refused.reason is :overtaken
     )
-    state.outbox += outputs.files_for(in_force, outcome, edit state.notice_counts)
+    state.outbox += outputs.files_for(
+      in_force,
+      outcome,
+      edit state.notice_counts,
+      edit state.listings,
+    )
     state.registry = outcome.registry
   })
 

@@ -13,14 +13,31 @@ import ./rules { Rules }
 // The path is below the registry's folder.
 pub data File { path: Text, text: Text }
 
+// A window's day and local time when it was first listed. A new time zone doesn't change them, so
+// the window's transfers are only ever on that day's list.
+pub data Listing { day: Date, local_time: Text }
+
 // `notice_counts` says how many notices each carrier has had so far.
-pub fn files_for(rules: Rules, outcome: Outcome, edit notice_counts: Map<Text, Int>) -> List<File> {
+pub fn files_for(
+  rules: Rules,
+  outcome: Outcome,
+  edit notice_counts: Map<Text, Int>,
+  edit listings: Map<Moment, Listing>,
+) -> List<File> {
   registry = outcome.registry
+  for window, _ in registry.register.loads {
+    if listings.has(window) { continue }
+    listings[window] = Listing {
+      day: rules.calendar.date_of(window),
+      local_time: rules.calendar.format(window),
+    }
+  }
+
   var days = Set.of([rules.calendar.date_of(registry.clock)])
-  for window in outcome.changed_windows { days.add(rules.calendar.date_of(window)) }
+  for window in outcome.changed_windows { days.add(listings[window].day) }
 
   notice_files(outcome.notices, edit notice_counts)
-    + transfer_files(rules, registry.register, days)
+    + transfer_files(registry.register, listings, days)
     + miss_files(rules, registry, outcome.notices)
     + [overtaken_file(rules, registry)]
 }
@@ -54,14 +71,19 @@ fn csv_file(path: Str, header: [Text], rows: [Row]) -> File {
   File { path, text: writer.take_text() }
 }
 
-fn transfer_files(rules: Rules, register: Register, days: Set<Date>) -> List<File> {
+fn transfer_files(
+  register: Register,
+  listings: Map<Moment, Listing>,
+  days: Set<Date>,
+) -> List<File> {
   var by_day = Map.of(days.keys(), day => (day, List<Row>()))
   for name, case in register.cases {
     window = case.stage.window() else continue
-    edit rows = by_day.get(rules.calendar.date_of(window)) else continue
+    Listing { day, local_time } = listings[window]
+    edit rows = by_day.get(day) else continue
     status = if case.stage is :completed(_) { "completed" } else { "scheduled" }
     for number in case.number_texts() {
-      rows.push([rules.calendar.format(window), name, number, case.donor, case.recipient, status])
+      rows.push([local_time, name, number, case.donor, case.recipient, status])
     }
   }
 

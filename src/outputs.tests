@@ -5,6 +5,7 @@ type Desk {
   rules_text: Text = example_rules,
   registry: Registry = Registry { register: sample_register() },
   notice_counts: Map<Text, Int> = Map(),
+  listings: Map<Moment, Listing> = Map(),
 }
 
 // Returns the lines of each file that the run writes.
@@ -13,7 +14,7 @@ fn Desk.run(edit self, until: Moment, batch: [Message]) -> Map<Text, List<Text>>
   for message in batch { @registry.receive(message) }
   outcome = engine.advance(in_force, @registry, until)
   @registry = outcome.registry
-  files = files_for(in_force, outcome, edit @notice_counts)
+  files = files_for(in_force, outcome, edit @notice_counts, edit @listings)
   Map.of(files, file => (file.path, file.text.lines().map(line => "{line}")))
 }
 

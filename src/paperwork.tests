@@ -32,7 +32,7 @@ pub type Paperwork {
   zone: Zone,
   sheets: Map<Text, Sheet> = Map(),
   sent: Map<Text, Int> = Map(),
-  days: Set<Text> = Set(),  // Those that have had a run or a booking.
+  days: Set<Text> = Set(),            // Those that have had a run or a booking.
   announced: Map<Int, Text> = Map(),  // Each window's local time when it was first booked.
   overtaken: List<(Int, Text)> = [],
   pub readonly folder: Map<Text, Text> = Map(),

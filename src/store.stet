@@ -1,12 +1,13 @@
 // A registry's folder. All of its state is in one file, which is replaced whole or not at all.
 import bytes { Bytes }
 import io
-import ./outputs { File }
+import ./outputs { File, Listing }
 import ./registry { Registry }
 
 pub data State {
   registry: Registry = Registry {},
   notice_counts: Map<Text, Int> = Map(),
+  listings: Map<Moment, Listing> = Map(),
   outbox: List<File> = [],  // Files that may not have been written yet.
 }
 
