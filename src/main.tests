@@ -65,6 +65,14 @@ test "a damaged state is left as it is" with scenarios {
   })
 }
 
+test "a state in which one bit has changed doesn't give a number another carrier" with scenarios {
+  with_registry(() => {
+    state = scenarios.read_file_bytes("r/state") else panic("allocate has saved it")
+    write_file("r/state", state.replace("green", "greel"))
+    expect run_command("lookup r +49301000005") == failure(StateError.damaged.message)
+  })
+}
+
 const run_tuesday = "run r tuesday --until 2026-12-01T18:00:00+01:00"
 
 test "cases are carried from one run to the next" with scenarios {
