@@ -59,9 +59,9 @@ such as the transfer itself, or a pause that its sender asked for again. NOTES.m
   the run, and for any other day that has changed.
 - `missed/CARRIER.csv` lists all of that carrier's missed deadlines.
 - `operator/overtaken.csv` lists all overtaken messages, for a person to follow up.
-- `state` is all that the registry remembers, so back it up. Nothing is ever dropped from it, and
-  each command reads it whole. With 20 million numbers and 500,000 cases, a week's run took 4 s, and
-  a single run of all the cases took 12 s and 4 GB.
+- `state` is all that the registry remembers, so back it up. It has a checksum, and a damaged one is
+  refused. Nothing is ever dropped from it, and each command reads it whole. With 20 million numbers
+  and 500,000 cases, a week's run took 4 s, and a single run of all the cases took 12 s and 4 GB.
 
 ## How sure it is
 

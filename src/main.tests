@@ -1,4 +1,5 @@
 // These tests run the real main on a simulated machine.
+import codec
 import server/scenarios {
   CommandResult, checkpoint, move_clock, read_file, remove_file, run_command, write_file,
 }
@@ -70,6 +71,22 @@ test "a state in which one bit has changed doesn't give a number another carrier
     state = scenarios.read_file_bytes("r/state") else panic("allocate has saved it")
     write_file("r/state", state.replace("green", "greel"))
     expect run_command("lookup r +49301000005") == failure(StateError.damaged.message)
+  })
+}
+
+// The first release saved this, with blue/1 booked for Tuesday at 20:00.
+const first_release_state =
+  "g64GCmEYnWRDcmVkAkRibHVlAoT5GrZFIkioXB4AjHdtkGEGZIYeNthdOnTfopSjwqoeAERQ"
+    + "wI5hBkExRGJsdWXBGDdhQisxRmJsdWUvMeDAgCqGHjbYXTp036KUo8KqHgDo45aPYQZBMUNy"
+    + "ZWTBtD/AJQRGYmx1ZS8x4MCAKmCCujn+pGJDcmVkQgECYkZibHVlLzGGuAV3Eukrujmyrti3"
+    + "RGJsdWXBYGYeAKwUIpdhBkNyZWRhAR4A6OOWj2EGHgBEUMCOYQZg"
+
+test "a state that the first release saved is carried on" with scenarios {
+  with_registry(() => {
+    write_file("r/state", codec.from_base64(first_release_state) else panic("that's base64"))
+    expect run_command("run r") == CommandResult {}
+    expect run_command("lookup r +1") == CommandResult { stdout: "blue\n" }
+    expect read_file("r/transfers/2026-12-01.csv")?.ends_with("+1,red,blue,completed\n") == true
   })
 }
 

@@ -1,5 +1,6 @@
 // A registry's folder. All of its state is in one file, which is replaced whole or not at all.
 import bytes { Bytes }
+import crc
 import io
 import ./outputs { File, Listing }
 import ./registry { Registry }
@@ -23,7 +24,30 @@ pub fn load(folder: Path) -> State {
     fail StateError.missing
   }
 
-  bytes.try_decode<State>(saved) else fail StateError.damaged
+  decode(saved) else fail StateError.damaged
+}
+
+// The file has this heading, a checksum of the state, and then the state.
+const heading = "portclock state\n"
+
+fn checksum(body: [u8]) -> [u8; 8] { crc.crc64(0, body).be_bytes() }
+
+fn encode(state: State) -> List<u8> {
+  body = bytes.encode(state)
+  concat([heading, checksum(body), body])
+}
+
+fn decode(saved: [u8]) -> State? {
+  state = try bytes.try_decode<State>(try checked_body(saved))
+  Registry { register, misses, .. } = state.registry
+  if misses.any((name, _) => not register.cases.has(name)) { return none }
+  state
+}
+
+fn checked_body(saved: [u8]) -> [u8]? {
+  sealed = saved.strip_prefix(heading) else return saved  // The first release had no checksum.
+  body = try sealed.slice(8, sealed.size)
+  if sealed.starts_with(checksum(body)) { body } else { none }
 }
 
 // Every change goes through here, one command at a time. If `change` fails, nothing is saved.
@@ -49,4 +73,4 @@ fn write(folder: Path, file: File) {
   io.save(folder.inside(file.path) else panic("its path has only plain names"), file.text)
 }
 
-fn save(folder: Path, state: State) { io.save("{folder}/state", bytes.encode(state)) }
+fn save(folder: Path, state: State) { io.save("{folder}/state", encode(state)) }

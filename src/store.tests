@@ -29,3 +29,11 @@ test "a state is refused wherever it's damaged or cut short" (change: u8) {
     }
   }
 }
+
+test "a state with no checksum is refused if it has a miss for no case" {
+  _ = save_sample()
+  var state = load("r")
+  state.registry.misses["blte/a"] = state.registry.misses["blue/a"]
+  Fs.files["r/state"] = bytes.encode(state)
+  expect load("r") fails StateError.damaged
+}
