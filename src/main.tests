@@ -150,17 +150,37 @@ test "a run doesn't start afresh if the state has gone" with scenarios {
   })
 }
 
+// Leaves a batch called found, with a cancellation of a transfer that has since been completed.
+fn find_lost_cancellation() {
+  expect run_command("run r tuesday") == CommandResult {}
+  write_file(
+    "found",
+    `{"from": "green", "id": "2", "received": "2026-12-01T12:00:00Z", `
+      + `"type": "cancellation", "case": "green/1"}`,
+  )
+}
+
+const overtaken_warning = "portclock: 1 overtaken by later events: see operator/overtaken.csv\n"
+
 test "the operator is told once of a message that was overtaken" with scenarios {
   with_registry(() => {
-    expect run_command("run r tuesday") == CommandResult {}
-    write_file(
-      "found",
-      `{"from": "green", "id": "2", "received": "2026-12-01T12:00:00Z", `
-        + `"type": "cancellation", "case": "green/1"}`,
-    )
+    find_lost_cancellation()
     expect run_command("run r found").exit_code == 1
     expect run_command("run r found") == CommandResult {}
     expect read_file("r/operator/overtaken.csv")?.contains("green/2") == true
+  })
+}
+
+test "the run that finishes a failed one's work reports what was overtaken" with scenarios {
+  with_registry(() => {
+    find_lost_cancellation()
+    scenarios.main_host().edit_disk(disk => disk.denied = ["r/operator/overtaken.csv"])
+    expect run_command("run r found").exit_code == 2
+    scenarios.main_host().edit_disk(disk => disk.denied = [])
+    write_file("more", "+1,blue\n")
+    expect run_command("allocate r more") == CommandResult {}
+    expect run_command("run r") == CommandResult { exit_code: 1, stderr: overtaken_warning }
+    expect run_command("run r") == CommandResult {}
   })
 }
 
