@@ -184,6 +184,18 @@ test "the run that finishes a failed one's work reports what was overtaken" with
   })
 }
 
+test "whatever fails, the operator is told of a message that was overtaken" with scenarios {
+  set_time_limit(120s)
+  with_registry(() => {
+    find_lost_cancellation()
+    first = simulate(() => run_command("run r found"))
+    second = run_command("run r found")
+    expect first.stderr.contains(overtaken_warning) or second.stderr == overtaken_warning
+    expect second.exit_code == if second.stderr.is_empty() { 0 } else { 1 }
+    expect run_command("run r found") == CommandResult {}
+  })
+}
+
 const lookups: List<Text> = ["lookup r +49301000001", "lookup r +49301000003", "lookup r +1"]
 const run_week = "run r tuesday wednesday --until 2026-12-04T12:00:00+01:00"
 
