@@ -15,7 +15,7 @@ and books approved transfers into changeover windows. Build it with `stet releas
 `run` takes any number of batches, and advances to the present unless it's given `--until`. It's
 always safe to run again, with the same batches or none. It exits with 0, with 1 if it finished but a
 message was *overtaken* (below), or with 2 if it failed. Bad input changes nothing. If the disk
-failed, running it again finishes the work.
+failed, running it again finishes the work, and gives any warning that's still owed.
 
 ## Messages
 

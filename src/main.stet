@@ -11,7 +11,7 @@ import ./outputs
 import ./register { Register }
 import ./registry { Registry }
 import ./rules { InvalidRules, Rules }
-import ./store { StateError }
+import ./store { State, StateError }
 import ./windows { NoWindow }
 
 // Advances requests to move phone numbers between carriers. A REGISTRY is a folder with a
@@ -49,11 +49,16 @@ fn problem_in(file: Path, line: InvalidLine) -> Problem {
 fn allocate(folder: Path, file: Path) {
   in_force = read_rules(folder)
   text = io.read_text(file)
-  store.update(folder, may_create: true, (edit state) => {
-    allocations.import_all(edit state.registry.register, in_force, text) catch e {
-      fail problem_in(file, e)
-    }
-  })
+  store.update(
+    folder,
+    may_create: true,
+    change: (edit state) => {
+      allocations.import_all(edit state.registry.register, in_force, text) catch e {
+        fail problem_in(file, e)
+      }
+    },
+    report: (edit _state) => {},
+  )
 }
 
 fn receive_batch(edit registry: Registry, in_force: Rules, file: Path) {
@@ -81,28 +86,41 @@ fn end_of_run(clock: Moment, asked_for: Moment?, now: Moment) -> Moment {
   until
 }
 
+fn advance(edit state: State, in_force: Rules, batches: [cli.File], options: RunOptions) {
+  until = end_of_run(state.registry.clock, options.until, Clock.now())
+  for batch in batches { receive_batch(edit state.registry, in_force, batch.path()) }
+
+  outcome = engine.advance(in_force, replace(edit state.registry, Registry {}), until)
+  state.unreported += outcome.notices.count(
+    notice => notice.event is :refused(refused) and refused.reason is :overtaken
+  )
+  state.outbox += outputs.files_for(
+    in_force,
+    outcome,
+    edit state.notice_counts,
+    edit state.listings,
+  )
+  state.registry = outcome.registry
+}
+
+// Returns the exit code. The count includes any that a failed run didn't get to report.
+fn report_overtaken(edit state: State) -> u8 {
+  count = replace(edit state.unreported, 0)
+  if count == 0 { return 0 }
+  io.report(1, "portclock: {count} overtaken by later events: see operator/overtaken.csv")
+}
+
 fn run(folder: Path, batches: [cli.File], options: RunOptions) -> u8 {
   in_force = read_rules(folder)
-  var overtaken = 0
-  store.update(folder, may_create: false, (edit state) => {
-    until = end_of_run(state.registry.clock, options.until, Clock.now())
-    for batch in batches { receive_batch(edit state.registry, in_force, batch.path()) }
+  var exit_code: u8 = 0
+  store.update(
+    folder,
+    may_create: false,
+    change: (edit state) => advance(edit state, in_force, batches, options),
+    report: (edit state) => exit_code = report_overtaken(edit state),
+  )
 
-    outcome = engine.advance(in_force, replace(edit state.registry, Registry {}), until)
-    overtaken = outcome.notices.count(
-      notice => notice.event is :refused(refused) and refused.reason is :overtaken
-    )
-    state.outbox += outputs.files_for(
-      in_force,
-      outcome,
-      edit state.notice_counts,
-      edit state.listings,
-    )
-    state.registry = outcome.registry
-  })
-
-  if overtaken == 0 { return 0 }
-  io.report(1, "portclock: {overtaken} overtaken by later events: see operator/overtaken.csv")
+  exit_code
 }
 
 fn look_up(folder: Path, text: Str) {

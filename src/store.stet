@@ -10,6 +10,7 @@ pub data State {
   notice_counts: Map<Text, Int> = Map(),
   listings: Map<Moment, Listing> = Map(),
   outbox: List<File> = [],  // Files that may not have been written yet.
+  unreported: Int = 0,      // Overtaken messages that the operator may not have been told of yet.
 }
 
 pub State is Bytes { is_saved = true }
@@ -51,7 +52,13 @@ fn checked_body(saved: [u8]) -> [u8]? {
 }
 
 // Every change goes through here, one command at a time. If `change` fails, nothing is saved.
-pub fn update<E>(folder: Path, may_create: Bool, change: fn(edit State) fails E) {
+// `report` is called once any files have been written, and before the state forgets them.
+pub fn update<E>(
+  folder: Path,
+  may_create: Bool,
+  change: fn(edit State) fails E,
+  report: fn(edit State),
+) {
   claim before write(_, _) { save returned _ }
 
   _lock = io.lock("{folder}/")
@@ -63,6 +70,7 @@ pub fn update<E>(folder: Path, may_create: Bool, change: fn(edit State) fails E)
   // a notice, or leave one about something that the registry has forgotten.
   if state.outbox.is_empty() { return }
   for file in state.outbox { write(folder, file) }
+  report(edit state)
   state.outbox.clear()
   save(folder, state)
 }
