@@ -264,6 +264,24 @@ test "a delayed reply that was late or out of turn anyway isn't called overtaken
   expect desk.run(until, [misplaced]) == ["blue/a refused: not_awaited"]
 }
 
+test "a late reply isn't called overtaken once its deadline's miss has been withdrawn" {
+  var desk = desk_with_request()
+  _ = desk.run(december(3, "11:00"))
+  expect desk.run(december(3, "12:00"), [early_reply(:objection("fraud"))])
+    == ["blue/a not missed by red", "blue/a refused: overtaken"]
+  expect desk.run(december(3, "13:00"), [reply("red", "blue/a", december(2, "10:01"), :approval)])
+    == ["blue/a refused: not_awaited"]
+  expect desk.run(december(3, "14:00"), [reply("red", "blue/a", december(2, "10:00"), :approval)])
+    == ["blue/a refused: overtaken"]
+}
+
+test "an objection that the rules don't list isn't called overtaken" {
+  var desk = desk_with_request()
+  _ = desk.run(december(1, "14:00"), [reply("blue", "blue/a", december(1, "12:00"), :cancellation)])
+  expect desk.run(december(1, "15:00"), [early_reply(:objection("unpaid"))])
+    == ["blue/a refused: unknown_reason"]
+}
+
 test "a delayed answer is overtaken by a cancellation" {
   var desk = desk_with_request()
   _ = desk.run(december(1, "14:00"), [reply("blue", "blue/a", december(1, "12:00"), :cancellation)])
