@@ -40,6 +40,7 @@ data Record {
   letters: List<Letter> = [],
   delayed: List<Letter> = [],
   entries: List<Entry> = [],
+  overtaken: List<(Letter, List<Letter>)> = [],  // Each with what its case had accepted by then.
   clock: Int = 0,
 }
 
@@ -49,6 +50,10 @@ fn Record.verdict(self, letter: Letter) -> Verdict {
 
 fn Record.refusals(self, letter: Letter) -> Int {
   @entries.count(entry => entry.news is :refused(_, id, _) and id == letter.id)
+}
+
+fn Record.accepted_letters(self, case: Str) -> List<Letter> {
+  @letters.filter(letter => letter.case == case and @verdict(letter) is :accepted)
 }
 
 fn story_of(entries: [Entry], case: Str) -> List<News> {
@@ -92,7 +97,9 @@ fn play(batches: [Batch]) -> Record {
         expect window >= record.clock
         expect empty.has_room(window, record.desk.state.registry.register.loads[moment_of(window)])
       } else if entry.news is :refused(_, id, "overtaken") {
-        expect record.letters.any(letter => letter.id == id and record.had_to_overtake(letter))
+        letter = record.letters.first_where(each => each.id == id) else panic("it was given")
+        expect record.had_to_overtake(letter)
+        record.overtaken.push((letter, record.accepted_letters(letter.case)))
       }
 
       record.entries.push(entry)
@@ -157,9 +164,36 @@ fn Record.expect_settled(self, name: Str, case: Case) {
   }
 }
 
+// The model, once it has had these letters about one case with no delay.
+fn Record.prompt_model(self, policy: Policy, case: Str, letters: [Letter], until: Int) -> Model {
+  donor = @desk.state.registry.register.case(case).donor
+  var prompt = Model.new(policy)
+  prompt.owners = List.filled(7, Party.from_name(donor) else panic("that's a carrier"))
+  prompt.run(policy, letters, until)
+  prompt
+}
+
+// Whether the model would take this reply, in some place among the letters of its own hour.
+fn Record.would_have_counted(self, policy: Policy, reply: Letter, accepted: [Letter]) -> Bool {
+  for place in 0..=accepted.size {
+    letters = accepted[..place] + [reply] + accepted[place..]
+    story = story_of(@prompt_model(policy, reply.case, letters, reply.hour).entries, reply.case)
+
+    // The model has the windows to itself, so it may move the numbers before a cancellation.
+    if reply.action is :cancel and story.has(:completed) { return true }
+    if not story.any(news => news is :refused(_, id, _) and id == reply.id) { return true }
+  }
+
+  false
+}
+
 // Each case ends as the model's would, given the same letters with no delay. Those that were
 // overtaken are left out, and `play` has checked that they had to be.
 fn Record.expect_prompt_outcomes(self, policy: Policy) {
+  for (letter, accepted) in @overtaken {
+    expect letter.action is :ask(_) or @would_have_counted(policy, letter, accepted)
+  }
+
   for name, case in @desk.state.registry.register.cases {
     letters = @letters.filter(letter => letter.case == name)
     overtaken = letters.filter(letter => @verdict(letter) == :refused(:overtaken))
@@ -177,9 +211,8 @@ fn Record.expect_prompt_outcomes(self, policy: Policy) {
     }
 
     if @has_retried_tie(letters) { continue }
-    var prompt = Model.new(policy)
-    prompt.owners = List.filled(7, Party.from_name(case.donor) else panic("that's a carrier"))
-    prompt.run(policy, letters.filter(letter => not overtaken.has(letter)), @clock)
+    followed = letters.filter(letter => not overtaken.has(letter))
+    prompt = @prompt_model(policy, name, followed, @clock)
 
     // The model has the windows to itself, so it may move the numbers before a cancellation.
     (ending, expected) =
@@ -219,7 +252,17 @@ test "the rules hold if messages are delayed while the registry's rules change" 
 // A reply that comes some hours after the one before it, and reaches the command some hours later.
 data Move { action: u8, pause: u8, delay: u8 }
 
-const actions: List<Action> = [:query, :correct, :approve, :reject, :query, :correct, :cancel]
+const actions: List<Action> = [
+  :query,
+  :correct,
+  :approve,
+  :reject,
+  :query,
+  :correct,
+  :cancel,
+  :grumble,
+]
+
 const pauses = [1, 1, 2, 5, 24]
 const delays = [0, 3, 0, 12, 0, 48, 200]
 

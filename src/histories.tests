@@ -12,7 +12,7 @@ import ./registry { Registry }
 import ./store { State }
 import ./windows { NoWindow }
 
-pub type Kind = ask | approve | query | reject | correct | cancel
+pub type Kind = ask | approve | query | reject | grumble | correct | cancel
 
 pub data Step { kind: Kind, pause: u8, choice: u8, size: u8, is_run: Bool, is_held_back: Bool }
 
@@ -49,6 +49,7 @@ fn letters_of(steps: [Step]) -> List<Letter> {
       :ask | :approve => (Party.red, Action.approve)
       :query => (Party.red, Action.query)
       :reject => (Party.red, Action.reject)
+      :grumble => (Party.red, Action.grumble)
       :correct => (asked.sender, Action.correct)
       :cancel => (asked.sender, Action.cancel)
     }
@@ -71,6 +72,7 @@ pub fn message_of(letter: Letter) -> Message {
     :approve => :reply(:approval)
     :query => :reply(:objection("wrong_account"))
     :reject => :reply(:objection("fraud"))
+    :grumble => :reply(:objection("unpaid"))
     :correct => :reply(:correction)
     :cancel => :reply(:cancellation)
   }

@@ -11,7 +11,8 @@ pub table Party | text: Str {
   red           | "red"
 }
 
-pub type Action = ask(numbers: List<Int>) | approve | query | reject | correct | cancel
+// A query, a rejection and a grumble are objections that pause, are final and aren't listed.
+pub type Action = ask(numbers: List<Int>) | approve | query | reject | grumble | correct | cancel
 
 // A letter's id is its place in the list of letters.
 pub data Letter { id: Int, hour: Int, sender: Party, case: Text, action: Action }
@@ -104,6 +105,7 @@ fn Model.follow(edit self, letter: Letter) -> Text? {
   match (action, file.status) {
     (:approve, :answering) => @book(case, hour)
     (:reject, :answering) => @change(case, hour, :closed, :rejected(letter.details()))
+    (:grumble, :answering) => return "unknown_reason"
     (:query, :answering) => {
       @files[case].answer_hours = @count_hours(hour, file.due)
       @files[case].due = @count_down(hour, @policy.correction_hours)
