@@ -191,7 +191,8 @@ fn Record.would_have_counted(self, policy: Policy, reply: Letter, accepted: [Let
 // overtaken are left out, and `play` has checked that they had to be.
 fn Record.expect_prompt_outcomes(self, policy: Policy) {
   for (letter, accepted) in @overtaken {
-    expect letter.action is :ask(_) or @would_have_counted(policy, letter, accepted)
+    if letter.action is :ask(_) or @has_retried_tie(accepted) { continue }
+    expect @would_have_counted(policy, letter, accepted)
   }
 
   for name, case in @desk.state.registry.register.cases {

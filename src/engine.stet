@@ -166,7 +166,7 @@ fn Run.apply_reply(edit self, message: Message, reply: Reply) {
     @revise(case, message, reply, decide(@rules, case.during(wait), message, reply))
   } else {
     decision = decide(@rules, case, message, reply) catch Refusal.not_awaited {
-      fail if @was_cut_off(case, message, reply) { Refusal.overtaken } else { Refusal.not_awaited }
+      fail @refusal_for(case, message, reply)
     }
 
     @follow_reply(message, reply, decision)
@@ -178,13 +178,21 @@ spec fn settles(rules: Rules, reply: Reply) -> Bool {
     or (reply is :objection(reason) and rules.objections.get(reason) == :reject)
 }
 
-// Whether a case that's closed now was ready for this reply when it was received.
-fn Run.was_cut_off(self, case: Case, message: Message, reply: Reply) -> Bool {
+// Why a reply that its case doesn't await now is refused. It's overtaken if it would have counted
+// when it was received, and the case has been closed since.
+fn Run.refusal_for(self, case: Case, message: Message, reply: Reply) -> Refusal {
   is_closed = not @registry.register.can_change(message.case)
-  if not (is_closed and case.changed_after(message.received)) { return false }
-  if reply is :cancellation { return true }
-  accepted = @accepted_replies.get(message.case) else return false
-  not @registry.misses.has(message.case) and turns.is_in_turn(accepted, reply, message.received)
+  if not (is_closed and case.changed_after(message.received)) { return :not_awaited }
+  if reply is :cancellation { return :overtaken }
+  if @registry.passed_deadline(message.case) is some(due) and message.received > due {
+    return :not_awaited
+  }
+
+  accepted = @accepted_replies.get(message.case) else return :not_awaited
+  owed = turns.owed_at(accepted, message.received) else return :not_awaited
+  wait = Wait { owed, since: message.received, due: message.received }
+  _ = decide(@rules, case.during(wait), message, reply) catch Refusal(reason) { return reason }
+  :overtaken
 }
 
 // The wait in which a delayed message was received, if a later reply has ended it.
@@ -201,6 +209,7 @@ fn Run.revise(edit self, case: Case, message: Message, reply: Reply, decision: D
     miss = Miss.of(case, wait)
     if can_undo or message.sender == miss.carrier {
       _ = @registry.misses.swap_remove(message.case)
+      if not can_undo { @registry.excused[message.case] = wait.due }
       @tell_parties(message.case, message.received, :miss_withdrawn(miss))
     }
   }

@@ -11,6 +11,14 @@ pub data Registry {
   messages: Map<Message, Verdict> = Map(),
   misses: Map<Text, Wait> = Map(),  // By case, since a case stops waiting at its first miss.
   clock: Moment = Moment.epoch(),   // Every deadline and window before this has been dealt with.
+
+  // The deadlines of misses that were withdrawn too late to undo their consequences, by case.
+  excused: Map<Text, Moment> = Map(),
+}
+
+// The deadline whose consequence stands in this case, if there's one.
+pub fn Registry.passed_deadline(self, case: Str) -> Moment? {
+  @misses.get(case)?.due else @excused.get(case)
 }
 
 // A message that's known already is ignored, so a batch can safely be given again.

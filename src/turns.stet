@@ -13,15 +13,11 @@ table meets(reply: Reply, owed: Owed) -> Bool {
 
 // What the replies up to this time had left owing. It's for times before the case ended, so each
 // objection paused it. The donor's time left isn't known, and is given as 0.
-fn owed_at(accepted: [Accepted], at: Moment) -> Owed? {
+pub fn owed_at(accepted: [Accepted], at: Moment) -> Owed? {
   earlier = accepted.filter(each => each.received <= at).map(each => each.reply)
   if earlier.has(:approval) { return none }
   pauses = earlier.count(reply => reply is :objection(_))
   if pauses > earlier.count(reply => reply is :correction) { :correction(0s) } else { :answer }
-}
-
-pub fn is_in_turn(accepted: [Accepted], reply: Reply, at: Moment) -> Bool {
-  owed_at(accepted, at) is some(owed) and meets(reply, owed)
 }
 
 // The rest of the wait that the case was in at this time, if a later reply met its deadline. That
