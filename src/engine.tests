@@ -232,6 +232,27 @@ test "a delayed final objection stops a transfer that a later approval had booke
   expect desk.run(december(31, "10:00"), [early_reply(:objection("fraud"))]) == ["blue/a rejected"]
 }
 
+test "a final objection ends a paused case, whether it's prompt or delayed" {
+  var desk = desk_with_request()
+  objection = reply("red", "blue/a", december(1, "12:00"), :objection("wrong_account"))
+  correction = reply("blue", "blue/a", december(1, "13:00"), :correction)
+  _ = desk.run(each(objection.received, december(2, "19:00")), [objection, correction])
+  _ = desk.run(december(31, "10:00"), [
+    reply("red", "blue/a", december(1, "12:30"), :objection("fraud")),
+  ])
+  expect desk.carriers() == ["red", "red", "red"] and desk.registry.misses.is_empty()
+}
+
+test "a final objection counts after a delayed correction that was sent again" {
+  var desk = desk_with_request()
+  desk.pause_and_resume()
+  batch = [
+    reply("blue", "blue/a", december(1, "12:15"), :correction),
+    reply("red", "blue/a", december(1, "12:30"), :objection("fraud")),
+  ]
+  expect desk.run(december(31, "10:00"), batch) == ["blue/a refused: overtaken", "blue/a rejected"]
+}
+
 test "a delayed approval from before a pause leaves no correction owing" {
   var desk = desk_with_request()
   objection = reply("red", "blue/a", december(1, "12:00"), :objection("wrong_account"))
