@@ -155,12 +155,32 @@ fn Record.expect_settled(self, name: Str, case: Case) {
     == if case.stage is :completed(_) { 1 } else { 0 }
 
   :completed(window) = case.stage else return
+  @expect_no_objection(name, case)
   for letter in @letters {
     is_cancellation =
       letter.case == name and letter.action is :cancel and letter.sender.text == case.recipient
     if is_cancellation and case.requested < moment_of(letter.hour) <= window {
       expect @verdict(letter) == :refused(:overtaken)
     }
+  }
+}
+
+// Numbers never move against a final objection from before the donor's approval or its silence,
+// unless that turned up too late.
+fn Record.expect_no_objection(self, name: Str, case: Case) {
+  moved = @entries.find_where(entry => entry.case == name and entry.news is :completed)
+    else panic("it was announced")
+  silence = standing_miss(@entries[..moved], name)?.1
+  approvals = @accepted_letters(name).filter(letter => letter.action is :approve)
+  for letter in @letters {
+    if letter.case != name or letter.sender.text != case.donor or letter.action is not :reject {
+      continue
+    }
+
+    is_in_time = case.requested < moment_of(letter.hour)
+      and letter.hour <= (silence else letter.hour)
+      and approvals.all(approval => letter.hour < approval.hour)
+    if is_in_time { expect @verdict(letter) == :refused(:overtaken) }
   }
 }
 

@@ -48,6 +48,12 @@ pub fn on_reply(rules: Rules, case: Case, sender: Str, reply: Reply, received: M
   claim (succeeds and result is :end(:cancelled))
     == (reply is :cancellation and sender == case.recipient and case.stage.is_open())
 
+  // Until a deadline has passed, the donor can always stop a case with a final objection.
+  claim if reply is :objection(reason) and rules.objections.get(reason) == :reject and sender == case.donor {
+    (succeeds and result is :end(:rejected))
+      == (case.stage is :waiting(wait) and wait.since <= received <= wait.due)
+  }
+
   // A listed objection or a correction is never refused if it came in time.
   claim if reply is :objection(reason) and rules.objections.has(reason) and sender == case.donor {
     (fails Refusal) == not awaits_answer(case, received)
