@@ -20,9 +20,10 @@
 4. **Does a window's capacity count numbers or cases?** Numbers.
 5. **May a donor object again after each correction?** Yes, with no limit. If `review_hours` is above
    0, a donor can stall a case that way.
-6. **May a donor make a final objection while its case is paused?** No. It's refused as `not_awaited`,
-   and has to be sent again after the correction. If `review_hours` is 0, a donor that objected at
-   its deadline has no time for that, and silence may then move the number.
+6. **May a donor make a final objection while its case is paused?** Yes, since silence could
+   otherwise move a number that it had objected to. An approval or another pause is refused then as
+   `not_awaited`, and has to be sent again after the correction. If `review_hours` is 0, a donor that
+   objected at its deadline has no time for that, or to look at the correction.
 
 ## Rules that must always hold
 

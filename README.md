@@ -27,7 +27,7 @@ The *recipient* asks for numbers that the *donor* has, and the case is named `RE
 |-|-|-|-|
 | `request` | recipient | `numbers` | Opens a case, and starts the donor's clock |
 | `approval` | donor | `case` | Books the first window with room for all of the numbers |
-| `objection` | donor | `case`, `reason` | Rejects the case, or pauses it for a correction |
+| `objection` | donor | `case`, `reason` | Pauses the case for a correction, or rejects it, even while it's paused |
 | `correction` | recipient | `case` | Resumes the donor's clock |
 | `cancellation` | recipient | `case` | Ends the case, at any time up to its window |
 

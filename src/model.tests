@@ -104,7 +104,7 @@ fn Model.follow(edit self, letter: Letter) -> Text? {
   if sender != writer { return "wrong_sender" }
   match (action, file.status) {
     (:approve, :answering) => @book(case, hour)
-    (:reject, :answering) => @change(case, hour, :closed, :rejected(letter.details()))
+    (:reject, :answering | :correcting) => @change(case, hour, :closed, :rejected(letter.details()))
     (:grumble, :answering) => return "unknown_reason"
     (:query, :answering) => {
       @files[case].answer_hours = @count_hours(hour, file.due)

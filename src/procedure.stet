@@ -49,13 +49,17 @@ pub fn on_reply(rules: Rules, case: Case, sender: Str, reply: Reply, received: M
     == (reply is :cancellation and sender == case.recipient and case.stage.is_open())
 
   // Until a deadline has passed, the donor can always stop a case with a final objection.
-  claim if reply is :objection(reason) and rules.objections.get(reason) == :reject and sender == case.donor {
+  claim if reply is :objection(reason)
+      and rules.objections.get(reason) == :reject
+      and sender == case.donor {
     (succeeds and result is :end(:rejected))
       == (case.stage is :waiting(wait) and wait.since <= received <= wait.due)
   }
 
-  // A listed objection or a correction is never refused if it came in time.
-  claim if reply is :objection(reason) and rules.objections.has(reason) and sender == case.donor {
+  // An objection that pauses, or a correction, is never refused if it came in turn and in time.
+  claim if reply is :objection(reason)
+      and rules.objections.get(reason) == :pause
+      and sender == case.donor {
     (fails Refusal) == not awaits_answer(case, received)
   }
 
@@ -98,6 +102,8 @@ pub fn on_reply(rules: Rules, case: Case, sender: Str, reply: Reply, received: M
   match (wait.owed, reply) {
     (:answer, :approval) => :approve
     (:answer, :objection(reason)) => on_objection(rules, reason, received, wait.due)
+    (:correction(_), :objection(reason)) if rules.objections.get(reason) == :reject =>
+      :end(:rejected)
     (:correction(time_left), :correction) =>
       :wait(start_clock(rules, :answer, received, max(time_left, rules.review_time)))
     else => fail Refusal.not_awaited
