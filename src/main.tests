@@ -112,6 +112,15 @@ test "cases are carried from one run to the next" with scenarios {
   })
 }
 
+test "a carrier's id can't add a line or an escape to a lookup" with scenarios {
+  with_registry(() => {
+    write_file("odd", tuesday.lines()[0].replace(`"id": "1"`, `"id": "1\n\u001b[2Ablue"`))
+    expect run_command("run r odd --until 2026-12-01T18:00:00+01:00") == CommandResult {}
+    expect run_command("lookup r +49301000001").stdout
+      == "red\nblue/1\u{fffd}\u{fffd}[2Ablue awaits an answer by 2026-12-02T09:00:00.000Z\n"
+  })
+}
+
 test "notices that have been collected aren't written again" with scenarios {
   with_registry(() => {
     expect run_command(run_tuesday) == CommandResult {}
