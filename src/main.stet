@@ -1,6 +1,7 @@
 // portclock advances requests to move phone numbers between carriers.
 import cli
 import io
+import printf
 import system
 import ./allocations
 import ./calendar { OutOfCalendar }
@@ -131,12 +132,13 @@ fn look_up(folder: Path, text: Str) {
   Console.print(carrier)
 
   name = register.latest_cases.get(number) else return
+  shown = printf.replace_control_chars(name)  // The recipient chose this name.
   match register.case(name).stage {
     :waiting(wait) => {
       owed = if wait.owed is :answer { "an answer" } else { "a correction" }
-      Console.print("{name} awaits {owed} by {wait.due}")
+      Console.print("{shown} awaits {owed} by {wait.due}")
     }
-    :scheduled(window) => Console.print("{name} is scheduled for {window}")
+    :scheduled(window) => Console.print("{shown} is scheduled for {window}")
     :completed(_) | :ended(_) => {}
   }
 }
