@@ -12,9 +12,13 @@
    - It would only pause or resume the case, and its sender's later reply has met the same deadline.
      The deadlines or the booking that the later one led to stand, since both parties have gone by
      them. So a donor that objects twice isn't given back the hours between its two objections.
+     It can then miss the announced deadline, and lose the number, with a reply that a prompt run
+     would have taken. The alternative is to play the case again, which moves announced deadlines.
 2. **Does a clock start when a message is received, or when the notice about it goes out?**
    When it's received, so that the outcome doesn't depend on when the command is run. A very late run
-   can therefore announce a deadline or a window that has already passed. Run it often.
+   can therefore announce a deadline or a window that has already passed. Running it often doesn't
+   help if a request or a correction is delayed: one run can then announce it, record the donor's
+   miss and move the numbers. The alternative is to start the donor's clock at its notice.
 3. **How does a correction arrive?** The spec lists four kinds of message, and none is a correction.
    It's a fifth kind here. It can't change a case's numbers, since those stay together.
 4. **Does a window's capacity count numbers or cases?** Numbers.
@@ -24,6 +28,13 @@
    otherwise move a number that it had objected to. An approval or another pause is refused then as
    `not_awaited`, and has to be sent again after the correction. If `review_hours` is 0, a donor that
    objected at its deadline has no time for that, or to look at the correction.
+7. **What becomes of a carrier that the rules drop?** It keeps its numbers and its cases, and can
+   still gain a number that it had asked for. Others can ask for its numbers, and since any new
+   message from it stops the run, silence decides. The alternative is to refuse such rules.
+8. **Does a new holiday move a deadline that has been announced?** No, so a carrier can miss a
+   deadline on a holiday that was added late. The alternative is to announce a new deadline.
+9. **What if a time of receipt is in the future, as with a mistyped year?** The message is kept until
+   then, with no warning, and silence may decide its case. The alternative is to stop the run.
 
 ## Rules that must always hold
 
@@ -64,4 +75,5 @@
   enough for a case, the run that has to book it fails until they're mended. A pause counts the
   donor's remaining time by the calendar that's in force then. A new time zone doesn't change the
   day or the local time that a window is listed under, once it has had a booking.
+- `lookup` shows each control character in a case's name as U+FFFD.
 - A local time that the clocks skip comes at the jump, and one that they repeat comes the first time.

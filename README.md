@@ -40,7 +40,7 @@ such as the transfer itself, or a pause that its sender asked for again. NOTES.m
 | Field | Meaning |
 |-|-|
 | `time_zone`, `working_hours`, `holidays` | The calendar. All the hours below are working hours |
-| `carriers` | Who may hold numbers and send messages |
+| `carriers` | Who may be allocated numbers and send messages |
 | `answer_hours` | How long the donor has to approve or object |
 | `silence` | Whether a donor that doesn't is taken to `approve` or `reject` |
 | `objections` | Each allowed reason, and whether it's to `pause` or `reject` |
@@ -61,7 +61,7 @@ such as the transfer itself, or a pause that its sender asked for again. NOTES.m
 - `operator/overtaken.csv` lists all overtaken messages, for a person to follow up.
 - `state` is all that the registry remembers, so back it up. It has a checksum, and a damaged one is
   refused. Nothing is ever dropped from it, and each command reads it whole. With 20 million numbers
-  and 500,000 cases, a week's run took 4 s, and a single run of all the cases took 12 s and 4 GB.
+  and 500,000 cases, a week's run took 11 s, and a single run of them all took 18 s and 4.7 GB.
 
 ## How sure it is
 
@@ -73,9 +73,11 @@ such as the transfer itself, or a pause that its sender asked for again. NOTES.m
 - Each booking is for a window that the run's rules hold on that day and at that time, and doesn't
   take it past that window's capacity. That it's the first with room after the lead time is only
   tested.
-- An approval counts just when it's the donor's and was received while the case awaited it, and only
+- An approval counts only if it's the donor's and was received while the case awaited it, and only
   the recipient can cancel. No other message wins a window, and silence does only if it's the donor's
-  and the rules make it a yes. Finding the wait that a delayed reply was received in is only tested.
+  and the rules make it a yes.
+- The rules take each reply that's in turn and in time, and the donor's final objection during a
+  pause too, unless it reuses an id or gives a reason that isn't listed.
 - However late it turns up, the recipient's cancellation ends a case that's still open, unless it
   reuses an id or was received before the request. A final objection that's accepted ends its case.
   Neither of those, nor an approval, is `overtaken` while its case is open or can be revived.
@@ -83,6 +85,9 @@ such as the transfer itself, or a pause that its sender asked for again. NOTES.m
   received. A pause keeps exactly the working time that the donor had left, and a correction gives
   that back, or `review_hours` if that's more. So under the same rules, a pause costs the donor no
   time. That a run acts on each deadline, and that the notices state it, is only tested.
+
+The proofs about replies begin once a reply has been matched with the wait that it was received in.
+Finding that wait, taking up every message in order, and booking each approved case are only tested.
 
 The proofs about windows and deadlines share the code that finds a date's weekday, looks up holidays
 and turns a local time into a moment, which is only tested. Those about deadlines also take for
@@ -93,12 +98,15 @@ change of nine zones, up to 2060.
 - That it makes no difference when the command is run. Generated histories, under generated rules
   that may change between runs, are compared with a separate model that counts by the hour. After
   each run, every notice and every list of transfers and misses has to match it exactly. These
-  histories use one time zone and whole hours, and don't change the carriers or the objections.
+  histories use three time zones and whole hours, and don't change the carriers or the objections.
 - The rest of what happens to delayed messages. In generated histories, each `overtaken` refusal has
-  to have one of the causes in NOTES.md, and the files have to agree with the notices. If the rules
-  don't change, each case also has to end as it would have with no delays and without the overtaken
-  messages, apart from its window. That comparison leaves out a case in which a refused reply is
-  made good at the same moment as a delayed one, which has only examples.
+  to have one of the causes in NOTES.md, no timely final objection may be passed over, and the files
+  have to agree with the notices. If the rules don't change, each overtaken reply has to be one that
+  would have counted, and each case has to end as it would have with no delays and without the
+  overtaken messages, apart from its window. Those two checks leave out a case in which a refused
+  reply is made good at the same moment as a delayed one, which has only examples.
 - That each consequence and notice is issued once, across reruns, kills, power cuts, failing disks
   and commands that run at the same time.
-- Reading the inputs, and saving and restoring the state.
+- That the warning of an overtaken message is printed by its run or the next, whatever fails. A run
+  that fails just after printing it may not exit with 1, so watch operator/overtaken.csv too.
+- Reading the inputs, saving and restoring the state, and refusing a damaged one.
