@@ -77,7 +77,7 @@ such as the transfer itself, or a pause that its sender asked for again. NOTES.m
   the recipient can cancel. No other message wins a window, and silence does only if it's the donor's
   and the rules make it a yes.
 - The rules take each reply that's in turn and in time, and the donor's final objection during a
-  pause too, unless it reuses an id or gives a reason that isn't listed.
+  pause too, unless it reuses an id, gives a reason that isn't listed or is overtaken.
 - However late it turns up, the recipient's cancellation ends a case that's still open, unless it
   reuses an id or was received before the request. A final objection that's accepted ends its case.
   Neither of those, nor an approval, is `overtaken` while its case is open or can be revived.
