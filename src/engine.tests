@@ -349,3 +349,74 @@ test "a delayed objection counts after a pause and a correction from its own mom
   expect desk.run(december(2, "12:00"), [Message { ..objection, id: "again" }])
     == ["blue/a not missed by red", "blue/a paused, due 03T11:00"]
 }
+
+// Blue's request from the 1st only turns up for the run that ends on the 9th at 10:00.
+fn desk_with_delayed_request() -> Desk {
+  var desk = Desk {
+    rules: rules.parse(example_rules),
+    registry: Registry { register: sample_register(), clock: december(8, "14:00") },
+  }
+
+  expect desk.run(december(9, "10:00"), [request("blue", "a", december(1, "10:00"), ["+1"])])
+    == ["blue/a opened, due 10T10:00"]
+  desk
+}
+
+test "a delayed request leaves the donor all of its time after the run that accepts it" {
+  var desk = desk_with_delayed_request()
+  expect desk.run(december(10, "10:00")) == []
+  expect desk.run(december(10, "10:01"))
+    == ["blue/a missed by red", "blue/a scheduled for 10T20:00"]
+}
+
+test "a reply is in time from a delayed request's receipt up to the new deadline" {
+  var desk = desk_with_delayed_request()
+  received = each(december(1, "10:00"), december(7, "10:00"), december(10, "10:00"))
+  expect desk.run(december(31, "10:00"), [reply("red", "blue/a", received, :objection("fraud"))])
+    == ["blue/a rejected"]
+}
+
+test "a pause only uses up the donor's time once its clock has started" {
+  var desk = desk_with_delayed_request()
+  (objected, due) = each(
+    (december(1, "15:00"), "11T10:00"),
+    (december(9, "10:00"), "11T10:00"),
+    (december(9, "13:00"), "10T15:00"),
+  )
+  batch = [
+    reply("red", "blue/a", objected, :objection("wrong_account")),
+    reply("blue", "blue/a", december(10, "10:00"), :correction),
+  ]
+  expect desk.run(december(10, "11:00"), batch).last() == "blue/a resumed, due {due}"
+}
+
+test "a pause before the clock starts keeps that clock's allowance, even under new rules" {
+  var desk = desk_with_delayed_request()
+  desk.rules = rules.parse(
+    each(
+      rules_with("2026-12-25", "2026-12-09"),
+      rules_with(`"from": "09:00"`, `"from": "06:00"`),
+      rules_with(`"answer_hours": 8`, `"answer_hours": 2`),
+    )
+  )
+  batch = [
+    reply("red", "blue/a", december(2, "15:00"), :objection("wrong_account")),
+    reply("blue", "blue/a", december(10, "09:00"), :correction),
+  ]
+  expect desk.run(december(10, "10:00"), batch).last() == "blue/a resumed, due 10T17:00"
+}
+
+test "a refused correction that's made good starts the donor's clock at the end of that run" {
+  var desk = desk_with_request()
+  correction = reply("blue", "blue/a", december(1, "12:00"), :correction)
+  expect desk.run(december(1, "13:00"), [correction]) == ["blue/a refused: not_awaited"]
+  expect desk.run(december(9, "10:00"), [early_reply(:objection("wrong_account"))])
+    == ["blue/a paused, due 11T10:00", "blue/a resumed, due 09T17:00"]
+}
+
+test "a message from the very end of the last run isn't delayed" {
+  var desk = desk_with_request()
+  objection = reply("red", "blue/a", december(1, "10:00"), :objection("wrong_account"))
+  expect desk.run(december(9, "10:00"), [objection])
+    == ["blue/a paused, due 03T10:00", "blue/a missed by blue", "blue/a lapsed"]
+}
