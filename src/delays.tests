@@ -41,6 +41,8 @@ data Record {
   delayed: List<Letter> = [],
   entries: List<Entry> = [],
   overtaken: List<(Letter, List<Letter>)> = [],  // Each with what its case had accepted by then.
+  // For each delayed letter's id, the last run that could take it.
+  run_ends: Map<Int, Int> = Map(),
   clock: Int = 0,
 }
 
@@ -84,6 +86,11 @@ fn standing_miss(entries: [Entry], case: Str) -> (Text, Int)? {
 fn play(batches: [Batch]) -> Record {
   var record = Record {}, papers = Paperwork.new()
   for batch in batches {
+    undecided = record.letters.filter(letter => record.verdict(letter) is not :accepted)
+    for letter in undecided + batch.letters {
+      if letter.hour < record.clock { record.run_ends[letter.id] = batch.until }
+    }
+
     known = record.desk.notices.size
     empty = Model.new(record.desk.run(batch))
     entries = entries_of(record.desk.notices[known..])
@@ -93,6 +100,7 @@ fn play(batches: [Batch]) -> Record {
     record.letters += batch.letters
     record.delayed += batch.letters.filter(letter => letter.hour < record.clock)
     for entry in entries {
+      if entry.hour < record.clock { expect_time_to_reply(empty, entry.news, batch.until) }
       if entry.news is :scheduled(window) {
         expect window >= record.clock
         expect empty.has_room(window, record.desk.state.registry.register.loads[moment_of(window)])
@@ -116,6 +124,19 @@ fn play(batches: [Batch]) -> Record {
 
   for name, case in record.desk.state.registry.register.cases { record.expect_settled(name, case) }
   record
+}
+
+// News from before the last run's end is never a miss, and any deadline in it leaves its carrier
+// the whole allowance after this run.
+fn expect_time_to_reply(model: Model, news: News, until: Int) {
+  expect news is not :missed(_)
+  if news is :opened(_, _, due, _) {
+    expect due == model.count_down(until, model.policy.answer_hours)
+  } else if news is :paused(due, _) {
+    expect due == model.count_down(until, model.policy.correction_hours)
+  } else if news is :resumed(due, _) {
+    expect due >= model.count_down(until, model.policy.review_hours)
+  }
 }
 
 // Whether what has been announced so far leaves no way to follow this letter.
@@ -184,11 +205,12 @@ fn Record.expect_no_objection(self, name: Str, case: Case) {
   }
 }
 
-// The model, once it has had these letters about one case with no delay.
+// The model, once it has had these letters about one case in the order they were received.
 fn Record.prompt_model(self, policy: Policy, case: Str, letters: [Letter], until: Int) -> Model {
   donor = @desk.state.registry.register.case(case).donor
   var prompt = Model.new(policy)
   prompt.owners = List.filled(7, Party.from_name(donor) else panic("that's a carrier"))
+  prompt.run_ends = @run_ends
   prompt.run(policy, letters, until)
   prompt
 }
@@ -207,8 +229,8 @@ fn Record.would_have_counted(self, policy: Policy, reply: Letter, accepted: [Let
   false
 }
 
-// Each case ends as the model's would, given the same letters with no delay. Those that were
-// overtaken are left out, and `play` has checked that they had to be.
+// Each case has the model's deadlines and ends as the model's would, given the same letters in
+// order. Those that were overtaken are left out, and `play` has checked that they had to be.
 fn Record.expect_prompt_outcomes(self, policy: Policy) {
   for (letter, accepted) in @overtaken {
     if letter.action is :ask(_) or @has_retried_tie(accepted) { continue }
@@ -234,6 +256,9 @@ fn Record.expect_prompt_outcomes(self, policy: Policy) {
     if @has_retried_tie(letters) { continue }
     followed = letters.filter(letter => not overtaken.has(letter))
     prompt = @prompt_model(policy, name, followed, @clock)
+    for entry in prompt.entries {
+      if entry.news is :opened(..) | :paused(..) | :resumed(..) { expect @entries.has(entry) }
+    }
 
     // The model has the windows to itself, so it may move the numbers before a cancellation.
     (ending, expected) =

@@ -103,7 +103,15 @@ pub fn batches_of(history: History, first: Policy, changes: [Policy], delays: Bo
     }
   }
 
-  batches + [Batch { policy, letters: given, until: (letters.last()?.hour else 0) + 24 * 90 }]
+  end = (letters.last()?.hour else 0) + 24 * 90
+  batches.push(Batch { policy, letters: given, until: end })
+
+  // The clocks of any letters that were held back to the end have only just started.
+  if not given.is_empty() {
+    batches.push(Batch { policy, letters: [], until: end + 24 * 90 })
+  }
+
+  batches
 }
 
 // A registry that's saved and read back between its runs.

@@ -28,7 +28,8 @@ data File {
   opened: Int,
   status: Status = :answering,
   due: Int,
-  answer_hours: Int = 0,  // What the donor had left when the case was paused.
+  answer_start: Int,  // When the donor's latest clock starts.
+  answer_hours: Int,  // What the donor has at that start, or had left when the case was paused.
 }
 
 pub data Model {
@@ -38,6 +39,8 @@ pub data Model {
   owners: List<Party> = [:red, :red, :red, :red, :red, :green, :blue],  // Of the numbers 1 to 7.
   files: Map<Text, File> = Map(),
   entries: List<Entry> = [],  // What happened in the last run.
+  // For each delayed letter's id, the end of the run that took it.
+  run_ends: Map<Int, Int> = Map(),
 }
 
 pub data NoRoom {}
@@ -57,7 +60,7 @@ fn Model.is_working_hour(self, hour: Int) -> Bool {
   )
 }
 
-fn Model.count_down(self, from: Int, working_hours: Int) -> Int {
+pub fn Model.count_down(self, from: Int, working_hours: Int) -> Int {
   var hour = from, left = working_hours
   while left > 0 {
     if @is_working_hour(hour) { left -= 1 }
@@ -70,6 +73,8 @@ fn Model.count_down(self, from: Int, working_hours: Int) -> Int {
 fn Model.count_hours(self, from: Int, to: Int) -> Int {
   List.filled_by(to - from, offset => from + offset).count(hour => @is_working_hour(hour))
 }
+
+fn Model.start_for(self, letter: Letter) -> Int { @run_ends.get(letter.id) else letter.hour }
 
 fn File.is_open(self) -> Bool { @status is :answering | :correcting | :booked(_) }
 
@@ -107,12 +112,14 @@ fn Model.follow(edit self, letter: Letter) -> Text? {
     (:reject, :answering | :correcting) => @change(case, hour, :closed, :rejected(letter.details()))
     (:grumble, :answering) => return "unknown_reason"
     (:query, :answering) => {
-      @files[case].answer_hours = @count_hours(hour, file.due)
-      @files[case].due = @count_down(hour, @policy.correction_hours)
+      if hour >= file.answer_start { @files[case].answer_hours = @count_hours(hour, file.due) }
+      @files[case].due = @count_down(@start_for(letter), @policy.correction_hours)
       @change(case, hour, :correcting, :paused(@files[case].due, letter.details()))
     }
     (:correct, :correcting) => {
-      @files[case].due = @count_down(hour, max(file.answer_hours, @policy.review_hours))
+      @files[case].answer_start = @start_for(letter)
+      @files[case].answer_hours = max(file.answer_hours, @policy.review_hours)
+      @files[case].due = @count_down(@start_for(letter), @files[case].answer_hours)
       @change(case, hour, :answering, :resumed(@files[case].due, letter.details()))
     }
     (:cancel, _) if file.is_open() => @change(case, hour, :closed, :cancelled(letter.details()))
@@ -130,8 +137,18 @@ fn Model.open(edit self, letter: Letter, numbers: [Int]) -> Text? {
   if donor == letter.sender { return "already_yours" }
   if not @could_fit(numbers.size) { return "too_many_numbers" }
 
-  due = @count_down(letter.hour, @policy.answer_hours)
-  @files[letter.case] = File { donor, recipient: letter.sender, numbers, opened: letter.hour, due }
+  (answer_start, answer_hours) = (@start_for(letter), @policy.answer_hours)
+  due = @count_down(answer_start, answer_hours)
+  @files[letter.case] = File {
+    donor,
+    recipient: letter.sender,
+    numbers,
+    opened: letter.hour,
+    due,
+    answer_start,
+    answer_hours,
+  }
+
   @note(letter.case, letter.hour, :opened(donor.text, numbers, due, letter.details()))
   none
 }
