@@ -15,10 +15,11 @@
      It can then miss the announced deadline, and lose the number, with a reply that a prompt run
      would have taken. The alternative is to play the case again, which moves announced deadlines.
 2. **Does a clock start when a message is received, or when the notice about it goes out?**
-   When it's received, so that the outcome doesn't depend on when the command is run. A very late run
-   can therefore announce a deadline or a window that has already passed. Running it often doesn't
-   help if a request or a correction is delayed: one run can then announce it, record the donor's
-   miss and move the numbers. The alternative is to start the donor's clock at its notice.
+   When it's received, however late the run, unless the message is *delayed*: it was received before
+   the previous run's end. That goes for a refused reply that's made good too. A delayed request,
+   pause or correction starts its clock at the end of the run that accepts it. Its notice is still
+   dated by its receipt, and a reply is in time from then up to the deadline. A donor that pauses the
+   case before its clock starts keeps that clock's whole allowance, and no more.
 3. **How does a correction arrive?** The spec lists four kinds of message, and none is a correction.
    It's a fifth kind here. It can't change a case's numbers, since those stay together.
 4. **Does a window's capacity count numbers or cases?** Numbers.
@@ -40,12 +41,15 @@
 
 1. My number has exactly one carrier, and is in at most one open transfer.
 2. Numbers that I asked for together move together, or none of them moves.
-3. A message that was received in time counts as in time, however late the command is run.
+3. A message that was received in time counts as in time, however late the command is run. Where
+   none is delayed, it makes no difference when the command is run.
 4. A deadline's consequence is issued once: not twice and not never, whatever is rerun or crashes.
 5. Only working hours count against a carrier, and none count while it waits for a correction.
 6. No changeover window is given more numbers than it can take.
 7. My number moves only if its carrier approved, or stayed silent where the rules make that a yes,
    and never once the request has been cancelled.
+8. A deadline that a delayed message starts leaves me my whole allowance after the run that tells me
+   of it.
 
 ## Other rules
 
@@ -73,7 +77,8 @@
 - A delayed approval of a case that's approved already keeps the window that was announced.
 - New rules don't move deadlines or bookings that have been announced. If they leave no window large
   enough for a case, the run that has to book it fails until they're mended. A pause counts the
-  donor's remaining time by the calendar that's in force then. A new time zone doesn't change the
-  day or the local time that a window is listed under, once it has had a booking.
+  donor's remaining time by the calendar that's in force then, if the donor's clock had started. A
+  new time zone doesn't change the day or the local time that a window is listed under, once it has
+  had a booking.
 - `lookup` shows each control character in a case's name as U+FFFD.
 - A local time that the clocks skip comes at the jump, and one that they repeat comes the first time.

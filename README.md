@@ -32,7 +32,8 @@ The *recipient* asks for numbers that the *donor* has, and the case is named `RE
 | `cancellation` | recipient | `case` | Ends the case, at any time up to its window |
 
 A message is judged by when it was received, even if it turns up after a run has passed that time.
-A miss that it disproves is withdrawn. It's refused as `overtaken` if something later has to stand,
+It's then *delayed*. Any clock that it starts is counted from the end of the run that accepts it, and
+a miss that it disproves is withdrawn. It's refused as `overtaken` if something later has to stand,
 such as the transfer itself, or a pause that its sender asked for again. NOTES.md has the finer rules.
 
 ## rules.json
@@ -81,10 +82,12 @@ such as the transfer itself, or a pause that its sender asked for again. NOTES.m
 - However late it turns up, the recipient's cancellation ends a case that's still open, unless it
   reuses an id or was received before the request. A final objection that's accepted ends its case.
   Neither of those, nor an approval, is `overtaken` while its case is open or can be revived.
-- A deadline is the first moment at which the allowed working time has passed since its message was
-  received. A pause keeps exactly the working time that the donor had left, and a correction gives
-  that back, or `review_hours` if that's more. So under the same rules, a pause costs the donor no
-  time. That a run acts on each deadline, and that the notices state it, is only tested.
+- A deadline is the first moment at which the allowed working time has passed since its clock
+  started. That's at its message's receipt, or for a delayed message at the end of the run. A pause
+  keeps exactly the working time that the donor had left, which is its whole allowance until its
+  clock starts. A correction gives that back, or `review_hours` if that's more. So under the same
+  rules, a pause costs the donor no time. That a run acts on each deadline, and that the notices and
+  `lookup` state it, is only tested.
 
 The proofs about replies begin once a reply has been matched with the wait that it was received in.
 Finding that wait, taking up every message in order, and booking each approved case are only tested.
@@ -102,9 +105,10 @@ change of nine zones, up to 2060.
 - The rest of what happens to delayed messages. In generated histories, each `overtaken` refusal has
   to have one of the causes in NOTES.md, no timely final objection may be passed over, and the files
   have to agree with the notices. If the rules don't change, each overtaken reply has to be one that
-  would have counted, and each case has to end as it would have with no delays and without the
-  overtaken messages, apart from its window. Those two checks leave out a case in which a refused
-  reply is made good at the same moment as a delayed one, which has only examples.
+  would have counted. Each case also has to have the deadlines and the ending, apart from its window,
+  that the model gives it from the same messages in order, without the overtaken ones. Those checks
+  leave out a case in which a refused reply is made good at the same moment as a delayed one, which
+  has only examples.
 - That each consequence and notice is issued once, across reruns, kills, power cuts, failing disks
   and commands that run at the same time.
 - That the warning of an overtaken message is printed by its run or the next, whatever fails. A run

@@ -5,7 +5,11 @@ import ./names { Number, format_number }
 // clock is paused, with this much working time left on it.
 pub type Owed = answer | correction(answer_time_left: Duration)
 
-pub data Wait { owed: Owed, since: Moment, due: Moment }
+// A reply is in time from `since` up to `due`. The clock starts at `since`, unless it's deferred.
+pub data Wait { owed: Owed, since: Moment, due: Moment, deferral: Deferral? = none }
+
+// The allowance is kept, since a new calendar could change the working time from `start` to `due`.
+pub data Deferral { start: Moment, allowance: Duration }
 
 pub type Ending =
   | rejected  // The donor's objection was final.

@@ -1,5 +1,5 @@
 // A run plays messages, deadlines and windows in the order they happened, each at its own time. So
-// one late run has the same outcome as many prompt ones.
+// unless a message is delayed, one late run has the same outcome as many prompt ones.
 import ./agenda { Agenda }
 import ./cases { Case, Wait }
 import ./messages { Message, Reply, full_id }
@@ -16,6 +16,7 @@ pub data Outcome { registry: Registry, notices: List<Notice>, changed_windows: S
 
 type Run {
   rules: read Rules,
+  until: Moment,
   registry: Registry,
   agenda: Agenda,
   accepted_ids: Set<Text>,
@@ -28,6 +29,12 @@ type Run {
 pub fn advance(rules: Rules, take registry: Registry, until: Moment) -> Outcome {
   require until >= registry.clock
   claim before Register.schedule(_, _, slot, _) { windows.is_offered(rules, slot) }
+
+  // A message from before the last run's end uses up nobody's time until this run is over. Any
+  // other starts its clock at its receipt.
+  claim before procedure.start_clock(_, _, since, start, _) {
+    start == if since < (old registry).clock { until } else { since }
+  }
 
   inbox = registry.inbox(until)
   agenda = Agenda.of(registry.register)
@@ -42,7 +49,7 @@ pub fn advance(rules: Rules, take registry: Registry, until: Moment) -> Outcome 
     note_reply(edit accepted_replies, message)
   }
 
-  var run = Run { rules, registry, agenda, accepted_ids, accepted_replies }
+  var run = Run { rules, until, registry, agenda, accepted_ids, accepted_replies }
   for message in inbox {
     run.pass_time(message.received)
     run.judge(message)
@@ -121,7 +128,7 @@ fn Run.accept(edit self, message: Message) {
 }
 
 fn Run.open_case(edit self, request: Message, numbers: [Text]) {
-  case = requests.admit(@rules, @registry.register, request, numbers)
+  case = requests.admit(@rules, @registry.register, request, numbers, @clock_start(request))
   :waiting(wait) = case.stage else panic("a new case waits for an answer")
   @registry.register.open(request.case, case)
   @agenda.watch(request.case, case)
@@ -157,15 +164,15 @@ fn Run.apply_reply(edit self, message: Message, reply: Reply) {
   case = @registry.register.cases.get(message.case) else fail Refusal.unknown_case
   if message.received < case.requested { fail Refusal.unknown_case }
   if @met_wait(case, message) is some(wait) {
-    decision = decide(@rules, case.during(wait), message, reply)
+    decision = @decide(case.during(wait), message, reply)
 
     // The later reply's pause, resumption or booking stands, since both parties have gone by it.
     if decision is :wait(_) { fail Refusal.overtaken }
     @revise(case, message, reply, decision)
   } else if @registry.misses.get(message.case) is some(wait) and message.received <= wait.due {
-    @revise(case, message, reply, decide(@rules, case.during(wait), message, reply))
+    @revise(case, message, reply, @decide(case.during(wait), message, reply))
   } else {
-    decision = decide(@rules, case, message, reply) catch Refusal.not_awaited {
+    decision = @decide(case, message, reply) catch Refusal.not_awaited {
       fail @refusal_for(case, message, reply)
     }
 
@@ -191,7 +198,7 @@ fn Run.refusal_for(self, case: Case, message: Message, reply: Reply) -> Refusal 
   accepted = @accepted_replies.get(message.case) else return :not_awaited
   owed = turns.owed_at(accepted, message.received) else return :not_awaited
   wait = Wait { owed, since: message.received, due: message.received }
-  _ = decide(@rules, case.during(wait), message, reply) catch Refusal(reason) { return reason }
+  _ = @decide(case.during(wait), message, reply) catch Refusal(reason) { return reason }
   :overtaken
 }
 
@@ -220,8 +227,13 @@ fn Run.revise(edit self, case: Case, message: Message, reply: Reply, decision: D
   @follow_reply(message, reply, decision)
 }
 
-fn decide(rules: Rules, case: Case, message: Message, reply: Reply) -> Decision {
-  procedure.on_reply(rules, case, message.sender, reply, message.received)
+fn Run.decide(self, case: Case, message: Message, reply: Reply) -> Decision {
+  procedure.on_reply(@rules, case, message.sender, reply, message.received, @clock_start(message))
+}
+
+// The other party only hears of a delayed message from this run, so its time starts after that.
+fn Run.clock_start(self, message: Message) -> Moment {
+  if @registry.is_delayed(message) { @until } else { message.received }
 }
 
 fn Run.follow_reply(edit self, message: Message, reply: Reply, decision: Decision) {

@@ -183,7 +183,7 @@ test "a cancellation counts even if it reaches the command before its request" {
   cancellation = reply("blue", "blue/b", december(1, "12:00"), :cancellation)
   expect desk.run(december(1, "13:00"), [cancellation]) == ["blue/b refused: unknown_case"]
   expect desk.run(december(1, "14:00"), [request("blue", "b", december(1, "11:00"), ["+3"])])
-    == ["blue/b opened, due 02T11:00", "blue/b cancelled"]
+    == ["blue/b opened, due 02T14:00", "blue/b cancelled"]
 }
 
 test "a delayed request is refused if its number was busy then, or has been asked for since" {
@@ -318,7 +318,7 @@ test "a reply that's tried again keeps its place among the messages of its momen
     reply("red", "blue/b", noon, :approval),
   ]
   expect desk.run(december(1, "13:00"), batch)
-    == ["blue/b opened, due 02T11:00", "blue/b rejected", "blue/b refused: not_awaited"]
+    == ["blue/b opened, due 02T13:00", "blue/b rejected", "blue/b refused: not_awaited"]
 }
 
 test "a reply is tried again after a delayed message from the same moment" {
@@ -326,7 +326,7 @@ test "a reply is tried again after a delayed message from the same moment" {
   noon = december(1, "12:00")
   _ = desk.run(december(1, "13:00"), [reply("blue", "blue/b", noon, :cancellation)])
   expect desk.run(december(1, "14:00"), [request("blue", "b", noon, ["+3"])])
-    == ["blue/b opened, due 02T12:00", "blue/b cancelled"]
+    == ["blue/b opened, due 02T14:00", "blue/b cancelled"]
 }
 
 test "nothing is awaited after a delayed reply has settled a case" {
@@ -347,7 +347,7 @@ test "a delayed objection counts after a pause and a correction from its own mom
   correction = reply("blue", "blue/a", objection.received, :correction)
   _ = desk.run(december(2, "11:00"), [objection, correction])
   expect desk.run(december(2, "12:00"), [Message { ..objection, id: "again" }])
-    == ["blue/a not missed by red", "blue/a paused, due 03T11:00"]
+    == ["blue/a not missed by red", "blue/a paused, due 04T12:00"]
 }
 
 // Blue's request from the 1st only turns up for the run that ends on the 9th at 10:00.

@@ -90,6 +90,24 @@ test "a state that the first release saved is carried on" with scenarios {
   })
 }
 
+// The second release saved this. It had timed the delayed request blue/1 from its receipt, and kept
+// an objection that's dated 2206.
+const second_release_state =
+  "cG9ydGNsb2NrIHN0YXRlCj8kDPgi1f5xha4GCmEYnVDlRfFkQ3JlZAFEYmx1ZQGF+Rq2RSJI"
+    + "qFwQ4R4AeDLxkmEGZIYeNthdOnTfopSjwqoeAERQwI5hBkExRGJsdWXBGDdhQisxRmJsdWUv"
+    + "MeDAgCqGHjbYXTp036KUo8KqHgCIxQZMkBpBM0NyZWTBtD/BA95FZnJhdWRHZ3JlZW4vYuDA"
+    + "g+Zggro5/qRiQ3JlZEEBYkZibHVlLzGGuAV3Eukrujmyrti3RGJsdWXBcuiDqxwE+7P8HgBE"
+    + "UMCOYQYeAKQn3qJhBsBfnUNyZWRhAR4ARFDAjmEGHgBEUMCOYQZgYGAA"
+
+test "a deadline that the second release saved stands" with scenarios {
+  with_registry(() => {
+    write_file("r/state", codec.from_base64(second_release_state) else panic("that's base64"))
+    expect run_command("run r") == CommandResult {}
+    expect read_file("r/missed/red.csv")
+      == "due,case,owed\n2026-12-02T10:00:00+01:00,blue/1,answer\n"
+  })
+}
+
 const run_tuesday = "run r tuesday --until 2026-12-01T18:00:00+01:00"
 
 test "cases are carried from one run to the next" with scenarios {

@@ -1,7 +1,7 @@
-// What a reply, or the lack of one, does to a case. Nothing here knows the time of the run, so a
-// reply can only be judged by when it was received.
+// What a reply, or the lack of one, does to a case. A reply is only judged by when it was received,
+// even if the clock that it sets going has a later `start`.
 import ./calendar { adds_up }
-import ./cases { Case, Ending, Owed, Wait }
+import ./cases { Case, Deferral, Ending, Owed, Wait }
 import ./messages { Reply }
 import ./rules { Rules }
 
@@ -26,20 +26,46 @@ pub fn debtor(case: Case, owed: Owed) -> Str {
   if owed is :answer { case.donor } else { case.recipient }
 }
 
-// The wait starts at `since`, and is due when exactly this much working time has passed.
-pub spec fn allows(rules: Rules, wait: Wait, since: Moment, allowed: Duration) -> Bool {
-  wait.since == since and rules.calendar.is_deadline(wait.due, since, allowed)
+// The wait takes replies from `since` on, and is due exactly this much working time after `start`.
+pub spec fn allows(
+  rules: Rules,
+  wait: Wait,
+  since: Moment,
+  start: Moment,
+  allowed: Duration,
+) -> Bool {
+  wait.since == since
+    and rules.calendar.is_deadline(wait.due, start, allowed)
+    and if start > since {
+      wait.deferral == Deferral { start, allowance: allowed }
+    } else {
+      wait.deferral is none
+    }
 }
 
-pub fn start_clock(rules: Rules, owed: Owed, since: Moment, allowed: Duration) -> Wait {
-  Wait { owed, since, due: rules.calendar.after(since, allowed) }
+pub fn start_clock(
+  rules: Rules,
+  owed: Owed,
+  since: Moment,
+  start: Moment,
+  allowance: Duration,
+) -> Wait {
+  deferral = if start > since { some(Deferral { start, allowance }) } else { none }
+  Wait { owed, since, due: rules.calendar.after(start, allowance), deferral }
 }
 
 spec fn awaits_answer(case: Case, at: Moment) -> Bool {
   case.stage is :waiting(wait) and wait.owed is :answer and wait.since <= at <= wait.due
 }
 
-pub fn on_reply(rules: Rules, case: Case, sender: Str, reply: Reply, received: Moment) -> Decision {
+pub fn on_reply(
+  rules: Rules,
+  case: Case,
+  sender: Str,
+  reply: Reply,
+  received: Moment,
+  start: Moment,
+) -> Decision {
   // An approval counts if it's the donor's and came in time, and no other reply approves.
   claim (succeeds and result is :approve)
     == (reply is :approval and sender == case.donor and awaits_answer(case, received))
@@ -70,6 +96,7 @@ pub fn on_reply(rules: Rules, case: Case, sender: Str, reply: Reply, received: M
   claim if succeeds { case.stage.is_open() }
 
   // A pause keeps all the working time that the donor had left, and starts the recipient's clock.
+  // Until the donor's clock starts, what it has left is that clock's allowance.
   claim if succeeds
       and reply is :objection(reason)
       and rules.objections.get(reason) == :pause
@@ -77,8 +104,13 @@ pub fn on_reply(rules: Rules, case: Case, sender: Str, reply: Reply, received: M
     case.stage is :waiting(running)
       and result is :wait(paused)
       and paused.owed is :correction(time_left)
-      and time_left.micros() == rules.calendar.worked(received, running.due)
-      and allows(rules, paused, received, rules.correction_time)
+      and time_left.micros()
+        == if running.deferral is some(deferral) and received < deferral.start {
+          deferral.allowance.micros()
+        } else {
+          rules.calendar.worked(received, running.due)
+        }
+      and allows(rules, paused, received, start, rules.correction_time)
   }
 
   // A correction gives the donor that time back, or the time for a review if that's longer.
@@ -87,7 +119,7 @@ pub fn on_reply(rules: Rules, case: Case, sender: Str, reply: Reply, received: M
       and paused.owed is :correction(time_left)
       and result is :wait(resumed)
       and resumed.owed is :answer
-      and allows(rules, resumed, received, max(time_left, rules.review_time))
+      and allows(rules, resumed, received, start, max(time_left, rules.review_time))
   }
 
   is_donors_reply = reply is :approval | :objection(_)
@@ -101,39 +133,54 @@ pub fn on_reply(rules: Rules, case: Case, sender: Str, reply: Reply, received: M
 
   match (wait.owed, reply) {
     (:answer, :approval) => :approve
-    (:answer, :objection(reason)) => on_objection(rules, reason, received, wait.due)
+    (:answer, :objection(reason)) => on_objection(rules, wait, reason, received, start)
     (:correction(_), :objection(reason)) if rules.objections.get(reason) == :reject =>
       :end(:rejected)
     (:correction(time_left), :correction) =>
-      :wait(start_clock(rules, :answer, received, max(time_left, rules.review_time)))
+      :wait(start_clock(rules, :answer, received, start, max(time_left, rules.review_time)))
     else => fail Refusal.not_awaited
   }
 }
 
-fn on_objection(rules: Rules, reason: Str, received: Moment, answer_due: Moment) -> Decision {
+fn on_objection(
+  rules: Rules,
+  running: Wait,
+  reason: Str,
+  received: Moment,
+  start: Moment,
+) -> Decision {
   effect = rules.objections.get(reason) else fail Refusal.unknown_reason
   if effect is :reject { return :end(:rejected) }
-  time_left = rules.calendar.working_time(received, answer_due)
-  :wait(start_clock(rules, :correction(time_left), received, rules.correction_time))
+  time_left = match running.deferral {
+    some(deferral) if received < deferral.start => deferral.allowance
+    else => rules.calendar.working_time(received, running.due)
+  }
+
+  :wait(start_clock(rules, :correction(time_left), received, start, rules.correction_time))
 }
 
-// A pause never costs the donor any time, however long the correction takes: its working time
-// before and after the pause adds up to at least what it had without one.
+// A pause never costs the donor any time, however long the correction takes and whichever messages
+// are delayed: its working time before and after the pause adds up to at least its allowance.
 pub proof fn a_pause_costs_the_donor_nothing(
   rules: Rules,
   case: Case,
   running: Wait,
+  started: Moment,
+  allowance: Duration,
   reason: Text,
   objected: Moment,
+  pause_started: Moment,
   corrected: Moment,
+  restarted: Moment,
 ) {
-  require rules.calendar.keeps_order()
+  require rules.calendar.keeps_order(), allows(rules, running, running.since, started, allowance)
   claim if on_reply(
     rules,
     case.during(running),
     case.donor,
     :objection(reason),
     objected,
+    pause_started,
   ) returns :wait(paused)
       and on_reply(
         rules,
@@ -141,12 +188,13 @@ pub proof fn a_pause_costs_the_donor_nothing(
         case.recipient,
         :correction,
         corrected,
+        restarted,
       ) returns :wait(resumed) {
-    rules.calendar.worked(running.since, objected) + rules.calendar.worked(corrected, resumed.due)
-      >= rules.calendar.worked(running.since, running.due)
+    rules.calendar.worked(started, objected) + rules.calendar.worked(restarted, resumed.due)
+      >= allowance.micros()
   }
 
-  adds_up(rules.calendar, running.since.micros(), objected.micros(), running.due.micros())
+  adds_up(rules.calendar, started.micros(), objected.micros(), running.due.micros())
 }
 
 pub fn on_silence(rules: Rules, owed: Owed) -> Decision {

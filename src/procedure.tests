@@ -2,7 +2,7 @@ import ./helpers { december, example_rules }
 
 // Blue asked for Red's number on Tuesday at 10:00.
 fn first_wait() -> Wait {
-  start_clock(rules.parse(example_rules), :answer, december(1, "10:00"), 8h)
+  start_clock(rules.parse(example_rules), :answer, december(1, "10:00"), december(1, "10:00"), 8h)
 }
 
 fn decide(wait: Wait, sender: Str, reply: Reply, received: Moment) -> Decision {
@@ -15,7 +15,7 @@ fn decide(wait: Wait, sender: Str, reply: Reply, received: Moment) -> Decision {
     changed: wait.since,
   }
 
-  on_reply(rules.parse(example_rules), case, sender, reply, received)
+  on_reply(rules.parse(example_rules), case, sender, reply, received, received)
 }
 
 // Returns when the correction was due, and then the answer.

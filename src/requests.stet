@@ -6,12 +6,18 @@ import ./procedure { Refusal, allows, start_clock }
 import ./register { Register }
 import ./rules { Rules }
 
-pub fn admit(rules: Rules, register: Register, request: Message, asked_for: [Text]) -> Case {
-  // The donor's clock starts when the request was received, with all of the time for an answer.
+pub fn admit(
+  rules: Rules,
+  register: Register,
+  request: Message,
+  asked_for: [Text],
+  start: Moment,
+) -> Case {
+  // The donor may answer once the request was received, and has all of its time after `start`.
   claim if succeeds and rules.calendar.keeps_order() {
     result.stage is :waiting(wait)
       and wait.owed is :answer
-      and allows(rules, wait, request.received, rules.answer_time)
+      and allows(rules, wait, request.received, start, rules.answer_time)
   }
 
   var numbers = Set<Number>(), donors = Set<Text>()
@@ -36,7 +42,7 @@ pub fn admit(rules: Rules, register: Register, request: Message, asked_for: [Tex
     recipient: request.sender,
     numbers,
     requested: request.received,
-    stage: :waiting(start_clock(rules, :answer, request.received, rules.answer_time)),
+    stage: :waiting(start_clock(rules, :answer, request.received, start, rules.answer_time)),
     changed: request.received,
   }
 }

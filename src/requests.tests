@@ -6,6 +6,7 @@ fn ask(register: Register, numbers: [Text]) -> Case {
     register,
     request("blue", "a", december(1, "10:00"), numbers),
     numbers,
+    december(1, "10:00"),
   )
 }
 
