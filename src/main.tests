@@ -170,6 +170,32 @@ test "a run that can't go ahead changes nothing" with scenarios {
   })
 }
 
+const mistyped_objection = `{"from": "red", "id": "3", "received": "2206-12-09T11:00:00+01:00", `
+  + `"type": "objection", "case": "green/b", "reason": "fraud"}`
+
+fn from_the_future(batch: Str, line_number: Int, received: Str) -> CommandResult {
+  failure("{batch}: line {line_number}: its time of receipt, {received}, is still to come")
+}
+
+test "a mistyped year stops the run" with scenarios {
+  with_registry(() => {
+    write_file("typo", mistyped_objection)
+    expect run_command("run r tuesday typo")
+      == from_the_future("typo", 1, "2206-12-09T10:00:00.000Z")
+    expect run_command("lookup r +49301000003").stdout == "red\n"
+  })
+}
+
+test "a copy of a saved message is ignored, even if its year was mistyped" with scenarios {
+  with_registry(() => {
+    write_file("r/state", codec.from_base64(second_release_state) else panic("that's base64"))
+    write_file("typo", mistyped_objection)
+    expect run_command("run r typo") == CommandResult {}
+    write_file("typo", mistyped_objection.replace("fraud", "wrong_account"))
+    expect run_command("run r typo") == from_the_future("typo", 1, "2206-12-09T10:00:00.000Z")
+  })
+}
+
 test "a run doesn't start afresh if the state has gone" with scenarios {
   with_registry(() => {
     remove_file("r/state")
