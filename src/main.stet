@@ -38,6 +38,11 @@ RunOptions is cli.Cli { until as "--until TIME" }
 claim never uses Register.schedule except [engine.advance]
 claim never uses Register.complete except [engine.advance]
 
+// No new message is put off to a distant time, while silence decides its case.
+claim before Registry.receive(registry, message) {
+  registry.messages.has(message) or (last Clock.now returned now and message.received - now <= 5m)
+}
+
 // Something that the operator has to put right.
 data Problem { message: Text }
 

@@ -196,6 +196,47 @@ test "a copy of a saved message is ignored, even if its year was mistyped" with 
   })
 }
 
+table Content  | fields: Str {
+  request      | `"numbers": ["+49301000005"]`
+  approval     | `"case": "green/1"`
+  objection    | `"case": "green/1", "reason": "fraud"`
+  correction   | `"case": "green/1"`
+  cancellation | `"case": "green/1"`
+}
+
+type Count = Int where 0 <= it <= 6
+const units = [1m, 61s, 1h, 24h * 365 * 100]
+
+test "a message is answered within five minutes, or else it stops the run" (
+  content: Content,
+  count: Count,
+  unit: u8,
+  blank_lines: Count,
+  has_until: Bool,
+) with scenarios {
+  ahead = units[Int(unit) % units.size] * count
+  received = december(4, "18:00") + ahead
+  line = `{"from": "blue", "id": "9", `
+    + "\"received\": \"{received}\", \"type\": \"{content.name}\", {content.fields}}"
+  with_registry(() => {
+    state = scenarios.read_file_bytes("r/state")
+    write_file("more", wednesday + "\n".repeat(blank_lines) + line)
+    until = if has_until { " --until 2026-12-01T18:00:00+01:00" } else { "" }
+    ran = run_command("run r tuesday more{until}")
+    if ahead > 5m {
+      expect ran == from_the_future("more", 3 + blank_lines, "{received}")
+      expect scenarios.read_file_bytes("r/state") == state
+      expect read_file("r/notices/blue/000000001.jsonl") is none
+    } else {
+      expect ran == CommandResult {}
+      move_clock(5m)
+      expect run_command("run r") == CommandResult {}
+      files = List.filled_by(20, first => read_file("r/notices/blue/{first.zero_pad(9)}.jsonl"))
+      expect files.any(file => file?.contains("\"at\":\"{received}\"") == true)
+    }
+  })
+}
+
 test "a run doesn't start afresh if the state has gone" with scenarios {
   with_registry(() => {
     remove_file("r/state")
