@@ -34,8 +34,9 @@
    message from it stops the run, silence decides. The alternative is to refuse such rules.
 8. **Does a new holiday move a deadline that has been announced?** No, so a carrier can miss a
    deadline on a holiday that was added late. The alternative is to announce a new deadline.
-9. **What if a time of receipt is in the future, as with a mistyped year?** The message is kept until
-   then, with no warning, and silence may decide its case. The alternative is to stop the run.
+9. **What if a time of receipt is in the future, as with a mistyped year?** A new message from more
+   than five minutes after the real present stops the run, like any bad line. An exact copy of a saved
+   message is still ignored.
 
 ## Rules that must always hold
 
@@ -57,8 +58,8 @@
   that moment leaves the deadline or the window to the next run.
 - Messages received at the same moment go in the order they were given. Cases with the same deadline
   go in the order they were requested, and then by name.
-- A message received after the end of a run is kept for a later one. A run can't end in the future,
-  or before the last run's end.
+- A message received after the end of a run is kept for a later one, within the limit of question 9.
+  A run can't end in the future, or before the last run's end.
 - An exact copy of a known message is ignored. Any other message with the id of one that was
   accepted from that sender is refused. A refused message's id can be used again.
 - A malformed line, a time of receipt at or before the start of 1970, or a sender that the rules don't

@@ -22,6 +22,8 @@ failed, running it again finishes the work, and gives any warning that's still o
 A batch has one JSON object to a line, as in example/. Each has `from`, an `id` of the sender's
 choosing, the time at which the registry `received` it, and optional `details` for the other party.
 The *recipient* asks for numbers that the *donor* has, and the case is named `RECIPIENT/ID`.
+A new message whose receipt is more than five minutes after the present stops the run, as a malformed
+line does.
 
 | `type` | Sent by | With | What it does |
 |-|-|-|-|
@@ -88,6 +90,8 @@ such as the transfer itself, or a pause that its sender asked for again. NOTES.m
   clock starts. A correction gives that back, or `review_hours` if that's more. So under the same
   rules, a pause costs the donor no time. That a run acts on each deadline, and that the notices and
   `lookup` state it, is only tested.
+- No new message is taken in if it's dated more than five minutes after the present. That it stops
+  the run, and that an earlier one is kept, is only tested.
 
 The proofs about replies begin once a reply has been matched with the wait that it was received in.
 Finding that wait, taking up every message in order, and booking each approved case are only tested.

@@ -67,10 +67,18 @@ fn allocate(folder: Path, file: Path) {
   )
 }
 
-fn receive_batch(edit registry: Registry, in_force: Rules, file: Path) {
+// The clock that stamps the messages may be a little ahead of this machine's.
+const max_clock_skew = 5m
+
+fn receive_batch(edit registry: Registry, in_force: Rules, file: Path, now: Moment) {
   text = io.read_text(file)
   batch = messages.parse_batch(text) catch e { fail problem_in(file, e) }
-  for message in batch {
+  for (line_number, message) in batch {
+    if message.received - now > max_clock_skew and not registry.messages.has(message) {
+      reason = "its time of receipt, {message.received}, is still to come"
+      fail problem_in(file, InvalidLine { line_number, reason })
+    }
+
     // There's nowhere to send a stranger's refusal.
     if not in_force.carriers.has(message.sender) and not registry.messages.has(message) {
       fail Problem { message: "{file}: the rules have no carrier called {message.sender}" }
@@ -93,8 +101,11 @@ fn end_of_run(clock: Moment, asked_for: Moment?, now: Moment) -> Moment {
 }
 
 fn advance(edit state: State, in_force: Rules, batches: [cli.File], options: RunOptions) {
-  until = end_of_run(state.registry.clock, options.until, Clock.now())
-  for batch in batches { receive_batch(edit state.registry, in_force, batch.path()) }
+  now = Clock.now()
+  until = end_of_run(state.registry.clock, options.until, now)
+  for batch in batches {
+    receive_batch(edit state.registry, in_force, batch.path(), now)
+  }
 
   outcome = engine.advance(in_force, replace(edit state.registry, Registry {}), until)
   state.unreported += outcome.notices.count(

@@ -237,6 +237,16 @@ test "a message is answered within five minutes, or else it stops the run" (
   })
 }
 
+test "a message from exactly five minutes ahead is kept"
+    with Fs, Disk, FileInfo, FileControl = system.FakeDisk.new() {
+  io.save("early", wednesday.lines()[0])
+  (in_force, now) = (rules.parse(example_rules), december(2, "09:25"))
+  var registry = Registry {}
+  expect receive_batch(edit registry, in_force, "early", now - 1us) fails Problem { .. }
+  receive_batch(edit registry, in_force, "early", now)
+  expect registry.messages.values() == [:pending]
+}
+
 test "a run doesn't start afresh if the state has gone" with scenarios {
   with_registry(() => {
     remove_file("r/state")

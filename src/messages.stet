@@ -57,16 +57,18 @@ fn Line.message(self) -> Message {
   Message { sender: @from, id: @id, received: @received, case, body, details: @details }
 }
 
-pub fn parse_batch(text: Str) -> List<Message> {
-  var batch = List<Message>()
+// Returns each message after the number of its line.
+pub fn parse_batch(text: Str) -> List<(Int, Message)> {
+  var batch = List<(Int, Message)>()
   for index, source in text.lines() {
     if source.is_blank() { continue }
+    line_number = index + 1
     line = json.decode_strict<Line>(source) catch e {
       // The JSON reader sees one line at a time, so its own line number would mislead.
-      fail InvalidLine { line_number: index + 1, reason: "{e}".trim_prefix("line 1: ") }
+      fail InvalidLine { line_number, reason: "{e}".trim_prefix("line 1: ") }
     }
 
-    batch.push(line.message())
+    batch.push((line_number, line.message()))
   }
 
   batch

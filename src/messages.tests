@@ -11,14 +11,17 @@ fn problem(text: Str) -> Text {
 
 test "a request names its case after its sender and its id" {
   expect parse_batch(line(`"type": "request", "numbers": ["+1", "+2"], "details": "Ann"`)) == [
-    Message {
-      sender: "blue",
-      id: "7",
-      received: moment("2026-12-01T09:00:00Z"),
-      case: "blue/7",
-      body: :request(["+1", "+2"]),
-      details: "Ann",
-    },
+    (
+      1,
+      Message {
+        sender: "blue",
+        id: "7",
+        received: moment("2026-12-01T09:00:00Z"),
+        case: "blue/7",
+        body: :request(["+1", "+2"]),
+        details: "Ann",
+      },
+    ),
   ]
 }
 
@@ -31,8 +34,9 @@ test "each kind of reply is read, and blank lines are skipped" {
       + line(`"type": "cancellation", "case": "red/1"`)
   )
   replies: List<Reply> = [:approval, :objection("fraud"), :correction, :cancellation]
-  expect batch.map(message => message.body) == replies.map(reply => Body.reply(reply))
-  expect batch.all(message => message.case == "red/1")
+  expect batch.map(((line_number, _)) => line_number) == [1, 2, 4, 5]
+  expect batch.map(((_, message)) => message.body) == replies.map(reply => Body.reply(reply))
+  expect batch.all(((_, message)) => message.case == "red/1")
 }
 
 test "a malformed line is named, with the reason" {
