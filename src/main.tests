@@ -216,8 +216,7 @@ test "a message is answered within five minutes, or else it stops the run" (
 ) with scenarios {
   ahead = units[Int(unit) % units.size] * count
   received = december(4, "18:00") + ahead
-  line = `{"from": "blue", "id": "9", `
-    + "\"received\": \"{received}\", \"type\": \"{content.name}\", {content.fields}}"
+  line = line_of("blue", "9", received, "\"{content.name}\", {content.fields}")
   with_registry(() => {
     state = scenarios.read_file_bytes("r/state")
     write_file("more", wednesday + "\n".repeat(blank_lines) + line)
@@ -251,6 +250,99 @@ test "a run doesn't start afresh if the state has gone" with scenarios {
   with_registry(() => {
     remove_file("r/state")
     expect run_command(run_tuesday) == failure(StateError.missing.message)
+  })
+}
+
+// A line of a batch. The `content` begins with the message's type.
+fn line_of(sender: Str, id: Str, received: Moment, content: Str) -> Text {
+  "\{\"from\": \"{sender}\", \"id\": \"{id}\", \"received\": \"{received}\", \"type\": {content}}\n"
+}
+
+fn drop_carrier(dropped: Str) {
+  write_file("r/rules.json", rules_with("\"{dropped}\"", `"pink"`))
+}
+
+fn expect_needed(carrier: Str, command: Str) {
+  state = scenarios.read_file_bytes("r/state")
+  expect run_command(command)
+    == failure("the rules omit {carrier}, which has or would get a number or an open case")
+  expect scenarios.read_file_bytes("r/state") == state
+}
+
+test "a carrier that has a number or an open case can't be dropped" with scenarios {
+  (carrier, first_run) = each(("green", "run r"), ("blue", run_tuesday), ("red", run_tuesday))
+  with_registry(() => {
+    expect run_command(first_run) == CommandResult {}
+    drop_carrier(carrier)
+    expect_needed(carrier, "run r")
+
+    write_file("more", "+1,pink\n")
+    for command in ["check r/rules.json", "allocate r more", "lookup r +49301000001"] {
+      expect run_command(command).exit_code == 0
+    }
+  })
+}
+
+test "a dropped carrier's saved request stops the run that would open its case" with scenarios {
+  with_registry(() => {
+    expect run_command("run r tuesday --until 2026-12-01T08:00:00+01:00") == CommandResult {}
+    drop_carrier("blue")
+    expect run_command("run r tuesday --until 2026-12-01T09:00:00+01:00") == CommandResult {}
+    expect_needed("blue", "run r")
+  })
+}
+
+test "a carrier whose case has lapsed can be dropped, until it would be revived" with scenarios {
+  with_registry(() => {
+    strict = rules_with(`"silence": "approve"`, `"silence": "reject"`)
+    write_file("r/rules.json", strict)
+    write_file("request", tuesday.lines()[0])
+    expect run_command("run r request") == CommandResult {}
+
+    write_file("r/rules.json", strict.replace(`"blue", `, ""))
+    expect run_command("run r request") == CommandResult {}
+    content = each(`"approval"`, `"objection", "reason": "wrong_account"`)
+    write_file("found", line_of("red", "1", december(1, "11:00"), content + `, "case": "blue/1"`))
+    expect_needed("blue", "run r found")
+  })
+}
+
+test "delays, a mistyped year and a dropped carrier cost a donor none of its numbers"
+    with scenarios {
+  first = line_of("blue", "a", december(1, "10:00"), `"request", "numbers": ["+49301000001"]`)
+    + line_of(
+      "red",
+      "1",
+      december(1, "11:00"),
+      `"objection", "case": "blue/a", "reason": "wrong_account"`,
+    )
+    + line_of("blue", "c", december(7, "15:00"), `"request", "numbers": ["+49301000003"]`)
+  delayed = line_of("green", "b", december(1, "10:00"), `"request", "numbers": ["+49301000002"]`)
+    + line_of("blue", "d", december(1, "12:00"), `"correction", "case": "blue/a"`)
+    + line_of(
+      "red",
+      "2",
+      december(7, "16:00"),
+      `"objection", "case": "blue/c", "reason": "wrong_account"`,
+    )
+  with_registry(() => {
+    move_clock(24h * 7)
+    write_file("first", first)
+    write_file("delayed", delayed)
+    write_file("typo", mistyped_objection)
+    expect run_command("run r first --until 2026-12-08T14:00:00+01:00") == CommandResult {}
+    expect run_command("run r delayed --until 2026-12-09T10:00:00+01:00") == CommandResult {}
+    expect run_command("lookup r +49301000001").stdout
+      == "red\nblue/a awaits an answer by 2026-12-09T16:00:00.000Z\n"
+    expect run_command("lookup r +49301000003").stdout
+      == "red\nblue/c awaits a correction by 2026-12-11T09:00:00.000Z\n"
+
+    expect run_command("run r typo --until 2026-12-11T09:00:00+01:00")
+      == from_the_future("typo", 1, "2206-12-09T10:00:00.000Z")
+    drop_carrier("blue")
+    expect_needed("blue", "run r --until 2026-12-11T09:00:00+01:00")
+    expect run_command("lookup r +49301000002").stdout
+      == "red\ngreen/b awaits an answer by 2026-12-10T09:00:00.000Z\n"
   })
 }
 
