@@ -8,6 +8,7 @@ import ./procedure { Decision, Refusal }
 import ./register { Register }
 import ./registry { Registry }
 import ./requests
+import ./roster { lists_everyone, lists_parties }
 import ./rules { Rules }
 import ./turns { Accepted }
 import ./windows
@@ -34,6 +35,16 @@ pub fn advance(rules: Rules, take registry: Registry, until: Moment) -> Outcome 
   // other starts its clock at its receipt.
   claim before procedure.start_clock(_, _, since, start, _) {
     start == if since < (old registry).clock { until } else { since }
+  }
+
+  // No number moves to or from a carrier that the rules don't list.
+  claim before Register.complete(register, name, _) {
+    register.cases.get(name) is some(case) and lists_parties(rules, case)
+  }
+
+  claim if succeeds {
+    lists_everyone(rules, (old registry).register)
+      and lists_everyone(rules, result.registry.register)
   }
 
   inbox = registry.inbox(until)

@@ -1,0 +1,16 @@
+// Which carriers the rules have to list. One that they omit can't send messages, so it mustn't have
+// a number or an open case.
+import ./cases { Case }
+import ./register { Register }
+import ./rules { Rules }
+
+pub spec fn lists_parties(rules: Rules, case: Case) -> Bool {
+  rules.carriers.has(case.donor) and rules.carriers.has(case.recipient)
+}
+
+pub spec fn lists_everyone(rules: Rules, register: Register) -> Bool {
+  (every _, carrier in register.carriers { rules.carriers.has(carrier) })
+    and every _, case in register.cases {
+      if case.stage.is_open() { lists_parties(rules, case) }
+    }
+}
