@@ -29,9 +29,9 @@
    otherwise move a number that it had objected to. An approval or another pause is refused then as
    `not_awaited`, and has to be sent again after the correction. If `review_hours` is 0, a donor that
    objected at its deadline has no time for that, or to look at the correction.
-7. **What becomes of a carrier that the rules drop?** It keeps its numbers and its cases, and can
-   still gain a number that it had asked for. Others can ask for its numbers, and since any new
-   message from it stops the run, silence decides. The alternative is to refuse such rules.
+7. **What becomes of a carrier that the rules drop?** If it has a number or an open case, or would get
+   either in that run, `run` stops, names it and changes nothing. A case counts even if the run would
+   open or revive it and then end it. Any other carrier can be dropped, and keeps its history.
 8. **Does a new holiday move a deadline that has been announced?** No, so a carrier can miss a
    deadline on a holiday that was added late. The alternative is to announce a new deadline.
 9. **What if a time of receipt is in the future, as with a mistyped year?** A new message from more
@@ -51,6 +51,7 @@
    and never once the request has been cancelled.
 8. A deadline that a delayed message starts leaves me my whole allowance after the run that tells me
    of it.
+9. No number moves to or from a carrier that the rules don't list.
 
 ## Other rules
 

@@ -52,6 +52,9 @@ such as the transfer itself, or a pause that its sender asked for again. NOTES.m
 | `lead_hours` | The least between an approval and its window (0 by default) |
 | `windows` | The weekly changeover windows, and how many numbers each takes |
 
+`run` fails if `carriers` omits one that has a number or an open case, or would get either in that
+run. Any other carrier can be dropped, and keeps its history.
+
 ## What a run writes in the registry's folder
 
 - `notices/CARRIER/N.jsonl` has that carrier's new notices, numbered by `sequence` from N, with times
@@ -73,6 +76,8 @@ such as the transfer itself, or a pause that its sender asked for again. NOTES.m
 - A number changes carrier only when a scheduled case is completed, which moves all of that case's
   numbers and no others. A case that's completed, cancelled or rejected stays so. (That a run only
   opens cases for free numbers, and only changes cases that can change, is checked on every call.)
+- No number moves to or from a carrier that the run's rules don't list. A run can't succeed if such a
+  carrier has a number or an open case at its start or its end.
 - Each booking is for a window that the run's rules hold on that day and at that time, and doesn't
   take it past that window's capacity. That it's the first with room after the lead time is only
   tested.
@@ -113,6 +118,8 @@ change of nine zones, up to 2060.
   that the model gives it from the same messages in order, without the overtaken ones. Those checks
   leave out a case in which a refused reply is made good at the same moment as a delayed one, which
   has only examples.
+- That dropping a carrier stops just the runs that need it, and changes no other run's notices. Each
+  carrier is dropped in turn from each run of generated histories.
 - That each consequence and notice is issued once, across reruns, kills, power cuts, failing disks
   and commands that run at the same time.
 - That the warning of an overtaken message is printed by its run or the next, whatever fails. A run

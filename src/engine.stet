@@ -8,7 +8,7 @@ import ./procedure { Decision, Refusal }
 import ./register { Register }
 import ./registry { Registry }
 import ./requests
-import ./roster { lists_everyone, lists_parties }
+import ./roster { Unlisted, lists_everyone, lists_parties }
 import ./rules { Rules }
 import ./turns { Accepted }
 import ./windows
@@ -26,6 +26,7 @@ type Run {
   notices: List<Notice> = [],
   changed_windows: Set<Moment> = Set(),
 }
+  claim lists_everyone(@rules, @registry.register)
 
 pub fn advance(rules: Rules, take registry: Registry, until: Moment) -> Outcome {
   require until >= registry.clock
@@ -47,6 +48,7 @@ pub fn advance(rules: Rules, take registry: Registry, until: Moment) -> Outcome 
       and lists_everyone(rules, result.registry.register)
   }
 
+  roster.check_everyone(rules, registry.register)
   inbox = registry.inbox(until)
   agenda = Agenda.of(registry.register)
   var accepted_ids = Set<Text>(), accepted_replies = Map<Text, List<Accepted>>()
@@ -127,6 +129,8 @@ fn Run.accept(edit self, message: Message) {
       and procedure.on_reply(sender: message.sender, received: message.received) returned :approve
   }
 
+  claim before Register.schedule(_, _, slot, _) { windows.is_offered(old @rules, slot) }
+
   id = full_id(message.sender, message.id)
   if @accepted_ids.has(id) { fail Refusal.duplicate_id }
   match message.body {
@@ -141,6 +145,7 @@ fn Run.accept(edit self, message: Message) {
 fn Run.open_case(edit self, request: Message, numbers: [Text]) {
   case = requests.admit(@rules, @registry.register, request, numbers, @clock_start(request))
   :waiting(wait) = case.stage else panic("a new case waits for an answer")
+  roster.check_parties(@rules, case)
   @registry.register.open(request.case, case)
   @agenda.watch(request.case, case)
   @tell_parties(request.case, request.received, :opened(Opened {
@@ -254,9 +259,14 @@ fn Run.follow_reply(edit self, message: Message, reply: Reply, decision: Decisio
 
 fn Run.carry_out(edit self, name: Str, decision: Decision, at: Moment) {
   // The deadline that's saved is the one that was decided.
-  claim if decision is :wait(wait) { @registry.register.cases.get(name)?.stage == :waiting(wait) }
+  claim if decision is :wait(wait) {
+    (fails Unlisted) or @registry.register.cases.get(name)?.stage == :waiting(wait)
+  }
 
   edit register = @registry.register
+
+  // This may revive a lapsed case, whose recipient the rules were free to drop.
+  if decision is not :end(_) { roster.check_parties(@rules, register.case(name)) }
   if register.case(name).stage is :scheduled(window) { @changed_windows.add(window) }
   match decision {
     :wait(wait) => register.set_stage(name, :waiting(wait), at)

@@ -11,6 +11,7 @@ import ./names { parse_number }
 import ./outputs
 import ./register { Register }
 import ./registry { Registry }
+import ./roster { Unlisted }
 import ./rules { InvalidRules, Rules }
 import ./store { State, StateError }
 import ./windows { NoWindow }
@@ -177,6 +178,8 @@ fn main() -> u8 {
       Problem(problem) => problem.message
       InvalidRules(invalid) => "the rules are invalid: {invalid.reason}"
       StateError(error) => "{error.message}"
+      Unlisted(omitted) =>
+        "the rules omit {omitted.carrier}, which has or would get a number or an open case"
       NoWindow(needed) =>
         "a case needs a window for {needed.number_count} numbers, and the rules no longer have one"
       OutOfCalendar(_) => "a deadline or a window would fall after the year 9999"

@@ -67,10 +67,19 @@ test "an overtaken objection clears the miss, and is reported to its sender and 
 
 test "a withdrawn miss leaves the list of a carrier that the rules have dropped" {
   var desk = Desk {}
-  _ = desk.run_into_silence()
-  desk.rules_text = rules_with(`, "red"`, "")
-  cancellation = reply("blue", "blue/a", december(1, "12:00"), :cancellation)
-  expect desk.run(december(2, "12:00"), [cancellation]).get("missed/red.csv") == ["due,case,owed"]
+  batch = [
+    request("green", "b", december(1, "09:00"), ["+7"]),  // This is Blue's only number.
+    reply("blue", "green/b", december(1, "09:00"), :approval),
+    request("blue", "a", december(1, "10:00"), ["+1"]),
+    reply("red", "blue/a", december(1, "11:00"), :objection("wrong_account")),
+  ]
+  listed = desk.run(december(4, "10:00"), batch)["missed/blue.csv"]
+  expect listed[1..] == ["2026-12-03T11:00:00+01:00,blue/a,correction"]
+
+  desk.rules_text = rules_with(`"blue", `, "")
+  expect desk.run(december(4, "11:00"), []).get("missed/blue.csv") == listed
+  objection = reply("red", "blue/a", december(1, "12:00"), :objection("fraud"))
+  expect desk.run(december(4, "12:00"), [objection]).get("missed/blue.csv") == ["due,case,owed"]
 }
 
 // Tuesday's window at 20:00 in Berlin is on Wednesday in Tokyo.
