@@ -2,6 +2,16 @@
 
 ## Open questions about the spec
 
+- **Should a delayed message's clock wait until its notice has been written?** It starts at the end of
+  the run that accepts it. So a carrier still loses time if that run's `--until` is well in the past,
+  or if the disk fails and a later command writes the notice.
+- **Is a refused reply that's made good delayed if it was received at the very moment of the previous
+  run's end?** No, since it wasn't received before that end. Its clock starts at its receipt.
+- **What about a message with a mistyped year that an earlier release saved?** It's kept until then,
+  with no warning, since only a new message stops the run.
+
+## Settled questions
+
 1. **What if a message reaches the command after a run has passed the time it was received?**
    It's still judged by that time. If it met a deadline that was recorded as missed, the miss is
    withdrawn and its consequence undone. An approval, a final objection or a cancellation also takes
@@ -13,7 +23,7 @@
      The deadlines or the booking that the later one led to stand, since both parties have gone by
      them. So a donor that objects twice isn't given back the hours between its two objections.
      It can then miss the announced deadline, and lose the number, with a reply that a prompt run
-     would have taken. The alternative is to play the case again, which moves announced deadlines.
+     would have taken.
 2. **Does a clock start when a message is received, or when the notice about it goes out?**
    When it's received, however late the run, unless the message is *delayed*: it was received before
    the previous run's end. That goes for a refused reply that's made good too. A delayed request,
@@ -27,16 +37,19 @@
    0, a donor can stall a case that way.
 6. **May a donor make a final objection while its case is paused?** Yes, since silence could
    otherwise move a number that it had objected to. An approval or another pause is refused then as
-   `not_awaited`, and has to be sent again after the correction. If `review_hours` is 0, a donor that
-   objected at its deadline has no time for that, or to look at the correction.
+   `not_awaited`, and has to be sent again after the correction. `review_hours` may be 0, and a donor
+   that objected at its deadline then has no time for that, or to look at the correction.
 7. **What becomes of a carrier that the rules drop?** If it has a number or an open case, or would get
    either in that run, `run` stops, names it and changes nothing. A case counts even if the run would
    open or revive it and then end it. Any other carrier can be dropped, and keeps its history.
 8. **Does a new holiday move a deadline that has been announced?** No, so a carrier can miss a
-   deadline on a holiday that was added late. The alternative is to announce a new deadline.
+   deadline on a holiday that was added late.
 9. **What if a time of receipt is in the future, as with a mistyped year?** A new message from more
    than five minutes after the real present stops the run, like any bad line. An exact copy of a saved
    message is still ignored.
+10. **Is a request that was refused as `number_busy` tried again?** No, even if a delayed message
+    shows that its numbers were free.
+11. **Does one bad line stop the whole run?** Yes, since skipping an objection could let a number move.
 
 ## Rules that must always hold
 
@@ -64,8 +77,8 @@
 - An exact copy of a known message is ignored. Any other message with the id of one that was
   accepted from that sender is refused. A refused message's id can be used again.
 - A malformed line, a time of receipt at or before the start of 1970, or a sender that the rules don't
-  list stops the whole run, since skipping an objection could let a number move. Any other fault in a
-  message gets its sender one `refused` notice, and the case's clock keeps running.
+  list stops the whole run. Any other fault in a message, apart from that of question 9, gets its
+  sender one `refused` notice, and the case's clock keeps running.
 - A request is refused whole unless all of its numbers are allocated, free, and with one donor that
   isn't the sender, and some window is large enough for them. A repeated number counts once.
 - Numbers are written as + and up to 15 digits. `allocate` can't change a number's carrier.

@@ -52,6 +52,9 @@ such as the transfer itself, or a pause that its sender asked for again. NOTES.m
 | `lead_hours` | The least between an approval and its window (0 by default) |
 | `windows` | The weekly changeover windows, and how many numbers each takes |
 
+**A `review_hours` of 0 can leave a donor no time to read a correction.** If it paused the case at its
+deadline, its answer is due as soon as its clock resumes, and silence then decides.
+
 `run` fails if `carriers` omits one that has a number or an open case, or would get either in that
 run. Any other carrier can be dropped, and keeps its history.
 
@@ -107,10 +110,11 @@ granted that the time zone keeps local times and dates in order. That's tested a
 change of nine zones, up to 2060.
 
 **Only tested:**
-- That it makes no difference when the command is run. Generated histories, under generated rules
-  that may change between runs, are compared with a separate model that counts by the hour. After
-  each run, every notice and every list of transfers and misses has to match it exactly. These
-  histories use three time zones and whole hours, and don't change the carriers or the objections.
+- That where no message is delayed, it makes no difference when the command is run. Generated
+  histories, under generated rules that may change between runs, are compared with a separate model
+  that counts by the hour. After each run, every notice and every list of transfers and misses has to
+  match it exactly. These histories use three time zones and whole hours, and don't change the
+  carriers or the objections.
 - The rest of what happens to delayed messages. In generated histories, each `overtaken` refusal has
   to have one of the causes in NOTES.md, no timely final objection may be passed over, and the files
   have to agree with the notices. If the rules don't change, each overtaken reply has to be one that
