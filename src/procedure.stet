@@ -194,6 +194,7 @@ pub proof fn a_pause_costs_the_donor_nothing(
       >= allowance.micros()
   }
 
+  // If the clock had started, the time used and the time left make up the allowance.
   adds_up(rules.calendar, started.micros(), objected.micros(), running.due.micros())
 }
 
