@@ -29,7 +29,8 @@
    the previous run's end. That goes for a refused reply that's made good too. A delayed request,
    pause or correction starts its clock at the end of the run that accepts it. Its notice is still
    dated by its receipt, and a reply is in time from then up to the deadline. A donor that pauses the
-   case before its clock starts keeps that clock's whole allowance, and no more.
+   case before its clock starts keeps that clock's whole allowance, and no more. For a message that
+   isn't delayed, a very late run can announce a deadline or a window that has already passed.
 3. **How does a correction arrive?** The spec lists four kinds of message, and none is a correction.
    It's a fifth kind here. It can't change a case's numbers, since those stay together.
 4. **Does a window's capacity count numbers or cases?** Numbers.
