@@ -2,13 +2,11 @@
 
 ## Open questions about the spec
 
-- **Should a delayed message's clock wait until its notice has been written?** It starts at the end of
-  the run that accepts it. So a carrier still loses time if that run's `--until` is well in the past,
-  or if the disk fails and a later command writes the notice.
-- **Is a refused reply that's made good delayed if it was received at the very moment of the previous
-  run's end?** No, since it wasn't received before that end. Its clock starts at its receipt.
-- **What about a message with a mistyped year that an earlier release saved?** It's kept until then,
-  with no warning, since only a new message stops the run.
+- **Does a new time zone move a booking that's now before its case's date?** No, since new rules move
+  no booking. The window was on or after the date in the zone that was in force when it was booked,
+  or kept by a reschedule.
+- **Does a delayed reschedule have its case's refused messages tried again?** Only its reschedules.
+  Any other might change a deadline, withdraw a miss or revive the case, which a reschedule never does.
 
 ## Settled questions
 
@@ -51,6 +49,13 @@
 10. **Is a request that was refused as `number_busy` tried again?** No, even if a delayed message
     shows that its numbers were free.
 11. **Does one bad line stop the whole run?** Yes, since skipping an objection could let a number move.
+12. **Does a delayed message's clock wait until its notice has been written?** No, it starts at the end
+    of the run that accepts it. So a carrier still loses time if that run's `--until` is well in the
+    past, or if the disk fails and a later command writes the notice.
+13. **Is a refused reply that's made good delayed if it was received at the very moment of the previous
+    run's end?** No, since it wasn't received before that end. Its clock starts at its receipt.
+14. **What about a message with a mistyped year that an earlier release saved?** It's kept until then,
+    with no warning, since only a new message stops the run.
 
 ## Rules that must always hold
 
@@ -66,6 +71,8 @@
 8. A deadline that a delayed message starts leaves me my whole allowance after the run that tells me
    of it.
 9. No number moves to or from a carrier that the rules don't list.
+10. My numbers never move before the date in my latest accepted reschedule, or else in my request.
+11. Changing my date never splits my numbers, overfills a window or takes another case's place.
 
 ## Other rules
 
@@ -84,13 +91,28 @@
   isn't the sender, and some window is large enough for them. A repeated number counts once.
 - Numbers are written as + and up to 15 digits. `allocate` can't change a number's carrier.
 - Windows go to cases in the order they're approved. A small case may take room that a larger, earlier
-  one couldn't use. Room that's given up goes to later approvals, and no booking is moved forward.
+  one couldn't use. Room that's given up goes to later bookings, and only a case's own reschedule
+  brings it forward.
 - No window is booked on a holiday, or at a time that an earlier run has passed.
 - A delayed reply revives a lapsed case only if no other case has been opened for its numbers since.
   When a case accepts a delayed message, its later replies that were refused are tried again, and so
   are those from the same moment as the run's first delayed message for it. A refused request isn't.
 - A delayed request is refused as `overtaken` if a later one has opened a case for any of its numbers.
 - A delayed approval of a case that's approved already keeps the window that was announced.
+- A case's date is a day in the rules' time zone. Approval, or silence that approves, books the first
+  window with room on or after it, with the lead time from the approval. A past date holds nothing back.
+- A date more than `max_days_ahead` calendar days after the day on which the case's request was
+  received is refused as `date_too_far`. For a request, that comes before any fault in its numbers.
+- A reschedule sets its case's date. It never changes a deadline, withdraws a miss, revives a case or
+  needs a new approval. Its sender, its id and its retries follow a cancellation's rules.
+- A reschedule books a scheduled case again, in the first window with room on or after the new date and
+  the lead time. That counts from its receipt, or if it's delayed from the end of the run. A window
+  that's on or after the new date is kept unless an earlier one is found, even under rules that no
+  longer have a window large enough.
+- A reschedule from the recipient is refused for the first of these that applies: `superseded` if its
+  case has accepted one that was received later, `not_awaited` if the case had closed by its receipt,
+  `date_too_far`, and `overtaken` if the case has been closed for good since. So a delayed one counts
+  for a case that has since lapsed and might be revived. No delayed reply undoes it.
 - New rules don't move deadlines or bookings that have been announced. If they leave no window large
   enough for a case, the run that has to book it fails until they're mended. A pause counts the
   donor's remaining time by the calendar that's in force then, if the donor's clock had started. A
