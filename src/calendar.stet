@@ -35,6 +35,8 @@ pub fn Calendar.new(take zone: Zone, shifts: [Shift], holidays: [Date]) -> Calen
 
 pub fn Calendar.date_of(self, moment: Moment) -> Date { @zone.to_local(moment).date }
 
+pub fn Calendar.start_of(self, date: Date) -> Moment { @moment_of(date, midnight) }
+
 pub fn Calendar.format(self, moment: Moment) -> Text { @zone.format("%FT%T%.f%:z", moment) }
 
 // Whether something that's held every week on these days is held on this date.

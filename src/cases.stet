@@ -1,4 +1,5 @@
 // A case is one request to move some numbers from their carrier, the donor, to the recipient.
+import time { Date }
 import ./names { Number, format_number }
 
 // The donor owes an answer, and the recipient a correction. While a correction is owed, the donor's
@@ -29,7 +30,8 @@ pub data Case {
   numbers: Set<Number>,
   requested: Moment,
   stage: Stage,
-  changed: Moment,  // When it reached that stage.
+  changed: Moment,           // When it reached that stage.
+  not_before: Date? = none,  // The first day on which its numbers may move.
 }
 
 // Whether the case reached its stage after a message from this time. Deadlines and windows come

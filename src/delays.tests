@@ -17,8 +17,13 @@ fn entries_of(notices: [Notice]) -> List<Entry> {
 
 fn news_of(notice: Notice) -> News {
   match notice.event {
-    :opened(case) =>
-      :opened(case.donor, case.numbers.map(int_of), hour_of(case.due), case.details else "")
+    :opened(case) => :opened(
+      case.donor,
+      case.numbers.map(int_of),
+      hour_of(case.due),
+      case.not_before,
+      case.details else "",
+    )
     :paused(deadline) => :paused(hour_of(deadline.due), deadline.details else "")
     :resumed(deadline) => :resumed(hour_of(deadline.due), deadline.details else "")
     :scheduled(transfer) => :scheduled(hour_of(transfer.window))
@@ -130,7 +135,7 @@ fn play(batches: [Batch]) -> Record {
 // the whole allowance after this run.
 fn expect_time_to_reply(model: Model, news: News, until: Int) {
   expect news is not :missed(_)
-  if news is :opened(_, _, due, _) {
+  if news is :opened(_, _, due, ..) {
     expect due == model.count_down(until, model.policy.answer_hours)
   } else if news is :paused(due, _) {
     expect due == model.count_down(until, model.policy.correction_hours)
@@ -166,7 +171,7 @@ fn Record.is_closed_for_good(self, case: Str) -> Bool {
 }
 
 fn asks_for_any(entry: Entry, numbers: [Int]) -> Bool {
-  entry.news is :opened(_, asked, _, _) and asked.any(number => numbers.has(number))
+  entry.news is :opened(_, asked, ..) and asked.any(number => numbers.has(number))
 }
 
 fn Record.expect_settled(self, name: Str, case: Case) {

@@ -153,6 +153,7 @@ fn Run.open_case(edit self, request: Message, numbers: [Text]) {
     recipient: case.recipient,
     numbers: case.number_texts(),
     due: wait.due,
+    not_before: case.not_before,
     details: request.details,
   }))
 }
@@ -273,7 +274,7 @@ fn Run.carry_out(edit self, name: Str, decision: Decision, at: Moment) {
     :end(ending) => register.set_stage(name, :ended(ending), at)
     :approve => {
       // An earlier run has held the windows before its clock, so nothing can be added to those.
-      earliest = max(@rules.calendar.after(at, @rules.lead_time), @registry.clock)
+      earliest = max(windows.earliest_for(@rules, register.case(name), at), @registry.clock)
       number_count = register.case(name).numbers.size
       slot = windows.first_with_room(@rules, register.loads, earliest, number_count)
       register.schedule(name, slot, at)

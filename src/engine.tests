@@ -1,4 +1,4 @@
-import ./helpers { december, example_rules, reply, request, rules_with, sample_register }
+import ./helpers { dated, december, example_rules, reply, request, rules_with, sample_register }
 
 // A registry that's kept from run to run.
 type Desk { rules: Rules, registry: Registry }
@@ -419,4 +419,33 @@ test "a message from the very end of the last run isn't delayed" {
   objection = reply("red", "blue/a", december(1, "10:00"), :objection("wrong_account"))
   expect desk.run(december(9, "10:00"), [objection])
     == ["blue/a paused, due 03T10:00", "blue/a missed by blue", "blue/a lapsed"]
+}
+
+// As `desk_with_request`, but the request has a date.
+fn desk_with_date(date: Str, rules_text: Str = example_rules) -> Desk {
+  var desk = Desk {
+    rules: rules.parse(rules_text),
+    registry: Registry { register: sample_register() },
+  }
+
+  asked = dated(request("blue", "a", december(1, "10:00"), ["+1", "+2"]), date)
+  expect desk.run(december(1, "10:00"), [asked]) == ["blue/a opened, due 02T10:00"]
+  desk
+}
+
+test "an approval books the first window from the case's date on, after the lead time" {
+  (date, window) = each(
+    ("2026-12-15", "15T20:00"),
+    ("2026-12-25", "28T20:00"),
+    ("2026-12-01", "02T20:00"),
+    ("0000-01-01", "02T20:00"),
+  )
+  var desk = desk_with_date(date)
+  expect desk.run(december(1, "17:00"), [reply("red", "blue/a", december(1, "16:00"), :approval)])
+    == ["blue/a scheduled for {window}"]
+}
+
+test "silence is still judged at its deadline, and books a window from local midnight on" {
+  var desk = desk_with_date("2026-12-15", rules_with("20:00", "00:00"))
+  expect desk.run(december(2, "10:01")) == ["blue/a missed by red", "blue/a scheduled for 15T00:00"]
 }

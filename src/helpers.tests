@@ -22,6 +22,8 @@ pub fn december(day: Int, time_of_day: Str) -> Moment {
   moment("2026-12-{day.zero_pad(2)}T{time_of_day}:00+01:00")
 }
 
+pub fn date_of(text: Str) -> time.Date { time.Date.parse(text) else panic("that isn't a date") }
+
 // Generated histories count their hours from midnight on Tuesday 22 December 2026.
 const first_hour = december(22, "00:00")
 
@@ -45,4 +47,8 @@ pub fn request(sender: Str, id: Str, received: Moment, numbers: [Text]) -> Messa
 pub fn reply(sender: Str, case: Str, received: Moment, content: Reply) -> Message {
   id = "{content} for {case} at {received}"
   Message { sender, id, received, case, body: :reply(content), details: none }
+}
+
+pub fn dated(request: Message, date: Str) -> Message {
+  Message { ..request, not_before: date_of(date) }
 }

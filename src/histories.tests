@@ -1,5 +1,6 @@
 // Plays generated histories through the engine, cut into runs at generated places.
 import bytes
+import time { Date }
 import ./engine
 import ./helpers { moment_of, sample_register }
 import ./messages { Body, Message }
@@ -14,7 +15,15 @@ import ./windows { NoWindow }
 
 pub type Kind = ask | approve | query | reject | grumble | correct | cancel
 
-pub data Step { kind: Kind, pause: u8, choice: u8, size: u8, is_run: Bool, is_held_back: Bool }
+pub data Step {
+  kind: Kind,
+  pause: u8,
+  choice: u8,
+  size: u8,
+  day: u8,
+  is_run: Bool,
+  is_held_back: Bool,
+}
 
 // A generated list tends to be short, so some histories go on for longer.
 pub data History { steps: List<Step>, more_steps: [Step; 32]? }
@@ -24,6 +33,11 @@ pub data Batch { policy: Policy, letters: List<Letter>, until: Int }
 
 // Whole days make messages land exactly on deadlines, and 11 hours on windows.
 const pauses = [0, 0, 1, 1, 2, 5, 11, 13, 24, 24, 48]
+
+// A day from just before this hour to a week after it.
+pub fn day_near(hour: Int, choice: u8) -> Date {
+  time.date(moment_of(hour + 24 * (Int(choice) % 9 - 1)))
+}
 
 // Most replies are to a recent request, and from the party that's likely to owe them.
 fn letters_of(steps: [Step]) -> List<Letter> {
@@ -36,7 +50,8 @@ fn letters_of(steps: [Step]) -> List<Letter> {
       numbers = List.filled_by([1, 1, 2, 2, 3, 4][size % 6], offset => (choice + offset) % 7 + 1)
       sender = Party.all[choice % 5 % 3]
       case = "{sender.text}/{index}"
-      letters.push(Letter { id: index, hour, sender, case, action: :ask(numbers) })
+      date = if step.day % 4 == 3 { some(day_near(hour, step.day)) } else { none }
+      letters.push(Letter { id: index, hour, sender, case, action: :ask(numbers), date })
       continue
     }
 
@@ -78,7 +93,15 @@ pub fn message_of(letter: Letter) -> Message {
   }
 
   (sender, id, received) = (letter.sender.text, "{letter.id}", moment_of(letter.hour))
-  Message { sender, id, received, case: letter.case, body, details: letter.details() }
+  Message {
+    sender,
+    id,
+    received,
+    case: letter.case,
+    body,
+    details: letter.details(),
+    not_before: letter.date,
+  }
 }
 
 // With `delays`, some messages are kept from the command until the next run is over. The rules

@@ -150,14 +150,17 @@ fn look_up(folder: Path, text: Str) {
 
   name = register.latest_cases.get(number) else return
   shown = printf.replace_control_chars(name)  // The recipient chose this name.
-  match register.case(name).stage {
+  case = register.case(name)
+  match case.stage {
     :waiting(wait) => {
       owed = if wait.owed is :answer { "an answer" } else { "a correction" }
       Console.print("{shown} awaits {owed} by {wait.due}")
     }
     :scheduled(window) => Console.print("{shown} is scheduled for {window}")
-    :completed(_) | :ended(_) => {}
+    :completed(_) | :ended(_) => return
   }
+
+  if case.not_before is some(date) { Console.print("not before {date}") }
 }
 
 fn perform(command: Command) -> u8 {

@@ -420,3 +420,15 @@ test "two commands at once act as if one ran after the other" (
     scenarios.check_concurrent(first.arguments, second.arguments)
   })
 }
+
+test "lookup gives a case's date for as long as the case is open" with scenarios {
+  content = `"request", "numbers": ["+49301000001"], "not_before": "2026-12-03"`
+  with_registry(() => {
+    write_file("dated", line_of("blue", "a", december(1, "10:00"), content))
+    expect run_command("run r dated --until 2026-12-01T18:00:00+01:00") == CommandResult {}
+    expect run_command("lookup r +49301000001").stdout
+      == "red\nblue/a awaits an answer by 2026-12-02T09:00:00.000Z\nnot before 2026-12-03\n"
+    expect run_command("run r") == CommandResult {}
+    expect run_command("lookup r +49301000001").stdout == "blue\n"
+  })
+}

@@ -1,6 +1,7 @@
 // The carriers' messages, which come in batches of one JSON object to a line.
 import format { Flat }
 import json { Json }
+import time { Date }
 
 pub type Reply = approval | objection(reason: Text) | correction | cancellation
 
@@ -18,6 +19,7 @@ pub data Message {
   case: Text,  // The case that it answers, or that it would open.
   body: Body,
   details: Text?,  // This is passed on unread. It might name the customer and the account.
+  not_before: Date? = none,  // A request's date. It isn't in Body, whose saved cases can't grow.
 }
 
 pub data InvalidLine { line_number: Int, reason: Text }
@@ -28,7 +30,7 @@ type Id = Text where not it.is_empty(), "can't be empty"
 type Stamp = Moment where it > Moment.epoch(), "must be after the start of 1970"
 
 data Line { from: Text, id: Id, received: Stamp, details: Text?, content: Flat<Content> }
-data Request { numbers: List<Text> }
+data Request { numbers: List<Text>, not_before: Date? }
 data Objection { case: Text, reason: Text }
 data Reference { case: Text }
 
@@ -54,7 +56,8 @@ fn Line.message(self) -> Message {
     :cancellation(to) => (to.case, Body.reply(:cancellation))
   }
 
-  Message { sender: @from, id: @id, received: @received, case, body, details: @details }
+  not_before = if @content.value is :request(request) { request.not_before } else { none }
+  Message { sender: @from, id: @id, received: @received, case, body, details: @details, not_before }
 }
 
 // Returns each message after the number of its line.

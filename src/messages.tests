@@ -1,4 +1,4 @@
-import ./helpers { moment }
+import ./helpers { date_of, moment }
 
 fn line(fields: Str) -> Text {
   `{"from": "blue", "id": "7", "received": "2026-12-01T10:00:00+01:00", ` + fields + "}\n"
@@ -52,4 +52,12 @@ test "a malformed line is named, with the reason" {
 test "a reply can't pick out some of a case's numbers" {
   expect problem(line(`"type": "approval", "case": "red/1", "numbers": ["+1"]`))
     == "line 1: the name at column 107 isn't allowed here"
+}
+
+test "a request may have a date, which has to be well formed" {
+  request = `"type": "request", "numbers": ["+1"], "not_before": `
+  expect parse_batch(line(request + `"2026-12-15"`))[0].1.not_before == date_of("2026-12-15")
+  malformed =
+    each(`"2026-02-30"`, `"2026-12-5"`, `"2026-12-15T00:00:00Z"`, `"20261215"`, `""`, "20802")
+  expect problem(line(request + malformed)).contains("not_before")
 }

@@ -1,5 +1,6 @@
 // A slow model of the registry, which shares no logic with the real one. It reads the wall clock
 // an hour at a time.
+import time { Date }
 import zone { LocalTime, Zone }
 import ./helpers { moment_of }
 import ./paperwork { Entry, News }
@@ -15,7 +16,14 @@ pub table Party | text: Str {
 pub type Action = ask(numbers: List<Int>) | approve | query | reject | grumble | correct | cancel
 
 // A letter's id is its place in the list of letters.
-pub data Letter { id: Int, hour: Int, sender: Party, case: Text, action: Action }
+pub data Letter {
+  id: Int,
+  hour: Int,
+  sender: Party,
+  case: Text,
+  action: Action,
+  date: Date? = none,
+}
 
 pub fn Letter.details(self) -> Text { "letter {@id}" }
 
@@ -30,6 +38,7 @@ data File {
   due: Int,
   answer_start: Int,  // When the donor's latest clock starts.
   answer_hours: Int,  // What the donor has at that start, or had left when the case was paused.
+  date: Date?,
 }
 
 pub data Model {
@@ -72,6 +81,12 @@ pub fn Model.count_down(self, from: Int, working_hours: Int) -> Int {
 
 fn Model.count_hours(self, from: Int, to: Int) -> Int {
   List.filled_by(to - from, offset => from + offset).count(hour => @is_working_hour(hour))
+}
+
+fn Model.day_of(self, hour: Int) -> Date { @zone.to_local(moment_of(hour)).date }
+
+fn Model.is_too_far(self, date: Date, opened: Int) -> Bool {
+  date > (@day_of(opened).plus_days(@policy.max_days_ahead) else panic("it's in the calendar"))
 }
 
 fn Model.start_for(self, letter: Letter) -> Int { @run_ends.get(letter.id) else letter.hour }
@@ -130,6 +145,7 @@ fn Model.follow(edit self, letter: Letter) -> Text? {
 }
 
 fn Model.open(edit self, letter: Letter, numbers: [Int]) -> Text? {
+  if letter.date is some(date) and @is_too_far(date, letter.hour) { return "date_too_far" }
   donor = @owners[numbers[0] - 1]
   is_busy = @files.any((_, file) => file.is_open() and numbers.any(n => file.numbers.has(n)))
   if is_busy { return "number_busy" }
@@ -147,9 +163,10 @@ fn Model.open(edit self, letter: Letter, numbers: [Int]) -> Text? {
     due,
     answer_start,
     answer_hours,
+    date: letter.date,
   }
 
-  @note(letter.case, letter.hour, :opened(donor.text, numbers, due, letter.details()))
+  @note(letter.case, letter.hour, :opened(donor.text, numbers, due, letter.date, letter.details()))
   none
 }
 
@@ -176,6 +193,7 @@ fn Model.book(edit self, case: Str, hour: Int) {
   wanted = @files[case].numbers.size
   if not @could_fit(wanted) { fail NoRoom {} }
   var window = @count_down(hour, @policy.lead_hours)
+  while @files[case].date is some(date) and @day_of(window) < date { window += 1 }
   while not @has_room(window, wanted) { window += 1 }
   @change(case, hour, :booked(window), :scheduled(window))
 }

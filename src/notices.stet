@@ -1,5 +1,6 @@
 // What the registry tells the carriers.
 import json { Json }
+import time { Date }
 import ./cases { Case, Wait }
 import ./procedure { Refusal, debtor }
 
@@ -21,7 +22,15 @@ pub type Event =
 
 pub Event is Json { tag = :member("type") }
 
-pub data Opened { donor: Text, recipient: Text, numbers: List<Text>, due: Moment, details: Text? }
+pub data Opened {
+  donor: Text,
+  recipient: Text,
+  numbers: List<Text>,
+  due: Moment,
+  not_before: Date?,
+  details: Text?,
+}
+
 pub data Deadline { due: Moment, reason: Text?, details: Text? }
 pub data Transfer { window: Moment, numbers: List<Text> }
 pub data Remarks { reason: Text? = none, details: Text? = none }

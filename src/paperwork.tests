@@ -1,10 +1,11 @@
 // What a registry's folder should hold, written out by hand from a plain list of what happened.
+import time { Date }
 import zone { Zone }
 import ./helpers { moment_of }
 import ./policies { Place }
 
 pub type News =
-  | opened(donor: Text, numbers: List<Int>, due: Int, details: Text)
+  | opened(donor: Text, numbers: List<Int>, due: Int, date: Date?, details: Text)
   | paused(due: Int, details: Text)
   | resumed(due: Int, details: Text)
   | scheduled(window: Int)
@@ -65,7 +66,7 @@ pub fn Paperwork.add_run(edit self, place: Place, entries: [Entry], last_hour: I
 fn Paperwork.record(edit self, entry: Entry) {
   Entry { case, hour, news } = entry
   match news {
-    :opened(donor, numbers, _, _) => @sheets[case] = Sheet {
+    :opened(donor, numbers, ..) => @sheets[case] = Sheet {
       donor,
       recipient: case.cut('/').0,
       numbers,
@@ -96,10 +97,12 @@ fn Paperwork.wording(self, entry: Entry) -> (Text, Text) {
   numbers = (@sheets.get(entry.case)?.numbers else []).map(number => "'+{number}'").join(",")
   now = moment_of(entry.hour)
   match entry.news {
-    :opened(donor, _, due, details) => (
+    :opened(donor, _, due, date, details) => (
       "opened",
       ",'donor':'{donor}','recipient':'{@sheets[entry.case].recipient}','numbers':[{numbers}]"
-        + ",'due':'{moment_of(due)}','details':'{details}'",
+        + ",'due':'{moment_of(due)}'"
+        + (date.map(day => ",'not_before':'{day}'") else "")
+        + ",'details':'{details}'",
     )
     :paused(due, details) =>
       ("paused", ",'due':'{moment_of(due)}','reason':'wrong_account','details':'{details}'")

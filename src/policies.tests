@@ -42,6 +42,7 @@ pub table Opening | hour: Int {
 
 pub type Allowance = Int where 1 <= it <= 16
 pub type Margin = Int where 0 <= it <= 3
+pub type Reach = Int where 0 <= it <= 9
 pub type Room = Int where 1 <= it <= 4
 
 pub data Shift { days: Days, span: Span }
@@ -56,6 +57,7 @@ pub data Policy {
   correction_hours: Allowance,
   review_hours: Margin,
   lead_hours: Margin,
+  max_days_ahead: Reach,
   silence: Silence,
 }
 
@@ -107,6 +109,7 @@ pub fn Policy.rules(self) -> Rules {
       "correction_hours": {@correction_hours},
       "review_hours": {@review_hours},
       "lead_hours": {@lead_hours},
+      "max_days_ahead": {@max_days_ahead},
       "silence": "{@silence.name}",
       "objections": \{"wrong_account": "pause", "fraud": "reject"},
       "windows": [{windows.join(", ")}]

@@ -20,6 +20,7 @@ pub type Refusal =
   | unknown_reason  // The rules don't list this objection.
   | not_awaited  // The case is past this reply, or isn't ready for it.
   | overtaken  // It reached the command after something later had been done, which has to stand.
+  | date_too_far
 
 // The carrier that has to send this.
 pub fn debtor(case: Case, owed: Owed) -> Str {

@@ -20,6 +20,10 @@ pub fn admit(
       and allows(rules, wait, request.received, start, rules.answer_time)
   }
 
+  if request.not_before is some(date) and not rules.allows_date(date, request.received) {
+    fail Refusal.date_too_far
+  }
+
   var numbers = Set<Number>(), donors = Set<Text>()
   for text in asked_for {
     number = parse_number(text) else fail Refusal.unknown_number
@@ -44,5 +48,6 @@ pub fn admit(
     requested: request.received,
     stage: :waiting(start_clock(rules, :answer, request.received, start, rules.answer_time)),
     changed: request.received,
+    not_before: request.not_before,
   }
 }

@@ -1,4 +1,4 @@
-import ./helpers { december, example_rules, request, sample_register }
+import ./helpers { dated, december, example_rules, request, sample_register }
 
 fn ask(register: Register, numbers: [Text]) -> Case {
   admit(
@@ -28,4 +28,15 @@ test "a number in an open case can't be asked for" {
   var register = sample_register()
   register.open("blue/a", ask(register, ["+1"]))
   expect ask(register, ["+2", "+1"]) fails :number_busy
+}
+
+fn ask_for_date(received: Moment, date: Str) -> Case {
+  asked = dated(request("blue", "a", received, ["+1"]), date)
+  admit(rules.parse(example_rules), sample_register(), asked, ["+1"], december(9, "10:00"))
+}
+
+test "a date's limit is counted in calendar days from the local day of the request's receipt" {
+  received = december(1, each("00:00", "23:59"))
+  expect ask_for_date(received, "2027-03-01").not_before is not none
+  expect ask_for_date(received, each("2027-03-02", "9999-12-31")) fails :date_too_far
 }

@@ -15,6 +15,9 @@ pub type Effect = pause | reject
 pub data Window { days: Weekdays, at: TimeOfDay, capacity: Capacity }
 pub type Capacity = Int where it >= 1
 
+// How many calendar days after its request a case's date may be.
+pub type DaysAhead = Int where 0 <= it <= 3650
+
 // Every Duration here is working time.
 pub data Rules {
   calendar: Calendar,
@@ -23,6 +26,7 @@ pub data Rules {
   correction_time: Duration,
   review_time: Duration,  // The least that a donor has left after a correction.
   lead_time: Duration,    // The least between an approval and its window.
+  max_days_ahead: DaysAhead,
   silence: Silence,
   objections: Map<Text, Effect>,
   windows: List<Window>,  // In order of their times of day.
@@ -45,6 +49,7 @@ data RulesFile {
   correction_hours: Allowance,
   review_hours: Margin = 0,
   lead_hours: Margin = 0,
+  max_days_ahead: DaysAhead = 90,
   silence: Silence,
   objections: Map<Text, Effect>,
   windows: Windows,
@@ -73,6 +78,7 @@ pub fn parse(text: Str) -> Rules {
     correction_time: duration_of(file.correction_hours),
     review_time: duration_of(file.review_hours),
     lead_time: duration_of(file.lead_hours),
+    max_days_ahead: file.max_days_ahead,
     silence: file.silence,
     objections: file.objections,
     windows: file.windows.sorted_by(window => window.at),
@@ -82,4 +88,9 @@ pub fn parse(text: Str) -> Rules {
 // A case with more numbers than any window can take would wait forever.
 pub fn Rules.has_window_for(self, number_count: Int) -> Bool {
   @windows.any(window => number_count <= window.capacity)
+}
+
+// A date with no limit could tie up a number for ever.
+pub fn Rules.allows_date(self, date: Date, requested: Moment) -> Bool {
+  date.day_number() - @calendar.date_of(requested).day_number() <= @max_days_ahead
 }

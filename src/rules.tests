@@ -31,3 +31,14 @@ test "rules that can't work are refused, with the reason" {
   expect problem(`"windows": [`, `"windows": [{"days": ["fri"], "at": "20:00", "capacity": 1},`)
     == "two windows open at 20:00:00 on the same day"
 }
+
+test "max_days_ahead is a whole number from 0 to 3650, and 90 by default" {
+  expect parse(example_rules).max_days_ahead == 90
+  days = each(0, 3650)
+  expect parse(
+    rules_with(`"silence"`, `"max_days_ahead": ` + "{days}, " + `"silence"`)
+  ).max_days_ahead == days
+  wrong = each("-1", "3651", "1.5", `"30"`, "null")
+  expect problem(`"silence"`, `"max_days_ahead": ` + wrong + `, "silence"`)
+    .contains("max_days_ahead")
+}

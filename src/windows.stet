@@ -1,6 +1,7 @@
 // Finds the changeover window for an approved case.
 import time { Date }
 import ./calendar { day_after }
+import ./cases { Case }
 import ./rules { Rules }
 
 // One of the rules' weekly windows, on a particular day.
@@ -18,6 +19,13 @@ pub spec fn is_offered(rules: Rules, slot: Slot) -> Bool {
         and slot.capacity == weekly.capacity
     }
   }
+}
+
+// No window before this may be booked for the case, if its lead time counts from `start`.
+pub fn earliest_for(rules: Rules, case: Case, start: Moment) -> Moment {
+  after_lead = rules.calendar.after(start, rules.lead_time)
+  date = case.not_before else return after_lead
+  max(after_lead, rules.calendar.start_of(date))
 }
 
 // The first window from `earliest` on that has room for all of a case's numbers.
