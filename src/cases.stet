@@ -30,8 +30,9 @@ pub data Case {
   numbers: Set<Number>,
   requested: Moment,
   stage: Stage,
-  changed: Moment,           // When it reached that stage.
-  not_before: Date? = none,  // The first day on which its numbers may move.
+  changed: Moment,              // When it reached that stage.
+  not_before: Date? = none,     // The first day on which its numbers may move.
+  rescheduled: Moment? = none,  // When its latest accepted reschedule was received.
 }
 
 // Whether the case reached its stage after a message from this time. Deadlines and windows come

@@ -26,6 +26,7 @@ fn news_of(notice: Notice) -> News {
     )
     :paused(deadline) => :paused(hour_of(deadline.due), deadline.details else "")
     :resumed(deadline) => :resumed(hour_of(deadline.due), deadline.details else "")
+    :date_changed(change) => :date_changed(change.not_before, change.details else "")
     :scheduled(transfer) => :scheduled(hour_of(transfer.window))
     :completed(_) => :completed
     :rejected(remarks) => :rejected(remarks.details else "")

@@ -1,9 +1,10 @@
 // A run plays messages, deadlines and windows in the order they happened, each at its own time. So
 // unless a message is delayed, one late run has the same outcome as many prompt ones.
+import time { Date }
 import ./agenda { Agenda }
 import ./cases { Case, Wait }
-import ./messages { Message, Reply, full_id }
-import ./notices { Deadline, Event, Miss, Notice, Opened, Refused, Remarks, Transfer }
+import ./messages { Message, Reply, RetryGroup, full_id }
+import ./notices { DateChange, Deadline, Event, Miss, Notice, Opened, Refused, Remarks, Transfer }
 import ./procedure { Decision, Refusal }
 import ./register { Register }
 import ./registry { Registry }
@@ -22,7 +23,7 @@ type Run {
   agenda: Agenda,
   accepted_ids: Set<Text>,
   accepted_replies: Map<Text, List<Accepted>>,  // Only for cases that have a delayed message.
-  revised_cases: Set<Text> = Set(),             // Those that have accepted a delayed message.
+  to_retry: Set<RetryGroup> = Set(),            // For cases that have accepted a delayed message.
   notices: List<Notice> = [],
   changed_windows: Set<Moment> = Set(),
 }
@@ -108,7 +109,7 @@ fn Run.miss(edit self, name: Str, wait: Wait) {
 fn Run.judge(edit self, message: Message) {
   // A refused reply gets another try if what came before it has changed. It's only refused once.
   is_retry = @registry.messages.get(message) is some(:refused(_))
-  if is_retry and not @revised_cases.has(message.case) { return }
+  if is_retry and not @to_retry.has(message.retry_group()) { return }
 
   @accept(message) catch Refusal(reason) {
     if is_retry { return }
@@ -119,7 +120,7 @@ fn Run.judge(edit self, message: Message) {
   }
 
   @registry.messages[message] = :accepted
-  if @registry.is_delayed(message) { @revised_cases.add(message.case) }
+  if @registry.is_delayed(message) { @to_retry.extend(message.groups_to_retry()) }
 }
 
 fn Run.accept(edit self, message: Message) {
@@ -136,6 +137,7 @@ fn Run.accept(edit self, message: Message) {
   match message.body {
     :request(numbers) => @open_case(message, numbers)
     :reply(reply) => @apply_reply(message, reply)
+    :reschedule(date) => @reschedule(message, date)
   }
 
   @accepted_ids.add(id)
@@ -158,6 +160,30 @@ fn Run.open_case(edit self, request: Message, numbers: [Text]) {
   }))
 }
 
+fn Run.case_for(self, message: Message) -> read Case {
+  case = @registry.register.cases.get(message.case) else fail Refusal.unknown_case
+  if message.received < case.requested { fail Refusal.unknown_case }
+  case
+}
+
+fn Run.reschedule(edit self, message: Message, date: Date) {
+  Message { case: name, sender, received, details, .. } = message
+  procedure.check_reschedule(@rules, @case_for(message), sender, date, received)
+  if not @registry.register.can_change(name) { fail Refusal.overtaken }
+  @registry.register.set_date(name, date, received)
+  @tell_parties(name, received, :date_changed(DateChange { not_before: date, details }))
+
+  case = @registry.register.case(name)
+  :scheduled(present) = case.stage else return
+  slot = windows.replacement(@rules, @registry.register.loads, case, present, @clock_start(message))
+    else return
+  transfer = Transfer { window: slot.window, numbers: case.number_texts() }
+  @registry.register.rebook(name, present, slot)
+  @changed_windows.extend([present, slot.window])
+  @agenda.watch(name, @registry.register.case(name))
+  @tell_parties(name, received, :scheduled(transfer))
+}
+
 fn Run.apply_reply(edit self, message: Message, reply: Reply) {
   // While a case can still change, no reply that would settle it is overtaken.
   claim if settles(@rules, reply) and (old @registry).register.can_change(message.case) {
@@ -178,8 +204,7 @@ fn Run.apply_reply(edit self, message: Message, reply: Reply) {
     @registry.register.cases.get(message.case)?.stage == :ended(:rejected)
   }
 
-  case = @registry.register.cases.get(message.case) else fail Refusal.unknown_case
-  if message.received < case.requested { fail Refusal.unknown_case }
+  case = @case_for(message)
   if @met_wait(case, message) is some(wait) {
     decision = @decide(case.during(wait), message, reply)
 

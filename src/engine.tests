@@ -1,4 +1,6 @@
-import ./helpers { dated, december, example_rules, reply, request, rules_with, sample_register }
+import ./helpers {
+  dated, december, example_rules, reply, request, reschedule, rules_with, sample_register,
+}
 
 // A registry that's kept from run to run.
 type Desk { rules: Rules, registry: Registry }
@@ -34,6 +36,7 @@ fn Desk.describe(self, event: Event) -> Text {
     :opened(opened) => "opened, due {@day_and_time(opened.due)}"
     :paused(deadline) => "paused, due {@day_and_time(deadline.due)}"
     :resumed(deadline) => "resumed, due {@day_and_time(deadline.due)}"
+    :date_changed(change) => "not before {change.not_before}"
     :scheduled(transfer) => "scheduled for {@day_and_time(transfer.window)}"
     :completed(_) => "completed"
     :rejected(_) => "rejected"
@@ -448,4 +451,150 @@ test "an approval books the first window from the case's date on, after the lead
 test "silence is still judged at its deadline, and books a window from local midnight on" {
   var desk = desk_with_date("2026-12-15", rules_with("20:00", "00:00"))
   expect desk.run(december(2, "10:01")) == ["blue/a missed by red", "blue/a scheduled for 15T00:00"]
+}
+
+// Red approves on Tuesday at 11:00, and the run ends at noon.
+fn desk_with_booking(date: Str) -> Desk {
+  var desk = desk_with_date(date)
+  _ = desk.run(december(1, "12:00"), [early_reply(:approval)])
+  desk
+}
+
+fn new_date(received: Moment, date: Str) -> Message { reschedule("blue", "blue/a", received, date) }
+
+test "a reschedule leaves the clock running, and the approval goes by its date" {
+  var desk = desk_with_request()
+  expect desk.run(december(2, "10:00"), [new_date(december(1, "15:00"), "2026-12-15")])
+    == ["blue/a not before 2026-12-15"]
+  expect desk.run(december(2, "10:01")) == ["blue/a missed by red", "blue/a scheduled for 15T20:00"]
+}
+
+test "a transfer can be put off up to the very moment of its window" {
+  var desk = desk_with_booking("2026-12-03")
+  expect desk.run(december(8, "20:00"), [new_date(december(3, "20:00"), "2026-12-08")])
+    == ["blue/a not before 2026-12-08", "blue/a scheduled for 08T20:00"]
+  expect desk.run(december(9, "10:00"), [new_date(december(8, "20:01"), "2026-12-15")])
+    == ["blue/a completed", "blue/a refused: not_awaited"]
+}
+
+test "a transfer that's brought forward keeps the lead time from the reschedule" {
+  var desk = desk_with_booking("2026-12-15")
+  (received, window) = each(("15:00", "02T20:00"), ("15:01", "03T20:00"))
+  expect desk.run(december(31, "10:00"), [new_date(december(2, received), "2026-12-01")])
+    == ["blue/a not before 2026-12-01", "blue/a scheduled for {window}", "blue/a completed"]
+}
+
+test "a case keeps a window that suits its new date, even inside the lead time or too small now" {
+  var desk = desk_with_booking("2026-12-03")
+  desk.rules = rules.parse(rules_with(`"capacity": 3`, `"capacity": ` + each("1", "2", "4")))
+  expect desk.run(december(3, "20:01"), [
+    new_date(december(3, each("09:00", "19:00")), "2026-12-03"),
+  ]) == ["blue/a not before 2026-12-03", "blue/a completed"]
+}
+
+test "a reschedule takes no other case's place, and the room it leaves goes to a later booking" {
+  var desk = desk_with_booking("2026-12-03")
+  noon = december(1, "12:00")
+  batch = [
+    dated(request("blue", "b", noon, ["+3", "+4"]), "2026-12-03"),
+    reply("red", "blue/b", noon, :approval),
+    new_date(noon, "2026-12-04"),
+    reschedule("blue", "blue/b", noon, "2026-12-03"),
+  ]
+  expect desk.run(noon, batch)[1..] == [
+    "blue/b scheduled for 04T20:00",
+    "blue/a not before 2026-12-04",
+    "blue/a scheduled for 07T20:00",
+    "blue/b not before 2026-12-03",
+    "blue/b scheduled for 03T20:00",
+  ]
+}
+
+test "a refused reschedule changes nothing" {
+  var desk = desk_with_booking("2026-12-15")
+  before = desk.registry.register.cases
+  at = december(9, "10:00")
+  (message, reason) = each(
+    (reschedule("red", "blue/a", at, "2026-12-10"), "wrong_sender"),
+    (new_date(at, "2027-03-02"), "date_too_far"),
+    (new_date(december(1, "09:00"), "2026-12-10"), "unknown_case"),
+    (Message { ..new_date(at, "2026-12-10"), id: "a" }, "duplicate_id"),
+  )
+  expect desk.run(at, [message]) == ["blue/a refused: {reason}"]
+  expect desk.registry.register.cases == before
+}
+
+test "a delayed reschedule's lead time counts from the end of its run" {
+  var desk = desk_with_booking("2026-12-15")
+  _ = desk.run(december(2, "09:00"))
+  expect desk.run(december(7, "16:00"), [new_date(december(1, "13:00"), "2026-12-02")])
+    == ["blue/a not before 2026-12-02", "blue/a scheduled for 08T20:00"]
+}
+
+test "a delayed reschedule is superseded by a later one, even once the numbers have moved" {
+  var desk = desk_with_booking("2026-12-15")
+  until = december(each(2, 9), "10:00")
+  _ = desk.run(until, [new_date(december(1, "14:00"), "2026-12-08")])
+  expect desk.run(until, [new_date(december(1, "13:00"), "2026-12-10")])
+    == ["blue/a refused: superseded"]
+}
+
+test "of two reschedules from the same moment, the one that's given last stands" {
+  var desk = desk_with_request()
+  _ = desk.run(december(1, "15:00"), [new_date(december(1, "14:00"), "2026-12-08")])
+  expect desk.run(december(1, "15:00"), [new_date(december(1, "14:00"), "2026-12-10")])
+    == ["blue/a not before 2026-12-10"]
+}
+
+test "a reschedule is only overtaken if it would have counted" {
+  var desk = desk_with_booking("2026-12-03")
+  _ = desk.run(december(4, "10:00"))
+  (received, date, reason) = each(
+    ("20:00", "2026-12-15", "overtaken"),
+    ("20:01", "2026-12-15", "not_awaited"),
+    ("20:00", "2027-12-15", "date_too_far"),
+  )
+  expect desk.run(december(4, "10:00"), [new_date(december(3, received), date)])
+    == ["blue/a refused: {reason}"]
+}
+
+test "a delayed reschedule doesn't revive a lapsed case, but holds if an approval does" {
+  var desk = desk_with_request(strict_rules())
+  _ = desk.run(december(4, "10:00"))
+  expect desk.run(december(4, "11:00"), [new_date(december(2, "10:00"), "2026-12-15")])
+    == ["blue/a not before 2026-12-15"]
+  expect desk.run(december(4, "12:00"), [early_reply(:approval)])
+    == ["blue/a not missed by red", "blue/a scheduled for 15T20:00"]
+}
+
+test "a reschedule that found its case lapsed counts when the case is revived" {
+  var desk = desk_with_request(strict_rules())
+  expect desk.run(december(4, "10:00"), [new_date(december(3, "10:00"), "2026-12-15")]).last()
+    == "blue/a refused: not_awaited"
+  expect desk.run(december(9, "10:00"), [early_reply(:approval)])[2..]
+    == ["blue/a not before 2026-12-15", "blue/a scheduled for 15T20:00"]
+}
+
+test "a delayed pause doesn't undo a reschedule" {
+  var desk = desk_with_request()
+  _ = desk.run(december(2, "12:00"), [new_date(december(2, "11:00"), "2026-12-15")])
+  batch = [
+    early_reply(:objection("wrong_account")),
+    reply("blue", "blue/a", december(2, "13:00"), :correction),
+    reply("red", "blue/a", december(2, "14:00"), :approval),
+  ]
+  expect desk.run(december(2, "15:00"), batch).last() == "blue/a scheduled for 15T20:00"
+}
+
+test "a delayed reschedule has refused reschedules tried again, but no reply" {
+  var desk = desk_with_request()
+  noon = december(1, "12:00")
+  _ = desk.run(december(4, "10:00"), [
+    reply("blue", "blue/a", noon, :correction),
+    reply("red", "blue/a", noon, :objection("wrong_account")),
+    new_date(noon, "2027-03-02"),
+  ])
+  desk.rules.max_days_ahead = 91
+  expect desk.run(december(4, "11:00"), [new_date(december(1, "11:00"), "2026-12-15")])
+    == ["blue/a not before 2026-12-15", "blue/a not before 2027-03-02"]
 }

@@ -52,3 +52,8 @@ pub fn reply(sender: Str, case: Str, received: Moment, content: Reply) -> Messag
 pub fn dated(request: Message, date: Str) -> Message {
   Message { ..request, not_before: date_of(date) }
 }
+
+pub fn reschedule(sender: Str, case: Str, received: Moment, date: Str) -> Message {
+  id = "{date} for {case} at {received}"
+  Message { sender, id, received, case, body: :reschedule(date_of(date)), details: none }
+}

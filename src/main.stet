@@ -37,6 +37,7 @@ RunOptions is cli.Cli { until as "--until TIME" }
 
 // No other command can book or move a number, so the engine's claims cover the whole program.
 claim never uses Register.schedule except [engine.advance]
+claim never uses Register.rebook except [engine.advance]
 claim never uses Register.complete except [engine.advance]
 
 // No new message is put off to a distant time, while silence decides its case.

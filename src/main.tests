@@ -202,6 +202,7 @@ table Content  | fields: Str {
   objection    | `"case": "green/1", "reason": "fraud"`
   correction   | `"case": "green/1"`
   cancellation | `"case": "green/1"`
+  reschedule   | `"case": "green/1", "not_before": "2026-12-15"`
 }
 
 type Count = Int where 0 <= it <= 6

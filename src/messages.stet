@@ -10,7 +10,7 @@ pub fn Reply.reason(self) -> Text? {
 }
 
 // A request's numbers are kept as they were sent, so that a wrong one can be refused by a notice.
-pub type Body = request(numbers: List<Text>) | reply(Reply)
+pub type Body = request(numbers: List<Text>) | reply(Reply) | reschedule(not_before: Date)
 
 pub data Message {
   sender: Text,
@@ -20,6 +20,23 @@ pub data Message {
   body: Body,
   details: Text?,  // This is passed on unread. It might name the customer and the account.
   not_before: Date? = none,  // A request's date. It isn't in Body, whose saved cases can't grow.
+}
+
+// Refused messages that are tried again together.
+pub type RetryGroup = replies(case: Text) | reschedules(case: Text)
+
+pub fn Message.retry_group(self) -> RetryGroup {
+  if @body is :reschedule(_) { :reschedules(@case) } else { :replies(@case) }
+}
+
+// What's tried again if this is accepted after a delay. A reschedule leaves the replies alone,
+// since one of those could change a deadline or revive the case.
+pub fn Message.groups_to_retry(self) -> List<RetryGroup> {
+  if @body is :reschedule(_) {
+    [:reschedules(@case)]
+  } else {
+    [:reschedules(@case), :replies(@case)]
+  }
 }
 
 pub data InvalidLine { line_number: Int, reason: Text }
@@ -33,6 +50,7 @@ data Line { from: Text, id: Id, received: Stamp, details: Text?, content: Flat<C
 data Request { numbers: List<Text>, not_before: Date? }
 data Objection { case: Text, reason: Text }
 data Reference { case: Text }
+data Reschedule { case: Text, not_before: Date }
 
 type Content =
   | request(Request)
@@ -40,6 +58,7 @@ type Content =
   | objection(Objection)
   | correction(Reference)
   | cancellation(Reference)
+  | reschedule(Reschedule)
 
 Line is Json
 Content is Json { tag = :member("type") }
@@ -54,6 +73,7 @@ fn Line.message(self) -> Message {
     :objection(to) => (to.case, Body.reply(:objection(to.reason)))
     :correction(to) => (to.case, Body.reply(:correction))
     :cancellation(to) => (to.case, Body.reply(:cancellation))
+    :reschedule(to) => (to.case, Body.reschedule(to.not_before))
   }
 
   not_before = if @content.value is :request(request) { request.not_before } else { none }

@@ -61,3 +61,13 @@ test "a request may have a date, which has to be well formed" {
     each(`"2026-02-30"`, `"2026-12-5"`, `"2026-12-15T00:00:00Z"`, `"20261215"`, `""`, "20802")
   expect problem(line(request + malformed)).contains("not_before")
 }
+
+test "a reschedule needs a date, and no reply can have one" {
+  reschedule = line(`"type": "reschedule", "case": "red/1", "not_before": "2026-12-15"`)
+  message = parse_batch(reschedule)[0].1
+  expect (message.case, message.body) == ("red/1", :reschedule(date_of("2026-12-15")))
+  expect problem(reschedule.replace(`"2026-12-15"`, each(`"2026-12-32"`, "null")))
+    .contains("not_before")
+  expect problem(line(`"type": "reschedule", "case": "red/1"`)).contains("not_before")
+  expect problem(reschedule.replace("reschedule", "approval")).contains("isn't allowed here")
+}

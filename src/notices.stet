@@ -11,6 +11,7 @@ pub type Event =
   | opened(Opened)
   | paused(Deadline)
   | resumed(Deadline)
+  | date_changed(DateChange)
   | scheduled(Transfer)
   | completed(Transfer)
   | rejected(Remarks)
@@ -32,6 +33,7 @@ pub data Opened {
 }
 
 pub data Deadline { due: Moment, reason: Text?, details: Text? }
+pub data DateChange { not_before: Date, details: Text? }
 pub data Transfer { window: Moment, numbers: List<Text> }
 pub data Remarks { reason: Text? = none, details: Text? = none }
 pub data Miss { carrier: Text, due: Moment }

@@ -8,6 +8,7 @@ pub type News =
   | opened(donor: Text, numbers: List<Int>, due: Int, date: Date?, details: Text)
   | paused(due: Int, details: Text)
   | resumed(due: Int, details: Text)
+  | date_changed(date: Date, details: Text)
   | scheduled(window: Int)
   | completed
   | rejected(details: Text)
@@ -71,6 +72,7 @@ fn Paperwork.record(edit self, entry: Entry) {
       recipient: case.cut('/').0,
       numbers,
     }
+    :date_changed(..) => {}
     :scheduled(window) => {
       @sheets[case].booking = (window, "scheduled")
       if not @announced.has(window) { @announced[window] = @local(window) }
@@ -107,6 +109,7 @@ fn Paperwork.wording(self, entry: Entry) -> (Text, Text) {
     :paused(due, details) =>
       ("paused", ",'due':'{moment_of(due)}','reason':'wrong_account','details':'{details}'")
     :resumed(due, details) => ("resumed", ",'due':'{moment_of(due)}','details':'{details}'")
+    :date_changed(date, details) => ("date_changed", ",'not_before':'{date}','details':'{details}'")
     :scheduled(window) => ("scheduled", ",'window':'{moment_of(window)}','numbers':[{numbers}]")
     :completed => ("completed", ",'window':'{now}','numbers':[{numbers}]")
     :rejected(details) => ("rejected", ",'reason':'fraud','details':'{details}'")

@@ -1,5 +1,6 @@
 // What a reply, or the lack of one, does to a case. A reply is only judged by when it was received,
 // even if the clock that it sets going has a later `start`.
+import time { Date }
 import ./calendar { adds_up }
 import ./cases { Case, Deferral, Ending, Owed, Wait }
 import ./messages { Reply }
@@ -21,6 +22,7 @@ pub type Refusal =
   | not_awaited  // The case is past this reply, or isn't ready for it.
   | overtaken  // It reached the command after something later had been done, which has to stand.
   | date_too_far
+  | superseded  // Its case has accepted a reschedule that was received later.
 
 // The carrier that has to send this.
 pub fn debtor(case: Case, owed: Owed) -> Str {
@@ -197,6 +199,14 @@ pub proof fn a_pause_costs_the_donor_nothing(
 
   // If the clock had started, the time used and the time left make up the allowance.
   adds_up(rules.calendar, started.micros(), objected.micros(), running.due.micros())
+}
+
+// A reschedule owes nothing to the case's waits. It only has to have found the case open.
+pub fn check_reschedule(rules: Rules, case: Case, sender: Str, date: Date, received: Moment) {
+  if sender != case.recipient { fail Refusal.wrong_sender }
+  if case.rescheduled is some(latest) and latest > received { fail Refusal.superseded }
+  if not (case.stage.is_open() or case.changed_after(received)) { fail Refusal.not_awaited }
+  if not rules.allows_date(date, case.requested) { fail Refusal.date_too_far }
 }
 
 pub fn on_silence(rules: Rules, owed: Owed) -> Decision {

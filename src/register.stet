@@ -1,4 +1,5 @@
 // The register says who carries each number, and which case has it. Only this module can change it.
+import time { Date }
 import ./cases { Case, Stage }
 import ./names { Number }
 import ./windows { Slot }
@@ -23,8 +24,9 @@ pub type Register {
     (@loads.get(window) else 0) == @cases.values().sum(case => share_of(case, window))
   }
 
-  // Only `schedule` adds to a window, and its callers have to prove that there's room.
-  claim every method except [schedule, restore] {
+  // Only `schedule` and `rebook` add to a window, and their callers have to prove that there's
+  // room.
+  claim every method except [schedule, rebook, restore] {
     every window: Moment {
       (@loads.get(window) else 0) <= ((old self).loads.get(window) else 0)
     }
@@ -46,8 +48,13 @@ pub type Register {
   }
 
 spec fn may_become(was: Case, now: Case) -> Bool {
-  identical(now, Case { ..was, stage: now.stage, changed: now.changed })
-    and (now.stage == was.stage or was.stage is not :completed(_) | :ended(:cancelled | :rejected))
+  identical(now, Case {
+    ..was,
+    stage: now.stage,
+    changed: now.changed,
+    not_before: now.not_before,
+    rescheduled: now.rescheduled,
+  }) and (now.stage == was.stage or was.stage is not :completed(_) | :ended(:cancelled | :rejected))
 }
 
 spec fn share_of(case: Case, window: Moment) -> Int {
@@ -133,6 +140,25 @@ pub fn Register.schedule(edit self, name: Str, slot: Slot, at: Moment) {
   edit case = @cases.get(name) else panic("the case can change")
   @loads.get_or_insert(slot.window, 0) += case.numbers.size
   (case.stage, case.changed) = (:scheduled(slot.window), at)
+}
+
+// allow(slow-guard): it only goes through one case's numbers.
+pub fn Register.set_date(edit self, name: Str, date: Date, received: Moment) {
+  require @can_change(name)
+
+  edit case = @cases.get(name) else panic("the case can change")
+  (case.not_before, case.rescheduled) = (date, received)
+}
+
+// Moves a scheduled case to another window. It has still been scheduled since its approval.
+pub fn Register.rebook(edit self, name: Str, from: Moment, slot: Slot) {
+  require @cases.get(name)?.stage == :scheduled(from)
+  proved require (@loads.get(slot.window) else 0) + @case(name).numbers.size <= slot.capacity
+
+  edit case = @cases.get(name) else panic("the case is scheduled")
+  @loads.get_or_insert(from, 0) -= case.numbers.size
+  @loads.get_or_insert(slot.window, 0) += case.numbers.size
+  case.stage = :scheduled(slot.window)
 }
 
 // This is the only way for a number to change its carrier.

@@ -1,6 +1,6 @@
 // All that the registry remembers from one run to the next.
 import ./cases { Wait }
-import ./messages { Message }
+import ./messages { Message, RetryGroup }
 import ./procedure { Refusal }
 import ./register { Register }
 
@@ -31,14 +31,15 @@ pub fn Registry.receive(edit self, message: Message) {
 pub fn Registry.is_delayed(self, message: Message) -> Bool { message.received < @clock }
 
 // The messages that a run up to `until` has to look at, in the order they were received. They
-// include the refused replies that a delayed message might make good.
+// include the refused replies and reschedules that a delayed message might make good.
 pub fn Registry.inbox(self, until: Moment) -> List<Message> {
-  var pending = List<Message>(), first_delayed = Map<Text, Moment>()
+  var pending = List<Message>(), first_delayed = Map<RetryGroup, Moment>()
   for message, verdict in @messages {
     if verdict is not :pending or message.received > until { continue }
     pending.push(message)
-    if @is_delayed(message) {
-      edit first = first_delayed.get_or_insert(message.case, message.received)
+    if not @is_delayed(message) { continue }
+    for group in message.groups_to_retry() {
+      edit first = first_delayed.get_or_insert(group, message.received)
       first = min(first, message.received)
     }
   }
@@ -47,8 +48,8 @@ pub fn Registry.inbox(self, until: Moment) -> List<Message> {
   // unless it would then come before all that could make it good.
   var ahead = List<Message>(), behind = List<Message>()
   for message, verdict in @messages {
-    if verdict is not :refused(_) or message.body is not :reply(_) { continue }
-    first = first_delayed.get(message.case) else continue
+    if verdict is not :refused(_) or message.body is :request(_) { continue }
+    first = first_delayed.get(message.retry_group()) else continue
     if message.received > first { ahead.push(message) } else { behind.push(message) }
   }
 

@@ -55,3 +55,22 @@ pub fn first_with_room(
     date = day_after(date)
   }
 }
+
+// Where a case that's booked for `present` goes now that it has a new date, or none if it stays.
+pub fn replacement(
+  rules: Rules,
+  loads: Map<Moment, Int>,
+  case: Case,
+  present: Moment,
+  start: Moment,
+) -> Slot? {
+  may_stay = is_from_date(rules, case, present)
+  if may_stay and not rules.has_window_for(case.numbers.size) { return none }
+  slot = first_with_room(rules, loads, earliest_for(rules, case, start), case.numbers.size)
+  if may_stay and slot.window >= present { none } else { slot }
+}
+
+fn is_from_date(rules: Rules, case: Case, window: Moment) -> Bool {
+  date = case.not_before else return true
+  window >= rules.calendar.start_of(date)
+}
