@@ -1,7 +1,8 @@
 // Histories in which messages reach the command after a run has passed the time they were received.
+import time { Date }
 import ./cases { Case }
 import ./helpers { hour_of, moment_of }
-import ./histories { Batch, Desk, History, batches_of, message_of }
+import ./histories { Batch, Desk, History, batches_of, day_near, message_of }
 import ./model { Action, Letter, Model, Party }
 import ./notices { Notice }
 import ./paperwork { Entry, News, Paperwork }
@@ -69,7 +70,9 @@ fn story_of(entries: [Entry], case: Str) -> List<News> {
 }
 
 fn last_stage(story: [News]) -> News? {
-  story.last_where(news => news is not :missed(_) | :withdrawn(..) | :refused(..))
+  story.last_where(
+    news => news is not :missed(_) | :withdrawn(..) | :refused(..) | :date_changed(..)
+  )
 }
 
 // The carrier and the hour of the case's miss, unless that has been withdrawn.
@@ -97,7 +100,7 @@ fn play(batches: [Batch]) -> Record {
       if letter.hour < record.clock { record.run_ends[letter.id] = batch.until }
     }
 
-    known = record.desk.notices.size
+    (known, known_entries) = (record.desk.notices.size, record.entries.size)
     empty = Model.new(record.desk.run(batch))
     entries = entries_of(record.desk.notices[known..])
     papers.add_run(batch.policy.place, entries, batch.until)
@@ -109,6 +112,7 @@ fn play(batches: [Batch]) -> Record {
       if entry.hour < record.clock { expect_time_to_reply(empty, entry.news, batch.until) }
       if entry.news is :scheduled(window) {
         expect window >= record.clock
+        if record.announced_date(entry.case) is some(date) { expect empty.day_of(window) >= date }
         expect empty.has_room(window, record.desk.state.registry.register.loads[moment_of(window)])
       } else if entry.news is :refused(_, id, "overtaken") {
         letter = record.letters.first_where(each => each.id == id) else panic("it was given")
@@ -118,6 +122,8 @@ fn play(batches: [Batch]) -> Record {
 
       record.entries.push(entry)
     }
+
+    record.expect_reschedules(empty, known_entries, batch.until)
 
     record.clock = batch.until
   }
@@ -142,6 +148,39 @@ fn expect_time_to_reply(model: Model, news: News, until: Int) {
     expect due == model.count_down(until, model.policy.correction_hours)
   } else if news is :resumed(due, _) {
     expect due >= model.count_down(until, model.policy.review_hours)
+  }
+}
+
+fn Record.announced_date(self, case: Str) -> Date? {
+  for news in reverse story_of(@entries, case) {
+    if news is :date_changed(date, _) { return date }
+    if news is :opened(_, _, _, date, _) { return date }
+  }
+
+  none
+}
+
+// Checks what a run did with reschedules, against what had been announced before each.
+fn Record.expect_reschedules(self, model: Model, first_entry: Int, until: Int) {
+  for index in first_entry..@entries.size {
+    Entry { case, hour, news } = @entries[index]
+    earlier = @entries[..index].filter(entry => entry.case == case)
+    is_superseded = earlier.any(entry => entry.news is :date_changed(..) and entry.hour > hour)
+    if news is :refused(_, _, "superseded") { expect is_superseded }
+    :date_changed(date, _) = news else continue
+    expect not is_superseded
+
+    :scheduled(present) = last_stage(story_of(earlier, case)) else continue
+    may_stay = model.day_of(present) >= date
+    if @entries.get(index + 1) is some(next)
+        and next.case == case
+        and next.news is :scheduled(window) {
+      expect next.hour == hour and (window < present or not may_stay)
+      expect window
+        >= model.count_down(if hour < @clock { until } else { hour }, model.policy.lead_hours)
+    } else {
+      expect may_stay
+    }
   }
 }
 
@@ -227,8 +266,8 @@ fn Record.would_have_counted(self, policy: Policy, reply: Letter, accepted: [Let
     letters = accepted[..place] + [reply] + accepted[place..]
     story = story_of(@prompt_model(policy, reply.case, letters, reply.hour).entries, reply.case)
 
-    // The model has the windows to itself, so it may move the numbers before a cancellation.
-    if reply.action is :cancel and story.has(:completed) { return true }
+    // The model has the windows to itself, so it may move the numbers before the recipient writes.
+    if reply.action is :cancel | :redate(_) and story.has(:completed) { return true }
     if not story.any(news => news is :refused(_, id, _) and id == reply.id) { return true }
   }
 
@@ -247,6 +286,7 @@ fn Record.expect_prompt_outcomes(self, policy: Policy) {
     letters = @letters.filter(letter => letter.case == name)
     overtaken = letters.filter(letter => @verdict(letter) == :refused(:overtaken))
     miss = standing_miss(@entries, name)
+    @expect_date_kept(Model.new(policy), name, case)
     if case.stage is :completed(_) {
       is_approved = letters.any(
         letter => letter.action is :approve
@@ -260,7 +300,8 @@ fn Record.expect_prompt_outcomes(self, policy: Policy) {
     }
 
     if @has_retried_tie(letters) { continue }
-    followed = letters.filter(letter => not overtaken.has(letter))
+    followed =
+      letters.filter(letter => not overtaken.has(letter) and not @depends_on_window(case, letter))
     prompt = @prompt_model(policy, name, followed, @clock)
     for entry in prompt.entries {
       if entry.news is :opened(..) | :paused(..) | :resumed(..) { expect @entries.has(entry) }
@@ -275,6 +316,39 @@ fn Record.expect_prompt_outcomes(self, policy: Policy) {
     is_excused = miss is none and overtaken.any(letter => expected_miss?.0 == letter.sender.text)
     expect miss == expected_miss or is_excused
   }
+}
+
+// Whether a letter is kept from the model because the registry's window isn't the model's. That
+// goes for a refused reschedule, and for anything after a rescheduled transfer, which a delayed
+// approval can book sooner than the model does.
+fn Record.depends_on_window(self, case: Case, letter: Letter) -> Bool {
+  if letter.action is :redate(_) { return @verdict(letter) is not :accepted }
+  case.rescheduled is not none
+    and case.stage is :completed(window)
+    and moment_of(letter.hour) > window
+}
+
+// A reschedule from while its case was open counts, unless something later has to stand. Numbers
+// never move before the date in the latest that counts, or else in the request.
+fn Record.expect_date_kept(self, model: Model, name: Str, case: Case) {
+  var asked = List<(Int, Date)>()
+  for letter in @letters {
+    if letter.case != name or letter.sender.text != case.recipient { continue }
+    if letter.date is some(date) { asked.push((letter.hour - 1, date)) }
+    :redate(date) = letter.action else continue
+    is_too_far = model.is_too_far(date, hour_of(case.requested))
+    if @verdict(letter) is :accepted {
+      expect not is_too_far
+      asked.push((letter.hour, date))
+    } else if case.requested < moment_of(letter.hour) < case.changed and not is_too_far {
+      expect @verdict(letter) is :refused(:superseded | :overtaken)
+    }
+  }
+
+  (latest, _) = asked.max() else return
+  date = @announced_date(name) else panic("it was announced")
+  expect asked.has((latest, date))
+  if case.stage is :completed(window) { expect model.day_of(hour_of(window)) >= date }
 }
 
 // A reply that was refused is tried again after a delayed letter from the same hour. So it has two
@@ -302,7 +376,7 @@ test "the rules hold if messages are delayed while the registry's rules change" 
 }
 
 // A reply that comes some hours after the one before it, and reaches the command some hours later.
-data Move { action: u8, pause: u8, delay: u8 }
+data Move { action: u8, pause: u8, delay: u8, new_day: u8? }
 
 const actions: List<Action> = [
   :query,
@@ -319,15 +393,19 @@ const pauses = [1, 1, 2, 5, 24]
 const delays = [0, 3, 0, 12, 0, 48, 200]
 
 // Histories of many cases seldom pause and resume one of them and then delay a reply to it.
-test "the rules hold however one case's replies are delayed" (moves: [Move; 6], policy: Policy) {
+fn play_one_case(moves: [Move], policy: Policy, has_reschedules: Bool) {
   var hour = 10
   var post: List<(Int, Letter)> = [
     (hour, Letter { id: 0, hour, sender: :blue, case: "blue/0", action: :ask([1]) }),
   ]
   for move in moves {
     hour += pauses[Int(move.pause) % pauses.size]
-    action = actions[Int(move.action) % actions.size]
-    sender = if action is :correct | :cancel { Party.blue } else { Party.red }
+    action: Action = match move.new_day {
+      some(day) if has_reschedules => :redate(day_near(hour, day))
+      else => actions[Int(move.action) % actions.size]
+    }
+
+    sender = if action is :correct | :cancel | :redate(_) { Party.blue } else { Party.red }
     arrival = hour + delays[Int(move.delay) % delays.size]
     post.push((arrival, Letter { id: post.size, hour, sender, case: "blue/0", action }))
   }
@@ -335,4 +413,15 @@ test "the rules hold however one case's replies are delayed" (moves: [Move; 6], 
   post.sort_by(((arrival, _)) => arrival)
   batches = post.map(((arrival, letter)) => Batch { policy, letters: [letter], until: arrival })
   play(batches + [Batch { policy, letters: [], until: 24 * 90 }]).expect_prompt_outcomes(policy)
+}
+
+test "the rules hold however one case's replies are delayed" (moves: [Move; 6], policy: Policy) {
+  play_one_case(moves, policy, has_reschedules: false)
+}
+
+test "the rules hold however one case's replies and reschedules are delayed" (
+  moves: [Move; 8],
+  policy: Policy,
+) {
+  play_one_case(moves, policy, has_reschedules: true)
 }

@@ -13,7 +13,7 @@ import ./registry { Registry }
 import ./store { State }
 import ./windows { NoWindow }
 
-pub type Kind = ask | approve | query | reject | grumble | correct | cancel
+pub type Kind = ask | approve | query | reject | grumble | correct | cancel | redate
 
 pub data Step {
   kind: Kind,
@@ -67,6 +67,7 @@ fn letters_of(steps: [Step]) -> List<Letter> {
       :grumble => (Party.red, Action.grumble)
       :correct => (asked.sender, Action.correct)
       :cancel => (asked.sender, Action.cancel)
+      :redate => (asked.sender, Action.redate(day_near(hour, step.day)))
     }
 
     letters.push(Letter {
@@ -90,6 +91,7 @@ pub fn message_of(letter: Letter) -> Message {
     :grumble => :reply(:objection("unpaid"))
     :correct => :reply(:correction)
     :cancel => :reply(:cancellation)
+    :redate(date) => :reschedule(date)
   }
 
   (sender, id, received) = (letter.sender.text, "{letter.id}", moment_of(letter.hour))

@@ -13,7 +13,15 @@ pub table Party | text: Str {
 }
 
 // A query, a rejection and a grumble are objections that pause, are final and aren't listed.
-pub type Action = ask(numbers: List<Int>) | approve | query | reject | grumble | correct | cancel
+pub type Action =
+  | ask(numbers: List<Int>)
+  | approve
+  | query
+  | reject
+  | grumble
+  | correct
+  | cancel
+  | redate(Date)
 
 // A letter's id is its place in the list of letters.
 pub data Letter {
@@ -83,9 +91,9 @@ fn Model.count_hours(self, from: Int, to: Int) -> Int {
   List.filled_by(to - from, offset => from + offset).count(hour => @is_working_hour(hour))
 }
 
-fn Model.day_of(self, hour: Int) -> Date { @zone.to_local(moment_of(hour)).date }
+pub fn Model.day_of(self, hour: Int) -> Date { @zone.to_local(moment_of(hour)).date }
 
-fn Model.is_too_far(self, date: Date, opened: Int) -> Bool {
+pub fn Model.is_too_far(self, date: Date, opened: Int) -> Bool {
   date > (@day_of(opened).plus_days(@policy.max_days_ahead) else panic("it's in the calendar"))
 }
 
@@ -120,7 +128,7 @@ fn Model.follow(edit self, letter: Letter) -> Text? {
   if action is :ask(numbers) { return @open(letter, numbers) }
 
   file = @files.get(case) else return "unknown_case"
-  writer = if action is :correct | :cancel { file.recipient } else { file.donor }
+  writer = if action is :correct | :cancel | :redate(_) { file.recipient } else { file.donor }
   if sender != writer { return "wrong_sender" }
   match (action, file.status) {
     (:approve, :answering) => @book(case, hour)
@@ -138,6 +146,12 @@ fn Model.follow(edit self, letter: Letter) -> Text? {
       @change(case, hour, :answering, :resumed(@files[case].due, letter.details()))
     }
     (:cancel, _) if file.is_open() => @change(case, hour, :closed, :cancelled(letter.details()))
+    (:redate(date), _) if file.is_open() => {
+      if @is_too_far(date, file.opened) { return "date_too_far" }
+      @files[case].date = date
+      @note(case, hour, :date_changed(date, letter.details()))
+      if file.status is :booked(present) { @book_again(letter, present, date) }
+    }
     else => return "not_awaited"
   }
 
@@ -190,12 +204,30 @@ fn Model.tick(edit self, case: Str, hour: Int) {
 }
 
 fn Model.book(edit self, case: Str, hour: Int) {
+  window = @find_window(case, hour)
+  @change(case, hour, :booked(window), :scheduled(window))
+}
+
+fn Model.book_again(edit self, letter: Letter, present: Int, date: Date) {
+  may_stay = @day_of(present) >= date
+  if may_stay and not @could_fit(@files[letter.case].numbers.size) { return }
+
+  // The case's own numbers don't stand in its way.
+  @files[letter.case].status = :closed
+  window = @find_window(letter.case, @start_for(letter))
+  @files[letter.case].status = :booked(present)
+  if not may_stay or window < present {
+    @change(letter.case, letter.hour, :booked(window), :scheduled(window))
+  }
+}
+
+fn Model.find_window(self, case: Str, hour: Int) -> Int {
   wanted = @files[case].numbers.size
   if not @could_fit(wanted) { fail NoRoom {} }
   var window = @count_down(hour, @policy.lead_hours)
   while @files[case].date is some(date) and @day_of(window) < date { window += 1 }
   while not @has_room(window, wanted) { window += 1 }
-  @change(case, hour, :booked(window), :scheduled(window))
+  window
 }
 
 fn Model.could_fit(self, wanted: Int) -> Bool {
