@@ -108,6 +108,38 @@ test "a deadline that the second release saved stands" with scenarios {
   })
 }
 
+// The third release saved this, from the batch below. It had booked blue/1 for Tuesday at 20:00.
+const third_release_state =
+  "cG9ydGNsb2NrIHN0YXRlCgSFsSVeve22ha4GCmEYnVDlRfFkQ3JlZAJEYmx1ZQKF+Rq2RSJIqFwQ"
+    + "4R4AjHdtkGEGZIYeNthdOnTfopSjwqoeAERQwI5hBkExRGJsdWXBGDdhQisxRmJsdWUvMeDAgCqG"
+    + "HjbYXTp036KUo8KqHgDo45aPYQZBMUNyZWTBtD/AJQRGYmx1ZS8x4MCAKmCCujn+pGJDcmVkQgEC"
+    + "YkZibHVlLzGGuAV3Eukrujmyrti3RGJsdWXBYGYeAKwUIpdhBkNyZWRhAR4A6OOWj2EGHgBEUMCO"
+    + "YQZgYGIeAKwUIpdhBoKtt7LFWBkyMDI2LTEyLTAxVDIwOjAwOjAwKzAxOjAwGTRRAA=="
+
+test "a case that the third release booked can be put off, and its batch is still ignored"
+    with scenarios {
+  batch = line_of("blue", "1", december(1, "10:00"), `"request", "numbers": ["+1"]`)
+    + line_of("red", "1", december(1, "11:00"), `"approval", "case": "blue/1"`)
+    + reschedule_line("blue", "2", december(1, "13:00"), "blue/1", "2026-12-15")
+  with_registry(() => {
+    write_file("r/state", codec.from_base64(third_release_state) else panic("that's base64"))
+    write_file("batch", batch)
+    expect run_command("run r batch") == CommandResult {}
+    expect read_file("r/notices/blue/000000003.jsonl")
+      == `{"type":"date_changed","sequence":3,"at":"2026-12-01T12:00:00.000Z","case":"blue/1",`
+        + `"not_before":"2026-12-15"}`
+        + "\n"
+        + `{"type":"scheduled","sequence":4,"at":"2026-12-01T12:00:00.000Z","case":"blue/1",`
+        + `"window":"2026-12-15T19:00:00.000Z","numbers":["+1"]}`
+        + "\n"
+
+    header = "window,case,number,donor,recipient,status\n"
+    expect read_file("r/transfers/2026-12-01.csv") == header
+    expect read_file("r/transfers/2026-12-15.csv")
+      == header + "2026-12-15T20:00:00+01:00,blue/1,+1,red,blue,scheduled\n"
+  })
+}
+
 const run_tuesday = "run r tuesday --until 2026-12-01T18:00:00+01:00"
 
 test "cases are carried from one run to the next" with scenarios {
@@ -431,5 +463,61 @@ test "lookup gives a case's date for as long as the case is open" with scenarios
       == "red\nblue/a awaits an answer by 2026-12-02T09:00:00.000Z\nnot before 2026-12-03\n"
     expect run_command("run r") == CommandResult {}
     expect run_command("lookup r +49301000001").stdout == "blue\n"
+  })
+}
+
+fn dated_request_line(sender: Str, id: Str, received: Moment, numbers: [Int], date: Str) -> Text {
+  listed = numbers.map(number => "\"+4930100000{number}\"").join(", ")
+  line_of(sender, id, received, "\"request\", \"numbers\": [{listed}], \"not_before\": \"{date}\"")
+}
+
+fn reschedule_line(sender: Str, id: Str, received: Moment, case: Str, date: Str) -> Text {
+  line_of(sender, id, received, "\"reschedule\", \"case\": \"{case}\", \"not_before\": \"{date}\"")
+}
+
+test "customers choose their days and change them, promptly or not" with scenarios {
+  first = dated_request_line("blue", "a", december(1, "10:00"), [1, 2], "2026-12-25")
+    + dated_request_line("green", "b", december(1, "10:30"), [3, 4], "2026-12-28")
+    + line_of("blue", "e", december(1, "10:45"), `"request", "numbers": ["+49301000006"]`)
+    + line_of("red", "1", december(1, "11:00"), `"approval", "case": "blue/a"`)
+    + line_of("red", "2", december(1, "11:30"), `"approval", "case": "blue/e"`)
+    + dated_request_line("green", "c", december(1, "11:45"), [5], "2027-01-01")
+    + dated_request_line("blue", "d", december(1, "12:00"), [5], "2026-12-31")
+    + line_of(
+      "red",
+      "3",
+      december(1, "13:00"),
+      `"objection", "case": "blue/d", "reason": "wrong_account"`,
+    )
+    + reschedule_line("blue", "f", december(1, "14:00"), "blue/d", "2026-12-10")
+  second = reschedule_line("blue", "g", december(2, "15:00"), "blue/a", "2026-12-02")
+    + reschedule_line("green", "i", december(3, "10:00"), "green/b", "2026-12-26")
+      .replace("}", `, "details": "contract ends early"}`)
+    + reschedule_line("green", "j", december(3, "11:00"), "green/b", "2027-01-02")
+    + reschedule_line("red", "4", december(3, "12:00"), "green/b", "2026-12-30")
+    + reschedule_line("blue", "h", december(1, "13:30"), "blue/d", "2026-12-11")
+  with_registry(() => {
+    remove_file("r/state")
+    write_file("r/rules.json", rules_with(`"silence"`, `"max_days_ahead": 30, "silence"`))
+    write_file("numbers", List.filled_by(6, index => "+4930100000{index + 1},red\n").join(""))
+    expect run_command("allocate r numbers") == CommandResult {}
+
+    write_file("first", first)
+    expect run_command("run r first --until 2026-12-02T18:00:00+01:00") == CommandResult {}
+    expect run_command("lookup r +49301000003").stdout
+      == "red\ngreen/b is scheduled for 2026-12-29T19:00:00.000Z\nnot before 2026-12-28\n"
+    expect run_command("lookup r +49301000005").stdout
+      == "red\nblue/d awaits a correction by 2026-12-03T12:00:00.000Z\nnot before 2026-12-10\n"
+
+    write_file("second", second)
+    expect run_command("run r second --until 2026-12-03T16:00:00+01:00") == CommandResult {}
+    expect run_command("lookup r +49301000001").stdout
+      == "red\nblue/a is scheduled for 2026-12-04T19:00:00.000Z\nnot before 2026-12-02\n"
+    expect run_command("lookup r +49301000004").stdout
+      == "red\ngreen/b is scheduled for 2026-12-28T19:00:00.000Z\nnot before 2026-12-26\n"
+
+    write_file("third", reschedule_line("blue", "k", december(1, "15:00"), "blue/e", "2026-12-15"))
+    expect run_command("run r third --until 2026-12-03T17:00:00+01:00")
+      == CommandResult { exit_code: 1, stderr: overtaken_warning }
   })
 }

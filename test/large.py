@@ -9,6 +9,7 @@ number_count, request_count = map(int, sys.argv[1:] or [1_000_000, 50_000])
 weekdays = ["mon", "tue", "wed", "thu", "fri"]
 capacity = request_count // 25  # It takes 50 windows to move them all, so there's a backlog.
 start = datetime.datetime(2025, 3, 10, tzinfo=datetime.timezone.utc)
+dates = {}  # The latest that each case has asked for.
 rules = {
     "time_zone": "Europe/Berlin",
     "working_hours": [{"days": weekdays, "from": "09:00", "to": "17:00"}],
@@ -29,6 +30,10 @@ def day(days):
     return (start + datetime.timedelta(days=days)).isoformat()
 
 
+def date(days):
+    return day(days)[:10]
+
+
 def portclock(*arguments):
     began = time.monotonic()
     subprocess.run([os.environ["PROGRAM"], *arguments], check=True)
@@ -45,8 +50,14 @@ def write_inputs():
         pair = [number(2 * index), number(2 * index + 1)]
         week = weeks[int(days) // 7]
         week.append({**common, "from": "blue", "type": "request", "numbers": pair})
+        if index % 5 == 0:
+            week[-1]["not_before"] = dates[f"blue/{index}"] = date(days + index % 31)
         if index % 2:
             week.append({**common, "from": "red", "type": "approval", "case": f"blue/{index}"})
+        if index % 3 == 0:
+            dates[f"blue/{index}"] = date(days + index % 29)
+            week.append({**common, "from": "blue", "id": f"r{index}", "type": "reschedule",
+                         "case": f"blue/{index}", "not_before": dates[f"blue/{index}"]})
     for index, week in enumerate(weeks):
         with open(f"week{index}", "w") as file:
             file.writelines(json.dumps(message) + "\n" for message in week)
@@ -74,3 +85,4 @@ assert transfers == lines("late/transfers/*", header=True)
 rows = list(csv.reader(transfers))
 assert len({row[2] for row in rows if row[5] == "completed"}) == len(rows) == 2 * request_count
 assert max(collections.Counter(row[0] for row in rows).values()) == capacity
+assert all(row[0][:10] >= dates[row[1]] for row in rows if row[1] in dates)
