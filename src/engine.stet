@@ -32,6 +32,12 @@ type Run {
 pub fn advance(rules: Rules, take registry: Registry, until: Moment) -> Outcome {
   require until >= registry.clock
   claim before Register.schedule(_, _, slot, _) { windows.is_offered(rules, slot) }
+  claim before Register.rebook(_, _, _, slot) { windows.is_offered(rules, slot) }
+
+  // No case is booked or moved before its date. Only a new time zone can break this beforehand.
+  claim if succeeds and keeps_dates(rules, (old registry).register) {
+    keeps_dates(rules, result.registry.register)
+  }
 
   // A message from before the last run's end uses up nobody's time until this run is over. Any
   // other starts its clock at its receipt.
@@ -65,6 +71,8 @@ pub fn advance(rules: Rules, take registry: Registry, until: Moment) -> Outcome 
 
   var run = Run { rules, until, registry, agenda, accepted_ids, accepted_replies }
   for message in inbox {
+    invariant if keeps_dates(rules, (old registry).register) { keeps_dates(rules, run.registry.register) }
+
     run.pass_time(message.received)
     run.judge(message)
   }
@@ -74,6 +82,10 @@ pub fn advance(rules: Rules, take registry: Registry, until: Moment) -> Outcome 
   Outcome { registry: run.registry, notices: run.notices, changed_windows: run.changed_windows }
 }
 
+spec fn keeps_dates(rules: Rules, register: Register) -> Bool {
+  every _, case in register.cases { windows.keeps_date(rules, case) }
+}
+
 fn note_reply(edit by_case: Map<Text, List<Accepted>>, message: Message) {
   :reply(reply) = message.body else return
   edit replies = by_case.get(message.case) else return
@@ -81,7 +93,11 @@ fn note_reply(edit by_case: Map<Text, List<Accepted>>, message: Message) {
 }
 
 fn Run.pass_time(edit self, until: Moment) {
+  claim if succeeds and keeps_dates(@rules, (old @registry).register) { keeps_dates(@rules, @registry.register) }
+
   while @agenda.next_before(until, @registry.register) is some(name) {
+    invariant if keeps_dates(@rules, (old @registry).register) { keeps_dates(@rules, @registry.register) }
+
     match @registry.register.case(name).stage {
       :waiting(wait) => @miss(name, wait)
       :scheduled(window) => {
@@ -107,6 +123,8 @@ fn Run.miss(edit self, name: Str, wait: Wait) {
 }
 
 fn Run.judge(edit self, message: Message) {
+  claim if succeeds and keeps_dates(@rules, (old @registry).register) { keeps_dates(@rules, @registry.register) }
+
   // A refused reply gets another try if what came before it has changed. It's only refused once.
   is_retry = @registry.messages.get(message) is some(:refused(_))
   if is_retry and not @to_retry.has(message.retry_group()) { return }
@@ -131,6 +149,7 @@ fn Run.accept(edit self, message: Message) {
   }
 
   claim before Register.schedule(_, _, slot, _) { windows.is_offered(old @rules, slot) }
+  claim before Register.rebook(_, _, _, slot) { windows.is_offered(old @rules, slot) }
 
   id = full_id(message.sender, message.id)
   if @accepted_ids.has(id) { fail Refusal.duplicate_id }
@@ -167,6 +186,34 @@ fn Run.case_for(self, message: Message) -> read Case {
 }
 
 fn Run.reschedule(edit self, message: Message, date: Date) {
+  // It sets the date, and a booking then keeps to it. The stage only changes from one window to another.
+  claim if succeeds {
+    (old @registry).register.cases.get(message.case) is some(was)
+      and message.sender == was.recipient
+      and @registry.register.cases.get(message.case) is some(now)
+      and now.not_before == date
+      and now.rescheduled == message.received
+      and windows.keeps_date(@rules, now)
+      and (now.stage == was.stage or (was.stage is :scheduled(_) and now.stage is :scheduled(_)))
+  }
+
+  // No other case loses its place, and no miss is withdrawn.
+  claim every other, was in (old @registry).register.cases {
+    if other != message.case { identical(@registry.register.cases.get(other), some(was)) }
+  }
+
+  claim identical(@registry.misses, (old @registry).misses)
+  claim if (fails Refusal) { identical(@registry, old @registry) }
+
+  // The recipient can always change an open case's date within the limit, unless it has done so since.
+  claim if (old @registry).register.cases.get(message.case) is some(was) and was.stage.is_open() {
+    (fails Refusal)
+      == (message.sender != was.recipient
+        or message.received < was.requested
+        or message.received < (was.rescheduled else message.received)
+        or not @rules.allows_date(date, was.requested))
+  }
+
   Message { case: name, sender, received, details, .. } = message
   procedure.check_reschedule(@rules, @case_for(message), sender, date, received)
   if not @registry.register.can_change(name) { fail Refusal.overtaken }
@@ -288,6 +335,8 @@ fn Run.carry_out(edit self, name: Str, decision: Decision, at: Moment) {
   claim if decision is :wait(wait) {
     (fails Unlisted) or @registry.register.cases.get(name)?.stage == :waiting(wait)
   }
+
+  claim if succeeds and keeps_dates(@rules, (old @registry).register) { keeps_dates(@rules, @registry.register) }
 
   edit register = @registry.register
 

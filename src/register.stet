@@ -47,6 +47,15 @@ pub type Register {
     every name, was in (old self).cases { @cases.get(name) is some(now) and may_become(was, now) }
   }
 
+  // Nothing but a reschedule changes a case's date.
+  claim every method except [set_date] {
+    every name, was in (old self).cases {
+      @cases.get(name) is some(now)
+        and now.not_before == was.not_before
+        and now.rescheduled == was.rescheduled
+    }
+  }
+
 spec fn may_become(was: Case, now: Case) -> Bool {
   identical(now, Case {
     ..was,
@@ -145,6 +154,8 @@ pub fn Register.schedule(edit self, name: Str, slot: Slot, at: Moment) {
 // allow(slow-guard): it only goes through one case's numbers.
 pub fn Register.set_date(edit self, name: Str, date: Date, received: Moment) {
   require @can_change(name)
+  proved require (@case(name).rescheduled else received) <= received
+  claim @carriers == old @carriers
 
   edit case = @cases.get(name) else panic("the case can change")
   (case.not_before, case.rescheduled) = (date, received)
@@ -154,6 +165,9 @@ pub fn Register.set_date(edit self, name: Str, date: Date, received: Moment) {
 pub fn Register.rebook(edit self, name: Str, from: Moment, slot: Slot) {
   require @cases.get(name)?.stage == :scheduled(from)
   proved require (@loads.get(slot.window) else 0) + @case(name).numbers.size <= slot.capacity
+  claim @cases.get(name)?.stage == :scheduled(slot.window)
+  claim @cases.values().sum(case => share_of(case, slot.window)) <= slot.capacity
+  claim @carriers == old @carriers
 
   edit case = @cases.get(name) else panic("the case is scheduled")
   @loads.get_or_insert(from, 0) -= case.numbers.size

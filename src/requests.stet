@@ -20,6 +20,8 @@ pub fn admit(
       and allows(rules, wait, request.received, start, rules.answer_time)
   }
 
+  claim if succeeds { result.not_before == request.not_before }
+
   if request.not_before is some(date) and not rules.allows_date(date, request.received) {
     fail Refusal.date_too_far
   }

@@ -21,6 +21,13 @@ pub spec fn is_offered(rules: Rules, slot: Slot) -> Bool {
   }
 }
 
+// If the case is booked or has moved, that's not before its date.
+pub spec fn keeps_date(rules: Rules, case: Case) -> Bool {
+  if case.stage.window() is some(window) and case.not_before is some(date) {
+    rules.calendar.has_begun(date, window)
+  }
+}
+
 // No window before this may be booked for the case, if its lead time counts from `start`.
 pub fn earliest_for(rules: Rules, case: Case, start: Moment) -> Moment {
   after_lead = rules.calendar.after(start, rules.lead_time)

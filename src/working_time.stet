@@ -10,6 +10,10 @@ pub spec fn Calendar.instant(self, date: Date, time_of_day: TimeOfDay) -> Moment
   }
 }
 
+pub spec fn Calendar.has_begun(self, date: Date, at: Moment) -> Bool {
+  @instant(date, midnight) <= at
+}
+
 spec fn Calendar.end_of(self, date: Date, shift: Shift) -> Moment {
   @instant(if shift.to == midnight { date.plus_days(1) else date } else { date }, shift.to)
 }
