@@ -97,10 +97,12 @@
 - A delayed reply revives a lapsed case only if no other case has been opened for its numbers since.
   When a case accepts a delayed message, its later replies that were refused are tried again, and so
   are those from the same moment as the run's first delayed message for it. A refused request isn't.
+  Here a reschedule counts as a reply, but a delayed one only has reschedules tried again.
 - A delayed request is refused as `overtaken` if a later one has opened a case for any of its numbers.
 - A delayed approval of a case that's approved already keeps the window that was announced.
 - A case's date is a day in the rules' time zone. Approval, or silence that approves, books the first
   window with room on or after it, with the lead time from the approval. A past date holds nothing back.
+  A delayed approval goes by the date that the case has by then, and still by its own lead time.
 - A date more than `max_days_ahead` calendar days after the day on which the case's request was
   received is refused as `date_too_far`. For a request, that comes before any fault in its numbers.
 - A reschedule sets its case's date. It never changes a deadline, withdraws a miss, revives a case or

@@ -27,16 +27,23 @@ line does.
 
 | `type` | Sent by | With | What it does |
 |-|-|-|-|
-| `request` | recipient | `numbers` | Opens a case, and starts the donor's clock |
-| `approval` | donor | `case` | Books the first window with room for all of the numbers |
+| `request` | recipient | `numbers`, and optionally `not_before` | Opens a case, and starts the donor's clock |
+| `approval` | donor | `case` | Books the first window with room for all of the numbers, on or after the case's date |
 | `objection` | donor | `case`, `reason` | Pauses the case for a correction, or rejects it, even while it's paused |
 | `correction` | recipient | `case` | Resumes the donor's clock |
 | `cancellation` | recipient | `case` | Ends the case, at any time up to its window |
+| `reschedule` | recipient | `case`, `not_before` | Sets the case's date, at any time up to its window |
+
+`not_before` is a date such as `"2026-12-15"`, in the rules' time zone, and `lookup` shows it while the
+case is open. The clocks run as usual. A reschedule books a scheduled case again, but a window that's
+on or after the new date is only given up for an earlier one. No other case moves.
 
 A message is judged by when it was received, even if it turns up after a run has passed that time.
-It's then *delayed*. Any clock that it starts is counted from the end of the run that accepts it, and
-a miss that it disproves is withdrawn. It's refused as `overtaken` if something later has to stand,
-such as the transfer itself, or a pause that its sender asked for again. NOTES.md has the finer rules.
+It's then *delayed*. Any clock that it starts, and a reschedule's lead time, is counted from the end of
+the run that accepts it, and a miss that it disproves is withdrawn. It's refused as `overtaken` if
+something later has to stand, such as the transfer itself, or a pause that its sender asked for again.
+A reschedule that a later one has replaced is refused as `superseded`, with no warning to the operator.
+NOTES.md has the finer rules.
 
 ## rules.json
 
@@ -49,7 +56,8 @@ such as the transfer itself, or a pause that its sender asked for again. NOTES.m
 | `objections` | Each allowed reason, and whether it's to `pause` or `reject` |
 | `correction_hours` | How long the recipient has to correct a paused case, before it lapses |
 | `review_hours` | The least that the donor has left after a correction (0 by default) |
-| `lead_hours` | The least between an approval and its window (0 by default) |
+| `lead_hours` | The least between an approval or a reschedule and the window that it books (0 by default) |
+| `max_days_ahead` | How many calendar days after its request's receipt a case's date may be, from 0 to 3650 (90 by default). A later one is refused as `date_too_far` |
 | `windows` | The weekly changeover windows, and how many numbers each takes |
 
 **A `review_hours` of 0 can leave a donor no time to read a correction.** If it paused the case at its
@@ -61,9 +69,10 @@ run. Any other carrier can be dropped, and keeps its history.
 ## What a run writes in the registry's folder
 
 - `notices/CARRIER/N.jsonl` has that carrier's new notices, numbered by `sequence` from N, with times
-  in UTC. Their types are `opened`, `paused`, `resumed`, `scheduled`, `completed`, `rejected`,
-  `cancelled`, `lapsed`, `deadline_missed`, `miss_withdrawn` and `refused`. Remove a file once you've
-  sent it. After a crash it may appear again, with the same name and contents, so go by the sequence.
+  in UTC. Their types are `opened`, `paused`, `resumed`, `date_changed`, `scheduled`, `completed`,
+  `rejected`, `cancelled`, `lapsed`, `deadline_missed`, `miss_withdrawn` and `refused`. A case's last
+  `scheduled` has its window. Remove a file once you've sent it. After a crash it may appear again,
+  with the same name and contents, so go by the sequence.
 - `transfers/DATE.csv` lists a day's scheduled and completed transfers. It's written for the day of
   the run, and for any other day that has changed.
 - `missed/CARRIER.csv` lists all of that carrier's missed deadlines.
@@ -85,8 +94,16 @@ run. Any other carrier can be dropped, and keeps its history.
   take it past that window's capacity. That it's the first with room after the lead time is only
   tested.
 - An approval counts only if it's the donor's and was received while the case awaited it, and only
-  the recipient can cancel. No other message wins a window, and silence does only if it's the donor's
-  and the rules make it a yes.
+  the recipient can cancel. No other message wins a case its window, and silence does only if it's the
+  donor's and the rules make it a yes.
+- If no case has a window before its date when a run starts, none has when it ends, so none has moved
+  early. Only a new time zone can make that untrue at the start. A case opens with its request's date,
+  and only a reschedule changes that, never one that was received before the last one accepted.
+- Only the recipient can reschedule. That sets the date, and can take a scheduled case to another
+  window with room. It changes no deadline, no miss and no other case, and revives nothing. A refused
+  one changes no case. While the case is open, it's only refused if it reuses an id, was received before
+  the request or an accepted reschedule, or is past the limit. Counting the days to that limit, which
+  window is chosen, and what's tried again afterwards are only tested.
 - The rules take each reply that's in turn and in time, and the donor's final objection during a
   pause too, unless it reuses an id, gives a reason that isn't listed or is overtaken.
 - However late it turns up, the recipient's cancellation ends a case that's still open, unless it
@@ -116,12 +133,12 @@ change of nine zones, up to 2060.
   match it exactly. These histories use three time zones and whole hours, and don't change the
   carriers or the objections.
 - The rest of what happens to delayed messages. In generated histories, each `overtaken` refusal has
-  to have one of the causes in NOTES.md, no timely final objection may be passed over, and the files
-  have to agree with the notices. If the rules don't change, each overtaken reply has to be one that
-  would have counted. Each case also has to have the deadlines and the ending, apart from its window,
-  that the model gives it from the same messages in order, without the overtaken ones. Those checks
-  leave out a case in which a refused reply is made good at the same moment as a delayed one, which
-  has only examples.
+  to have one of the causes in NOTES.md, no timely final objection or reschedule may be passed over,
+  and the files have to agree with the notices. If the rules don't change, each overtaken reply has to
+  be one that would have counted. Each case also has to have the deadlines and the ending, apart from
+  its window, that the model gives it from the same messages in order, without the overtaken ones, the
+  refused reschedules and whatever follows a rescheduled transfer. Those checks leave out a case in
+  which a refused reply is made good at the same moment as a delayed one, which has only examples.
 - That dropping a carrier stops just the runs that need it, and changes no other run's notices. Each
   carrier is dropped in turn from each run of generated histories.
 - That each consequence and notice is issued once, across reruns, kills, power cuts, failing disks
