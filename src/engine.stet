@@ -71,7 +71,9 @@ pub fn advance(rules: Rules, take registry: Registry, until: Moment) -> Outcome 
 
   var run = Run { rules, until, registry, agenda, accepted_ids, accepted_replies }
   for message in inbox {
-    invariant if keeps_dates(rules, (old registry).register) { keeps_dates(rules, run.registry.register) }
+    invariant if keeps_dates(rules, (old registry).register) {
+      keeps_dates(rules, run.registry.register)
+    }
 
     run.pass_time(message.received)
     run.judge(message)
@@ -93,10 +95,14 @@ fn note_reply(edit by_case: Map<Text, List<Accepted>>, message: Message) {
 }
 
 fn Run.pass_time(edit self, until: Moment) {
-  claim if succeeds and keeps_dates(@rules, (old @registry).register) { keeps_dates(@rules, @registry.register) }
+  claim if succeeds and keeps_dates(@rules, (old @registry).register) {
+    keeps_dates(@rules, @registry.register)
+  }
 
   while @agenda.next_before(until, @registry.register) is some(name) {
-    invariant if keeps_dates(@rules, (old @registry).register) { keeps_dates(@rules, @registry.register) }
+    invariant if keeps_dates(@rules, (old @registry).register) {
+      keeps_dates(@rules, @registry.register)
+    }
 
     match @registry.register.case(name).stage {
       :waiting(wait) => @miss(name, wait)
@@ -123,7 +129,9 @@ fn Run.miss(edit self, name: Str, wait: Wait) {
 }
 
 fn Run.judge(edit self, message: Message) {
-  claim if succeeds and keeps_dates(@rules, (old @registry).register) { keeps_dates(@rules, @registry.register) }
+  claim if succeeds and keeps_dates(@rules, (old @registry).register) {
+    keeps_dates(@rules, @registry.register)
+  }
 
   // A refused reply gets another try if what came before it has changed. It's only refused once.
   is_retry = @registry.messages.get(message) is some(:refused(_))
@@ -186,7 +194,7 @@ fn Run.case_for(self, message: Message) -> read Case {
 }
 
 fn Run.reschedule(edit self, message: Message, date: Date) {
-  // It sets the date, and a booking then keeps to it. The stage only changes from one window to another.
+  // It sets the date, which any booking then keeps to. Of the stage, only the window can change.
   claim if succeeds {
     (old @registry).register.cases.get(message.case) is some(was)
       and message.sender == was.recipient
@@ -205,7 +213,7 @@ fn Run.reschedule(edit self, message: Message, date: Date) {
   claim identical(@registry.misses, (old @registry).misses)
   claim if (fails Refusal) { identical(@registry, old @registry) }
 
-  // The recipient can always change an open case's date within the limit, unless it has done so since.
+  // The recipient can change an open case's date within the limit, unless it has done so since.
   claim if (old @registry).register.cases.get(message.case) is some(was) and was.stage.is_open() {
     (fails Refusal)
       == (message.sender != was.recipient
@@ -336,7 +344,9 @@ fn Run.carry_out(edit self, name: Str, decision: Decision, at: Moment) {
     (fails Unlisted) or @registry.register.cases.get(name)?.stage == :waiting(wait)
   }
 
-  claim if succeeds and keeps_dates(@rules, (old @registry).register) { keeps_dates(@rules, @registry.register) }
+  claim if succeeds and keeps_dates(@rules, (old @registry).register) {
+    keeps_dates(@rules, @registry.register)
+  }
 
   edit register = @registry.register
 
