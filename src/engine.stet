@@ -211,7 +211,7 @@ fn Run.reschedule(edit self, message: Message, date: Date) {
   }
 
   claim identical(@registry.misses, (old @registry).misses)
-  claim if (fails Refusal) { identical(@registry, old @registry) }
+  claim if fails Refusal(_) { identical(@registry, old @registry) }
 
   // The recipient can change an open case's date within the limit, unless it has done so since.
   claim if (old @registry).register.cases.get(message.case) is some(was) and was.stage.is_open() {
