@@ -2,11 +2,18 @@
 
 ## Open questions about the spec
 
-- **Does a new time zone move a booking that's now before its case's date?** No, since new rules move
-  no booking. The window was on or after the date in the zone that was in force when it was booked,
-  or kept by a reschedule.
-- **Does a delayed reschedule have its case's refused messages tried again?** Only its reschedules.
-  Any other might change a deadline, withdraw a miss or revive the case, which a reschedule never does.
+- **May a correction add a number that's in another open case?** No, because of rule 1, though the
+  ticket lists no such refusal. It's refused whole as `number_busy`, if none of the ticket's reasons
+  applies. It isn't tried again when a delayed message for the other case frees the number.
+- **Does a delayed approval count for numbers that were added after its receipt?** No, because of rule
+  7, and rule 2 keeps the others from moving without them. So it's refused as `overtaken`. The enlarged
+  case's deadline, booking and any miss stand, and the donor has to answer again.
+- **What if a delayed correction adds a number that another case has asked for since?** It's refused as
+  `overtaken`, as a request would be. Like any refused correction it changes nothing, so the recipient
+  can have a miss although it wrote in time. That's only withdrawn if its case is closed for good.
+- **Does an approval count for added numbers if it was received after the correction, but before the
+  `resumed` notice went out?** Yes, because of rule 3. That goes even for an approval that was refused
+  during the pause, and that a delayed correction makes good.
 
 ## Settled questions
 
@@ -14,14 +21,16 @@
    It's still judged by that time. If it met a deadline that was recorded as missed, the miss is
    withdrawn and its consequence undone. An approval, a final objection or a cancellation also takes
    the place of any later pause, correction or approval. A reply that would have counted is refused
-   as `overtaken`, and the operator is told, in just two situations:
+   as `overtaken`, and the operator is told, in just these situations:
    - Its case is closed for good: the numbers have moved, it was cancelled or rejected, or it lapsed
-     and another case has been opened for one of its numbers. The sender's own miss is withdrawn.
+     and another case has since had one of its numbers. The sender's own miss is withdrawn.
    - It would only pause or resume the case, and its sender's later reply has met the same deadline.
      The deadlines or the booking that the later one led to stand, since both parties have gone by
      them. So a donor that objects twice isn't given back the hours between its two objections.
      It can then miss the announced deadline, and lose the number, with a reply that a prompt run
      would have taken.
+   - It's an approval from before numbers were added, or a correction that adds a number that has been
+     asked for since. These two are open questions, above.
 2. **Does a clock start when a message is received, or when the notice about it goes out?**
    When it's received, however late the run, unless the message is *delayed*: it was received before
    the previous run's end. That goes for a refused reply that's made good too. A delayed request,
@@ -30,7 +39,7 @@
    case before its clock starts keeps that clock's whole allowance, and no more. For a message that
    isn't delayed, a very late run can announce a deadline or a window that has already passed.
 3. **How does a correction arrive?** The spec lists four kinds of message, and none is a correction.
-   It's a fifth kind here. It can't change a case's numbers, since those stay together.
+   It's a fifth kind here. It can add numbers to its case, but can't take one away or change the date.
 4. **Does a window's capacity count numbers or cases?** Numbers.
 5. **May a donor object again after each correction?** Yes, with no limit. If `review_hours` is above
    0, a donor can stall a case that way.
@@ -56,6 +65,11 @@
     run's end?** No, since it wasn't received before that end. Its clock starts at its receipt.
 14. **What about a message with a mistyped year that an earlier release saved?** It's kept until then,
     with no warning, since only a new message stops the run.
+15. **Does a new time zone move a booking that's now before its case's date?** No, since new rules move
+    no booking. The window was on or after the date in the zone that was in force when it was booked,
+    or kept by a reschedule.
+16. **Does a delayed reschedule have its case's refused messages tried again?** Only its reschedules.
+    Any other might change a deadline, withdraw a miss or revive the case, which a reschedule never does.
 
 ## Rules that must always hold
 
@@ -73,6 +87,8 @@
 9. No number moves to or from a carrier that the rules don't list.
 10. My numbers never move before the date in my latest accepted reschedule, or else in my request.
 11. Changing my date never splits my numbers, overfills a window or takes another case's place.
+12. My correction adds all of the new numbers that I list, or none of them.
+13. When a number is added, I get at least as long to answer as I would for a new request.
 
 ## Other rules
 
@@ -89,16 +105,24 @@
   sender one `refused` notice, and the case's clock keeps running.
 - A request is refused whole unless all of its numbers are allocated, free, and with one donor that
   isn't the sender, and some window is large enough for them. A repeated number counts once.
+- A correction's new numbers go after those that its case has, in the order given. A repeated one counts
+  once, and one that the case has is ignored. If any is new, the donor has `answer_hours`, or its usual
+  time after a correction if that's more, and the `resumed` notice lists all of the case's numbers.
+- A correction that's in turn and in time is refused whole for the first of these that applies to its
+  new numbers: `unknown_number`, `several_donors`, `too_many_numbers`, `number_busy` and `overtaken`.
+  A delayed one goes by whose a number was at its receipt, and whether it was free, as far as that
+  number's latest case shows.
 - Numbers are written as + and up to 15 digits. `allocate` can't change a number's carrier.
 - Windows go to cases in the order they're approved. A small case may take room that a larger, earlier
   one couldn't use. Room that's given up goes to later bookings, and only a case's own reschedule
   brings it forward.
 - No window is booked on a holiday, or at a time that an earlier run has passed.
-- A delayed reply revives a lapsed case only if no other case has been opened for its numbers since.
+- A delayed reply revives a lapsed case only if no other case has had any of its numbers since.
   When a case accepts a delayed message, its later replies that were refused are tried again, and so
   are those from the same moment as the run's first delayed message for it. A refused request isn't.
   Here a reschedule counts as a reply, but a delayed one only has reschedules tried again.
-- A delayed request is refused as `overtaken` if a later one has opened a case for any of its numbers.
+- A delayed request is refused as `overtaken` if a later request or correction has put any of its
+  numbers in a case.
 - A delayed approval of a case that's approved already keeps the window that was announced.
 - A case's date is a day in the rules' time zone. Approval, or silence that approves, books the first
   window with room on or after it, with the lead time from the approval. A past date holds nothing back.
