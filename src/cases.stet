@@ -30,9 +30,10 @@ pub data Case {
   numbers: Set<Number>,
   requested: Moment,
   stage: Stage,
-  changed: Moment,              // When it reached that stage.
-  not_before: Date? = none,     // The first day on which its numbers may move.
-  rescheduled: Moment? = none,  // When its latest accepted reschedule was received.
+  changed: Moment,                     // When it reached that stage.
+  not_before: Date? = none,            // The first day on which its numbers may move.
+  rescheduled: Moment? = none,         // When its latest accepted reschedule was received.
+  added: Map<Number, Moment> = Map(),  // Its numbers that came by a correction, and when.
 }
 
 // Whether the case reached its stage after a message from this time. Deadlines and windows come

@@ -42,8 +42,8 @@ pub type Register {
   }
 
   // A case keeps its numbers and its parties. Once it's completed, cancelled or rejected, it stays
-  // so.
-  claim every method {
+  // so. `add_numbers` has a claim of its own, which only lets a waiting case gain numbers.
+  claim every method except [add_numbers] {
     every name, was in (old self).cases { @cases.get(name) is some(now) and may_become(was, now) }
   }
 
@@ -103,8 +103,11 @@ fn Register.is_busy(self, number: Number) -> Bool {
 }
 
 pub fn Register.can_open(self, name: Str, case: Case) -> Bool {
-  not @cases.has(name)
-    and case.numbers.all(number => @carriers.get(number) == case.donor and not @is_busy(number))
+  not @cases.has(name) and @are_free(case.numbers, case.donor)
+}
+
+pub fn Register.are_free(self, numbers: Set<Number>, donor: Text) -> Bool {
+  numbers.all(number => @carriers.get(number) == donor and not @is_busy(number))
 }
 
 // allow(slow-guard): it only goes through one case's numbers.
@@ -115,6 +118,27 @@ pub fn Register.open(edit self, name: Str, case: Case) {
 
   assign(edit @latest_cases, case.numbers, name)
   @cases[name] = case
+}
+
+// allow(slow-guard): it only goes through one correction's numbers.
+pub fn Register.add_numbers(edit self, name: Str, numbers: Set<Number>, received: Moment) {
+  require @cases.get(name)?.stage is some(:waiting(_)), @are_free(numbers, @case(name).donor)
+  claim @carriers == old @carriers
+  claim every other, was in old @cases {
+    @cases.get(other) is some(now)
+      and if other == name { has_gained(was, now, numbers) } else { identical(now, was) }
+  }
+
+  assign(edit @latest_cases, numbers, name)
+  edit case = @cases.get(name) else panic("the case is waiting")
+  for number in numbers { case.added[number] = received }
+  case.numbers.add_all(numbers)
+}
+
+spec fn has_gained(was: Case, now: Case, numbers: Set<Number>) -> Bool {
+  identical(now, Case { ..was, numbers: now.numbers, added: now.added }) and every number: Number {
+    now.numbers.has(number) == (was.numbers.has(number) or numbers.has(number))
+  }
 }
 
 // Whether the case is open, or has lapsed and nobody has asked for its numbers since.
@@ -200,13 +224,26 @@ fn assign(edit names: Map<Number, Text>, numbers: Set<Number>, name: Text) {
 }
 
 // A register is saved without its indexes, which are rebuilt as it's read.
-pub data Records { numbers: Map<Text, List<Number>>, cases: Map<Text, Case> }
+pub data Records {
+  numbers: Map<Text, List<Number>>,
+  cases: Map<Text, Case>,
+
+  // A number's latest case is the last that lists it, unless a correction has added it to this one.
+  added_to: Map<Number, Text> = Map(),
+}
 
 pub Register is StandIn {
   fn stand_in(self) -> Records {
     var numbers = Map<Text, List<Number>>()
     for number, carrier in @carriers { numbers.get_or_insert(carrier, []).push(number) }
-    Records { numbers, cases: @cases }
+    var added_to = Map<Number, Text>()
+    for name, case in @cases {
+      for number, _ in case.added {
+        if @latest_cases.get(number) == name { added_to[number] = name }
+      }
+    }
+
+    Records { numbers, cases: @cases, added_to }
   }
 
   fn from_stand_in(take records: Records) -> Register? {
@@ -218,7 +255,7 @@ pub Register is StandIn {
     }
 
     for name, case in records.cases {
-      if not register.restore(name, case) { return none }
+      if not register.restore(name, case, records.added_to) { return none }
     }
 
     register
@@ -226,11 +263,15 @@ pub Register is StandIn {
 }
 
 // Puts back the next saved case, unless it contradicts those before it.
-fn Register.restore(edit self, name: Str, case: Case) -> Bool {
-  if @cases.has(name) or case.numbers.any(number => @is_busy(number)) { return false }
-  if case.stage.is_open() and not @can_open(name, case) { return false }
+fn Register.restore(edit self, name: Str, case: Case, added_to: Map<Number, Text>) -> Bool {
+  var kept = copy case.numbers
+  kept.retain(number => (added_to.get(number) else name) == name)
+  if @cases.has(name) or kept.any(number => @is_busy(number)) { return false }
+  if case.stage.is_open() and not (kept.has_all(case.numbers) and @can_open(name, case)) {
+    return false
+  }
 
-  assign(edit @latest_cases, case.numbers, name)
+  assign(edit @latest_cases, kept, name)
   if case.stage.window() is some(window) { @loads.get_or_insert(window, 0) += case.numbers.size }
   @cases[name] = case
   true

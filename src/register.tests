@@ -70,3 +70,33 @@ test "records that put a number in two open cases aren't read" {
   records.cases["b"] = request("red", [2, 3])
   expect Register.from_stand_in(records) is none
 }
+
+test "an added number is taken, and moves with its case" {
+  var register = sample()
+  register.add_numbers("a", Set.of([3]), noon)
+  expect not register.can_open("b", request("red", [3]))
+  register.schedule("a", Slot { window: noon, capacity: 3 }, noon)
+  register.complete("a", noon)
+  expect register.carriers.values() == ["blue", "blue", "blue"] and register.loads.get(noon) == 3
+}
+
+test "a number that went from a later case to an earlier one reads back with its latest" {
+  var register = sample()
+  register.open("b", request("red", [3]))
+  register.set_stage("b", :ended(:lapsed), noon)
+  register.add_numbers("a", Set.of([3]), noon)
+  if each(false, true) {
+    register.set_stage("a", :ended(:lapsed), noon)
+    if each(false, true) { register.open("c", request("red", [3])) }
+  }
+
+  expect not register.can_change("b")
+  expect Register.from_stand_in(register.stand_in()) == register
+}
+
+test "records that give an open case's number to another aren't read" {
+  var records = sample().stand_in()
+  records.cases["b"] = request("red", [2, 3])
+  records.added_to[2] = each("a", "b", "c")
+  expect Register.from_stand_in(records) is none
+}
