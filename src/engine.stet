@@ -3,6 +3,7 @@
 import time { Date }
 import ./agenda { Agenda }
 import ./cases { Case, Wait }
+import ./corrections
 import ./messages { Message, Reply, RetryGroup, full_id }
 import ./notices { DateChange, Deadline, Event, Miss, Notice, Opened, Refused, Remarks, Transfer }
 import ./procedure { Decision, Refusal }
@@ -325,7 +326,12 @@ fn Run.revise(edit self, case: Case, message: Message, reply: Reply, decision: D
 }
 
 fn Run.decide(self, case: Case, message: Message, reply: Reply) -> Decision {
-  procedure.on_reply(@rules, case, message.sender, reply, message.received, @clock_start(message))
+  Message { sender, received, .. } = message
+  adds_numbers = not corrections.new_numbers(case, message).is_empty()
+  decision =
+    procedure.on_reply(@rules, case, sender, reply, received, @clock_start(message), adds_numbers)
+  if reply is :correction { corrections.check(@rules, @registry.register, case, message) }
+  decision
 }
 
 // The other party only hears of a delayed message from this run, so its time starts after that.
@@ -334,8 +340,12 @@ fn Run.clock_start(self, message: Message) -> Moment {
 }
 
 fn Run.follow_reply(edit self, message: Message, reply: Reply, decision: Decision) {
-  @carry_out(message.case, decision, message.received)
-  @announce(message.case, Remarks { reason: reply.reason(), details: message.details })
+  Message { case: name, received, details, .. } = message
+  numbers = corrections.new_numbers(@registry.register.case(name), message)
+  adds_numbers = reply is :correction and not numbers.is_empty()
+  @carry_out(name, decision, received)
+  if adds_numbers { @registry.register.add_numbers(name, numbers, received) }
+  @announce(name, Remarks { reason: reply.reason(), details }, has_new_numbers: adds_numbers)
 }
 
 fn Run.carry_out(edit self, name: Str, decision: Decision, at: Moment) {
@@ -370,11 +380,18 @@ fn Run.carry_out(edit self, name: Str, decision: Decision, at: Moment) {
 }
 
 // Tells the parties of the stage that their case has just reached.
-fn Run.announce(edit self, name: Str, remarks: Remarks = Remarks {}) {
+fn Run.announce(
+  edit self,
+  name: Str,
+  remarks: Remarks = Remarks {},
+  has_new_numbers: Bool = false,
+) {
   case = @registry.register.case(name)
   event: Event = match case.stage {
     :waiting(wait) => {
-      deadline = Deadline { due: wait.due, reason: remarks.reason, details: remarks.details }
+      Remarks { reason, details } = remarks
+      numbers = if has_new_numbers { some(case.number_texts()) } else { none }
+      deadline = Deadline { due: wait.due, reason, details, numbers }
       if wait.owed is :answer { :resumed(deadline) } else { :paused(deadline) }
     }
     :scheduled(window) => :scheduled(Transfer { window, numbers: case.number_texts() })

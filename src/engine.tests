@@ -1,5 +1,5 @@
 import ./helpers {
-  dated, december, example_rules, reply, request, reschedule, rules_with, sample_register,
+  addition, dated, december, example_rules, reply, request, reschedule, rules_with, sample_register,
 }
 
 // A registry that's kept from run to run.
@@ -36,6 +36,7 @@ fn Desk.describe(self, event: Event) -> Text {
     :opened(opened) => "opened, due {@day_and_time(opened.due)}"
     :paused(deadline) => "paused, due {@day_and_time(deadline.due)}"
     :resumed(deadline) => "resumed, due {@day_and_time(deadline.due)}"
+      + (deadline.numbers.map(numbers => ", for " + numbers.join(" ")) else "")
     :date_changed(change) => "not before {change.not_before}"
     :scheduled(transfer) => "scheduled for {@day_and_time(transfer.window)}"
     :completed(_) => "completed"
@@ -597,4 +598,74 @@ test "a delayed reschedule has refused reschedules tried again, but no reply" {
   desk.rules.max_days_ahead = 91
   expect desk.run(december(4, "11:00"), [new_date(december(1, "11:00"), "2026-12-15")])
     == ["blue/a not before 2026-12-15", "blue/a not before 2027-03-02"]
+}
+
+// Red pauses the case on Tuesday at 12:00 with 6 hours left, so the correction is due on Thursday.
+fn desk_with_pause(rules_text: Str = example_rules) -> Desk {
+  var desk = desk_with_request(rules_text)
+  objection = reply("red", "blue/a", december(1, "12:00"), :objection("wrong_account"))
+  expect desk.run(december(1, "12:00"), [objection]) == ["blue/a paused, due 03T12:00"]
+  desk
+}
+
+fn adding(numbers: [Text], received: Moment = december(1, "13:00")) -> Message {
+  addition("blue", "blue/a", received, numbers)
+}
+
+test "a correction's new numbers join its case in order, once each, and move with it" {
+  var desk = desk_with_pause(rules_with(`"capacity": 3`, `"capacity": 4`))
+  expect desk.run(december(2, "13:00"), [adding(["+5", "+2", "+3", "+5"])])
+    == ["blue/a resumed, due 02T13:00, for +1 +2 +5 +3"]
+  expect desk.run(december(3, "10:00"), [request("green", "b", december(2, "13:00"), ["+3"])]) == [
+    "green/b refused: number_busy",
+    "blue/a missed by red",
+    "blue/a scheduled for 02T20:00",
+    "blue/a completed",
+  ]
+  expect desk.carriers() == ["blue", "blue", "blue"]
+}
+
+test "a correction that adds no number is an ordinary one, even if the windows have shrunk" {
+  var desk = desk_with_pause()
+  desk.rules = rules.parse(rules_with(`"capacity": 3`, `"capacity": 1`))
+  expect desk.run(december(1, "14:00"), [adding(["+2", "+1"])]) == ["blue/a resumed, due 02T11:00"]
+}
+
+test "a new number leaves the donor its usual time if that's more than a request's" {
+  var desk = desk_with_pause()
+  (changed, due) = each(
+    (rules_with(`"review_hours": 1`, `"review_hours": 10`), "02T15:00"),
+    (rules_with(`"answer_hours": 8`, `"answer_hours": 2`), "02T11:00"),
+  )
+  desk.rules = rules.parse(changed)
+  expect desk.run(december(1, "14:00"), [adding(["+3"])])
+    == ["blue/a resumed, due {due}, for +1 +2 +3"]
+}
+
+test "a correction is refused whole for its first fault, and another can follow" {
+  var desk = desk_with_pause()
+  _ = desk.run(december(1, "12:00"), [request("green", "b", december(1, "12:00"), ["+5"])])
+  before = desk.registry.register
+  (listed, reason) = each(
+    ("+3 +4 +5 +6 +9", "unknown_number"),
+    ("+3 +4 +5 +6 3", "unknown_number"),
+    ("fax", "unknown_number"),
+    ("+3 +4 +5 +6", "several_donors"),
+    ("+7", "several_donors"),
+    ("+5 +3", "too_many_numbers"),
+    ("+1 +5", "number_busy"),
+  )
+  expect desk.run(december(1, "13:00"), [adding(listed.words().map(word => "{word}"))])
+    == ["blue/a refused: {reason}"]
+  expect desk.registry.register == before
+  expect desk.run(december(1, "13:00"), [adding(["+3"])])
+    == ["blue/a resumed, due 02T13:00, for +1 +2 +3"]
+}
+
+test "a correction that's out of turn is refused for that, whatever its numbers" {
+  var desk = desk_with_request()
+  numbers: List<Text> = [each("+3", "+9")]
+  batch = [adding(numbers), addition("red", "blue/a", december(1, "13:00"), numbers)]
+  expect desk.run(december(1, "13:00"), batch)
+    == ["blue/a refused: not_awaited", "blue/a refused: wrong_sender"]
 }

@@ -57,3 +57,7 @@ pub fn reschedule(sender: Str, case: Str, received: Moment, date: Str) -> Messag
   id = "{date} for {case} at {received}"
   Message { sender, id, received, case, body: :reschedule(date_of(date)), details: none }
 }
+
+pub fn addition(sender: Str, case: Str, received: Moment, numbers: [Text]) -> Message {
+  Message { ..reply(sender, case, received, :correction), add_numbers: numbers }
+}

@@ -20,6 +20,7 @@ pub data Message {
   body: Body,
   details: Text?,  // This is passed on unread. It might name the customer and the account.
   not_before: Date? = none,  // A request's date. It isn't in Body, whose saved cases can't grow.
+  add_numbers: List<Text> = [],  // A correction's numbers, which are here for the same reason.
 }
 
 // Refused messages that are tried again together.
@@ -50,13 +51,14 @@ data Line { from: Text, id: Id, received: Stamp, details: Text?, content: Flat<C
 data Request { numbers: List<Text>, not_before: Date? }
 data Objection { case: Text, reason: Text }
 data Reference { case: Text }
+data Correction { case: Text, add_numbers: List<Text>? }
 data Reschedule { case: Text, not_before: Date }
 
 type Content =
   | request(Request)
   | approval(Reference)
   | objection(Objection)
-  | correction(Reference)
+  | correction(Correction)
   | cancellation(Reference)
   | reschedule(Reschedule)
 
@@ -77,7 +79,17 @@ fn Line.message(self) -> Message {
   }
 
   not_before = if @content.value is :request(request) { request.not_before } else { none }
-  Message { sender: @from, id: @id, received: @received, case, body, details: @details, not_before }
+  add_numbers = if @content.value is :correction(to) { to.add_numbers } else { none }
+  Message {
+    sender: @from,
+    id: @id,
+    received: @received,
+    case,
+    body,
+    details: @details,
+    not_before,
+    add_numbers: add_numbers else [],
+  }
 }
 
 // Returns each message after the number of its line.

@@ -71,3 +71,19 @@ test "a reschedule needs a date, and no reply can have one" {
   expect problem(line(`"type": "reschedule", "case": "red/1"`)).contains("not_before")
   expect problem(reschedule.replace("reschedule", "approval")).contains("isn't allowed here")
 }
+
+test "only a correction may add numbers, as a list of strings" {
+  correction = `"type": "correction", "case": "red/1", "add_numbers": `
+  adding = line(correction + `["+2", "fax", "+2"]`)
+  expect parse_batch(adding)[0].1.add_numbers == ["+2", "fax", "+2"]
+  expect problem(adding.replace("correction", each("approval", "cancellation")))
+    .contains("isn't allowed here")
+  malformed = each(`"+2"`, "2", "[2]", `["+2", null]`, `[["+2"]]`, `{}`, "false")
+  expect problem(line(correction + malformed)).contains("add_numbers")
+}
+
+test "a correction whose numbers are null or empty is the same as one without them" {
+  correction = `"type": "correction", "case": "red/1"`
+  expect parse_batch(line(correction + `, "add_numbers": ` + each("null", "[]")))
+    == parse_batch(line(correction))
+}

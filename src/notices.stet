@@ -32,7 +32,13 @@ pub data Opened {
   details: Text?,
 }
 
-pub data Deadline { due: Moment, reason: Text?, details: Text? }
+pub data Deadline {
+  due: Moment,
+  reason: Text?,
+  details: Text?,
+  numbers: List<Text>?,  // All of the case's, if a correction has just added to them.
+}
+
 pub data DateChange { not_before: Date, details: Text? }
 pub data Transfer { window: Moment, numbers: List<Text> }
 pub data Remarks { reason: Text? = none, details: Text? = none }

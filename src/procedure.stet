@@ -68,6 +68,7 @@ pub fn on_reply(
   reply: Reply,
   received: Moment,
   start: Moment,
+  adds_numbers: Bool,
 ) -> Decision {
   // An approval counts if it's the donor's and came in time, and no other reply approves.
   claim (succeeds and result is :approve)
@@ -116,13 +117,18 @@ pub fn on_reply(
       and allows(rules, paused, received, start, rules.correction_time)
   }
 
-  // A correction gives the donor that time back, or the time for a review if that's longer.
+  // A correction gives the donor that time back, or the time for a review if that's longer. If
+  // it adds numbers, the donor has the time for a new request if that's longer still.
   claim if succeeds and reply is :correction and rules.calendar.keeps_order() {
     case.stage is :waiting(paused)
       and paused.owed is :correction(time_left)
       and result is :wait(resumed)
       and resumed.owed is :answer
-      and allows(rules, resumed, received, start, max(time_left, rules.review_time))
+      and if adds_numbers and rules.answer_time > max(time_left, rules.review_time) {
+        allows(rules, resumed, received, start, rules.answer_time)
+      } else {
+        allows(rules, resumed, received, start, max(time_left, rules.review_time))
+      }
   }
 
   is_donors_reply = reply is :approval | :objection(_)
@@ -139,8 +145,11 @@ pub fn on_reply(
     (:answer, :objection(reason)) => on_objection(rules, wait, reason, received, start)
     (:correction(_), :objection(reason)) if rules.objections.get(reason) == :reject =>
       :end(:rejected)
-    (:correction(time_left), :correction) =>
-      :wait(start_clock(rules, :answer, received, start, max(time_left, rules.review_time)))
+    (:correction(time_left), :correction) => {
+      usual = max(time_left, rules.review_time)
+      allowance = if adds_numbers { max(usual, rules.answer_time) } else { usual }
+      :wait(start_clock(rules, :answer, received, start, allowance))
+    }
     else => fail Refusal.not_awaited
   }
 }
@@ -175,6 +184,7 @@ pub proof fn a_pause_costs_the_donor_nothing(
   pause_started: Moment,
   corrected: Moment,
   restarted: Moment,
+  adds_numbers: Bool,
 ) {
   require rules.calendar.keeps_order(), allows(rules, running, running.since, started, allowance)
   claim if on_reply(
@@ -184,6 +194,7 @@ pub proof fn a_pause_costs_the_donor_nothing(
     :objection(reason),
     objected,
     pause_started,
+    adds_numbers: false,
   ) returns :wait(paused)
       and on_reply(
         rules,
@@ -192,6 +203,7 @@ pub proof fn a_pause_costs_the_donor_nothing(
         :correction,
         corrected,
         restarted,
+        adds_numbers,
       ) returns :wait(resumed) {
     rules.calendar.worked(started, objected) + rules.calendar.worked(restarted, resumed.due)
       >= allowance.micros()

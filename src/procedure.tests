@@ -15,7 +15,7 @@ fn decide(wait: Wait, sender: Str, reply: Reply, received: Moment) -> Decision {
     changed: wait.since,
   }
 
-  on_reply(rules.parse(example_rules), case, sender, reply, received, received)
+  on_reply(rules.parse(example_rules), case, sender, reply, received, received, adds_numbers: false)
 }
 
 // Returns when the correction was due, and then the answer.
