@@ -12,8 +12,8 @@
   `overtaken`, as a request would be. Like any refused correction it changes nothing, so the recipient
   can have a miss although it wrote in time. That's only withdrawn if its case is closed for good.
 - **Does an approval count for added numbers if it was received after the correction, but before the
-  `resumed` notice went out?** Yes, because of rule 3. That goes even for an approval that was refused
-  during the pause, and that a delayed correction makes good.
+  `resumed` notice went out?** Yes, because of rule 3. But one that has been refused isn't tried again
+  once its case has added numbers, or a delayed correction could move numbers that the donor never saw.
 
 ## Settled questions
 
@@ -119,11 +119,13 @@
 - No window is booked on a holiday, or at a time that an earlier run has passed.
 - A delayed reply revives a lapsed case only if no other case has had any of its numbers since.
   When a case accepts a delayed message, its later replies that were refused are tried again, and so
-  are those from the same moment as the run's first delayed message for it. A refused request isn't.
-  Here a reschedule counts as a reply, but a delayed one only has reschedules tried again.
+  are those from the same moment as the run's first delayed message for it. A refused request isn't,
+  nor is an approval of a case with added numbers. Here a reschedule counts as a reply, but a delayed
+  one only has reschedules tried again.
 - A delayed request is refused as `overtaken` if a later request or correction has put any of its
   numbers in a case.
-- A delayed approval of a case that's approved already keeps the window that was announced.
+- A delayed approval of a case that's approved already keeps the window that was announced, even if
+  it's overtaken.
 - A case's date is a day in the rules' time zone. Approval, or silence that approves, books the first
   window with room on or after it, with the lead time from the approval. A past date holds nothing back.
   A delayed approval goes by the date that the case has by then, and still by its own lead time.

@@ -42,6 +42,11 @@ pub fn Case.changed_after(self, received: Moment) -> Bool {
   if @stage is :completed(_) | :ended(:lapsed) { received <= @changed } else { received < @changed }
 }
 
+// When the message that asked for one of its numbers was received.
+pub fn Case.asked_at(self, number: Number) -> Moment { @added.get(number) else @requested }
+
+pub fn Case.grew_after(self, received: Moment) -> Bool { @added.any((_, at) => at > received) }
+
 // The case as it was during an earlier wait.
 pub fn Case.during(self, wait: Wait) -> Case {
   Case { ..self, stage: :waiting(wait), changed: wait.since }

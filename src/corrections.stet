@@ -6,13 +6,12 @@ import ./procedure { Refusal }
 import ./register { Register }
 import ./rules { Rules }
 
-pub fn new_numbers(case: Case, correction: Message) -> Set<Number> {
-  var numbers = Set<Number>()
-  for text in correction.add_numbers {
-    if parse_number(text) is some(number) and not case.numbers.has(number) { numbers.add(number) }
-  }
+fn listed_numbers(correction: Message) -> Set<Number> {
+  Set.of(correction.add_numbers.filter_map(text => parse_number(text)))
+}
 
-  numbers
+pub fn new_numbers(case: Case, correction: Message) -> Set<Number> {
+  listed_numbers(correction).difference(case.numbers)
 }
 
 // Each reason is tried on all of the numbers before the next, since their order is fixed.
@@ -21,11 +20,33 @@ pub fn check(rules: Rules, register: Register, case: Case, correction: Message) 
   numbers = new_numbers(case, correction)
   if numbers.is_empty() { return }
 
+  (listed, received) = (listed_numbers(correction), correction.received)
   if numbers.any(number => not register.carriers.has(number)) { fail Refusal.unknown_number }
-  if numbers.any(number => register.carriers.get(number) != case.donor) {
+  if numbers.any(number => carrier_at(register, number, received) != case.donor) {
     fail Refusal.several_donors
   }
 
-  if not rules.has_window_for(case.numbers.size + numbers.size) { fail Refusal.too_many_numbers }
-  if not register.are_free(numbers, case.donor) { fail Refusal.number_busy }
+  // What only a later correction asked for doesn't count against this one.
+  others =
+    case.numbers.count(number => case.asked_at(number) <= received and not listed.has(number))
+  if not rules.has_window_for(others + listed.size) { fail Refusal.too_many_numbers }
+  if numbers.any(number => was_busy(register, number, received)) { fail Refusal.number_busy }
+
+  // A case that's closed for good overtakes it too, but first has the sender's miss withdrawn.
+  is_taken = numbers.any(number => was_asked_for_after(register, number, received))
+  if is_taken and register.can_change(correction.case) { fail Refusal.overtaken }
+}
+
+fn carrier_at(register: Register, number: Number, at: Moment) -> read Text? {
+  if register.latest_case(number) is some(other) and other.changed_after(at) { return other.donor }
+  register.carriers.get(number)
+}
+
+fn was_busy(register: Register, number: Number, at: Moment) -> Bool {
+  other = register.latest_case(number) else return false
+  other.asked_at(number) <= at and (other.stage.is_open() or other.changed_after(at))
+}
+
+fn was_asked_for_after(register: Register, number: Number, at: Moment) -> Bool {
+  register.latest_case(number) is some(other) and other.asked_at(number) > at
 }

@@ -136,7 +136,7 @@ fn Run.judge(edit self, message: Message) {
 
   // A refused reply gets another try if what came before it has changed. It's only refused once.
   is_retry = @registry.messages.get(message) is some(:refused(_))
-  if is_retry and not @to_retry.has(message.retry_group()) { return }
+  if is_retry and not @may_retry(message) { return }
 
   @accept(message) catch Refusal(reason) {
     if is_retry { return }
@@ -148,6 +148,12 @@ fn Run.judge(edit self, message: Message) {
 
   @registry.messages[message] = :accepted
   if @registry.is_delayed(message) { @to_retry.extend(message.groups_to_retry()) }
+}
+
+// A refused approval may be from before the donor could have heard of an added number.
+fn Run.may_retry(self, message: Message) -> Bool {
+  has_grown = @registry.register.cases.get(message.case) is some(case) and not case.added.is_empty()
+  @to_retry.has(message.retry_group()) and not (has_grown and message.body is :reply(:approval))
 }
 
 fn Run.accept(edit self, message: Message) {
@@ -241,8 +247,12 @@ fn Run.reschedule(edit self, message: Message, date: Date) {
 }
 
 fn Run.apply_reply(edit self, message: Message, reply: Reply) {
-  // While a case can still change, no reply that would settle it is overtaken.
-  claim if settles(@rules, reply) and (old @registry).register.can_change(message.case) {
+  // While a case can still change, no reply that would settle it is overtaken, apart from an
+  // approval from before numbers were added.
+  claim if settles(@rules, reply)
+      and (old @registry).register.can_change(message.case)
+      and not (reply is :approval
+        and (old @registry).register.case(message.case).grew_after(message.received)) {
     never fails Refusal.overtaken
   }
 
@@ -331,6 +341,9 @@ fn Run.decide(self, case: Case, message: Message, reply: Reply) -> Decision {
   decision =
     procedure.on_reply(@rules, case, sender, reply, received, @clock_start(message), adds_numbers)
   if reply is :correction { corrections.check(@rules, @registry.register, case, message) }
+
+  // An approval doesn't cover numbers that were added later, and the rest can't go without them.
+  if decision is :approve and case.grew_after(received) { fail Refusal.overtaken }
   decision
 }
 

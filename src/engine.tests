@@ -669,3 +669,86 @@ test "a correction that's out of turn is refused for that, whatever its numbers"
   expect desk.run(december(1, "13:00"), batch)
     == ["blue/a refused: not_awaited", "blue/a refused: wrong_sender"]
 }
+
+test "a delayed correction adds its numbers, even to a lapsed case, with time after its run" {
+  var desk = desk_with_pause()
+  _ = desk.run(december(each(2, 4), "10:00"))
+  expect desk.run(december(7, "10:00"), [adding(["+3"])]).last()
+    == "blue/a resumed, due 08T10:00, for +1 +2 +3"
+  expect desk.registry.misses.is_empty()
+}
+
+test "a refused correction that's made good adds its numbers" {
+  var desk = desk_with_request()
+  _ = desk.run(december(1, "14:00"), [adding(["+3"])])
+  expect desk.run(december(7, "10:00"), [early_reply(:objection("wrong_account"))]).last()
+    == "blue/a resumed, due 08T10:00, for +1 +2 +3"
+}
+
+test "a delayed correction's numbers are judged by its receipt, and a refusal leaves its miss" {
+  (asked, number, reason) = each(
+    ("13:00", "+3", "number_busy"),
+    ("13:01", "+3", "overtaken"),
+    ("13:01", "+6", "several_donors"),
+    ("13:01", "+9", "unknown_number"),
+  )
+  var desk = desk_with_pause(each(example_rules, strict_rules()))
+  _ = desk.run(december(each(1, 4), "16:00"), [
+    request("green", "b", december(1, asked), ["+3"]),
+    request("red", "c", december(1, asked), ["+6"]),
+  ])
+  before = desk.registry
+  expect desk.run(before.clock, [adding([number])]) == ["blue/a refused: {reason}"]
+  expect desk.registry.register == before.register and desk.registry.misses == before.misses
+  expect desk.run(before.clock, [adding(["+4"])]).last()?.ends_with("for +1 +2 +4") == true
+}
+
+test "a lost correction has its miss withdrawn after the recipient has asked again" {
+  var desk = desk_with_pause()
+  again = request("blue", "b", december(4, "10:00"), ["+1", "+2", "+3"])
+  until = december(each(4, 9), "11:00")
+  _ = desk.run(until, [again])
+  expect desk.run(until, [adding(["+9"])]) == ["blue/a refused: unknown_number"]
+  expect desk.run(until, [adding(["+3"])])
+    == ["blue/a not missed by blue", "blue/a refused: overtaken"]
+}
+
+test "a delayed correction that a later one has replaced adds nothing" {
+  var desk = desk_with_pause()
+  _ = desk.run(december(1, "15:00"), [adding(["+3"], december(1, "14:00"))])
+  before = desk.registry.register
+  expect desk.run(december(1, "15:00"), [adding([each("+3", "+4")])])
+    == ["blue/a refused: overtaken"]
+  expect desk.registry.register == before
+}
+
+test "a delayed request is judged by when its number was added to another case" {
+  var desk = desk_with_pause()
+  _ = desk.run(december(1, "15:00"), [adding(["+3"])])
+  (received, reason) = each(("12:59", "overtaken"), ("13:00", "number_busy"))
+  expect desk.run(december(1, "15:00"), [request("green", "b", december(1, received), ["+3"])])
+    == ["green/b refused: {reason}"]
+}
+
+test "a delayed approval doesn't answer for a number that was added after it" {
+  var desk = desk_with_pause(each(example_rules, strict_rules()))
+  _ = desk.run(december(each(1, 2, 3), "15:00"), [adding(["+3"])])
+  before = desk.registry
+  expect desk.run(before.clock, [early_reply(:approval)]) == ["blue/a refused: overtaken"]
+  expect desk.registry.register == before.register and desk.registry.misses == before.misses
+}
+
+test "a delayed final objection from before a number was added frees that one too" {
+  var desk = desk_with_pause()
+  _ = desk.run(december(1, "15:00"), [adding(["+3"])])
+  batch = [early_reply(:objection("fraud")), request("blue", "b", december(1, "15:00"), ["+3"])]
+  expect desk.run(december(1, "15:00"), batch) == ["blue/a rejected", "blue/b opened, due 02T15:00"]
+}
+
+test "a delayed correction only makes a refused approval good if it adds no number" {
+  var desk = desk_with_pause()
+  _ = desk.run(december(1, "15:00"), [reply("red", "blue/a", december(1, "14:00"), :approval)])
+  (number, outcome) =
+    each(("+2", "blue/a completed"), ("+3", "blue/a resumed, due 03T10:00, for +1 +2 +3"))
+  expect desk.run(december(2, "10:00"), [adding([number])]).last() == outcome
+}

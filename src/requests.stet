@@ -31,7 +31,7 @@ pub fn admit(
     number = parse_number(text) else fail Refusal.unknown_number
     donors.add(register.carriers.get(number) else fail Refusal.unknown_number)
     if register.latest_case(number) is some(other) {
-      if other.requested > request.received { fail Refusal.overtaken }
+      if other.asked_at(number) > request.received { fail Refusal.overtaken }
       if other.stage.is_open() or other.changed_after(request.received) { fail Refusal.number_busy }
     }
 
