@@ -1,8 +1,10 @@
 // Histories in which messages reach the command after a run has passed the time they were received.
 import time { Date }
 import ./cases { Case }
-import ./helpers { hour_of, moment_of }
-import ./histories { Batch, Desk, History, batches_of, day_near, message_of }
+import ./helpers { hour_of, moment_of, sample_register }
+import ./histories {
+  Batch, Desk, History, Step, batches_of, contest_of, day_near, extra_numbers, message_of,
+}
 import ./model { Action, Letter, Model, Party }
 import ./notices { Notice }
 import ./paperwork { Entry, News, Paperwork }
@@ -26,7 +28,11 @@ fn news_of(notice: Notice) -> News {
       case.details else "",
     )
     :paused(deadline) => :paused(hour_of(deadline.due), deadline.details else "")
-    :resumed(deadline) => :resumed(hour_of(deadline.due), deadline.details else "")
+    :resumed(deadline) => :resumed(
+      hour_of(deadline.due),
+      deadline.details else "",
+      deadline.numbers.map(numbers => numbers.map(int_of)),
+    )
     :date_changed(change) => :date_changed(change.not_before, change.details else "")
     :scheduled(transfer) => :scheduled(hour_of(transfer.window))
     :completed(_) => :completed
@@ -51,6 +57,10 @@ data Record {
   // For each delayed letter's id, the last run that could take it.
   run_ends: Map<Int, Int> = Map(),
   clock: Int = 0,
+}
+
+fn Record.letter(self, id: Int) -> Letter {
+  @letters.first_where(each => each.id == id) else panic("it was given")
 }
 
 fn Record.verdict(self, letter: Letter) -> Verdict {
@@ -115,9 +125,11 @@ fn play(batches: [Batch]) -> Record {
         if record.announced_date(entry.case) is some(date) { expect empty.day_of(window) >= date }
         expect empty.has_room(window, record.desk.state.registry.register.loads[moment_of(window)])
       } else if entry.news is :refused(_, id, "overtaken") {
-        letter = record.letters.first_where(each => each.id == id) else panic("it was given")
+        letter = record.letter(id)
         expect record.had_to_overtake(letter)
         record.overtaken.push((letter, record.accepted_letters(letter.case)))
+      } else if entry.news is :refused(_, id, reason) and record.letter(id).action is :correct {
+        record.expect_fault(record.letter(id), reason)
       }
 
       record.entries.push(entry)
@@ -146,8 +158,9 @@ fn expect_time_to_reply(model: Model, news: News, until: Int) {
     expect due == model.count_down(until, model.policy.answer_hours)
   } else if news is :paused(due, _) {
     expect due == model.count_down(until, model.policy.correction_hours)
-  } else if news is :resumed(due, _) {
+  } else if news is :resumed(due, _, enlarged) {
     expect due >= model.count_down(until, model.policy.review_hours)
+    expect enlarged is none or due >= model.count_down(until, model.policy.answer_hours)
   }
 }
 
@@ -197,7 +210,47 @@ fn Record.had_to_overtake(self, letter: Letter) -> Bool {
       and @verdict(later) is :accepted
   })
 
-  @is_closed_for_good(letter.case) or (letter.action is :query | :correct and is_replaced)
+  since = @entries.filter(entry => entry.hour > letter.hour)
+  has_grown = story_of(since, letter.case).any(news => news is :resumed(_, _, some(_)))
+  @is_closed_for_good(letter.case)
+    or (letter.action is :query | :correct and is_replaced)
+    or (letter.action is :approve and has_grown)
+    or since.any(entry => entry.case != letter.case and asks_for_any(entry, letter.extra))
+}
+
+// Checks the refusals of a correction that depend on other cases, against what was announced.
+fn Record.expect_fault(self, correction: Letter, reason: Str) {
+  if reason == "several_donors" {
+    donor = @desk.state.registry.register.case(correction.case).donor
+    expect correction.extra.any(number => @owners_since(number, correction.hour) != [donor])
+  } else if reason == "number_busy" {
+    expect @entries.any(entry => {
+      entry.case != correction.case
+        and entry.hour <= correction.hour
+        and asks_for_any(entry, correction.extra)
+        and not @had_closed_before(entry.case, correction.hour)
+    })
+  }
+}
+
+fn Record.owners_since(self, number: Int, hour: Int) -> List<Text> {
+  var owners: List<Text> = [sample_register().carriers[number]]
+  for entry in @entries {
+    if entry.news is not :completed { continue }
+    case = @desk.state.registry.register.case(entry.case)
+    if not case.numbers.has(number) { continue }
+    if entry.hour < hour { owners.clear() }
+    owners.push(case.recipient)
+  }
+
+  owners
+}
+
+fn Record.had_closed_before(self, case: Str, hour: Int) -> Bool {
+  ending = last_stage(story_of(@entries, case))
+  ending is some(:completed | :rejected(_) | :cancelled(_) | :lapsed)
+    and @entries.last_where(entry => entry.case == case and entry.news == ending) is some(last)
+    and last.hour < hour
 }
 
 fn Record.is_closed_for_good(self, case: Str) -> Bool {
@@ -211,7 +264,8 @@ fn Record.is_closed_for_good(self, case: Str) -> Bool {
 }
 
 fn asks_for_any(entry: Entry, numbers: [Int]) -> Bool {
-  entry.news is :opened(_, asked, ..) and asked.any(number => numbers.has(number))
+  entry.news is :opened(_, asked, ..) | :resumed(_, _, some(asked))
+    and asked.any(number => numbers.has(number))
 }
 
 fn Record.expect_settled(self, name: Str, case: Case) {
@@ -222,6 +276,7 @@ fn Record.expect_settled(self, name: Str, case: Case) {
 
   :completed(window) = case.stage else return
   @expect_no_objection(name, case)
+  @expect_consent_to_additions(name)
   for letter in @letters {
     is_cancellation =
       letter.case == name and letter.action is :cancel and letter.sender.text == case.recipient
@@ -248,6 +303,20 @@ fn Record.expect_no_objection(self, name: Str, case: Case) {
       and approvals.all(approval => letter.hour < approval.hour)
     if is_in_time { expect @verdict(letter) == :refused(:overtaken) }
   }
+}
+
+// An added number only moves on an approval from after it was added, which its carrier wasn't told
+// had been refused, or on silence since then.
+fn Record.expect_consent_to_additions(self, name: Str) {
+  added = @entries.last_where(entry => entry.case == name and entry.news is :resumed(_, _, some(_)))
+    else return
+  moved = @entries.find_where(entry => entry.case == name and entry.news is :completed)
+    else panic("it was announced")
+  is_approved = @accepted_letters(name).any(
+    letter => letter.action is :approve and letter.hour >= added.hour and @refusals(letter) == 0
+  )
+  expect is_approved
+    or (standing_miss(@entries[..moved], name) is some((_, due)) and due > added.hour)
 }
 
 // The model, once it has had these letters about one case in the order they were received.
@@ -300,8 +369,11 @@ fn Record.expect_prompt_outcomes(self, policy: Policy) {
     }
 
     if @has_retried_tie(letters) { continue }
-    followed =
-      letters.filter(letter => not overtaken.has(letter) and not @depends_on_window(case, letter))
+    followed = letters.filter(
+      letter => not (overtaken.has(letter)
+        or @depends_on_window(case, letter)
+        or @depends_on_additions(case, letter))
+    )
     prompt = @prompt_model(policy, name, followed, @clock)
     for entry in prompt.entries {
       if entry.news is :opened(..) | :paused(..) | :resumed(..) { expect @entries.has(entry) }
@@ -326,6 +398,23 @@ fn Record.depends_on_window(self, case: Case, letter: Letter) -> Bool {
   case.rescheduled is not none
     and case.stage is :completed(window)
     and moment_of(letter.hour) > window
+}
+
+// The model has no other cases to refuse a correction's numbers for, so `play` checks those
+// refusals. Nor does it know that an approval of an enlarged case stays refused.
+fn Record.depends_on_additions(self, case: Case, letter: Letter) -> Bool {
+  :refused(reason) = @verdict(letter) else return false
+  if letter.action is :approve { return not case.added.is_empty() }
+  if letter.action is :correct and reason is :several_donors | :number_busy { return true }
+
+  // A correction that's tried again, and fails for such a number, keeps its first reason.
+  is_contested = letter.extra.any(
+    number => 1 <= number <= 7 and @owners_since(number, 0) != [case.donor]
+  ) or @entries.any(entry => entry.case != letter.case and asks_for_any(entry, letter.extra))
+  is_contested
+    and @delayed.any(
+      other => other.case == letter.case and other.hour <= letter.hour and other != letter
+    )
 }
 
 // A reschedule from while its case was open counts, unless something later has to stand. Numbers
@@ -375,8 +464,15 @@ test "the rules hold if messages are delayed while the registry's rules change" 
   _ = play(batches_of(history, first, changes, delays: true))
 }
 
+test "the rules hold if cases compete to add numbers while messages are delayed" (
+  steps: [Step; 24],
+  policy: Policy,
+) {
+  play(batches_of(contest_of(steps), policy, [], delays: true)).expect_prompt_outcomes(policy)
+}
+
 // A reply that comes some hours after the one before it, and reaches the command some hours later.
-data Move { action: u8, pause: u8, delay: u8, new_day: u8? }
+data Move { action: u8, pause: u8, delay: u8, new_day: u8?, extra: u8 }
 
 const actions: List<Action> = [
   :query,
@@ -393,7 +489,12 @@ const pauses = [1, 1, 2, 5, 24]
 const delays = [0, 3, 0, 12, 0, 48, 200]
 
 // Histories of many cases seldom pause and resume one of them and then delay a reply to it.
-fn play_one_case(moves: [Move], policy: Policy, has_reschedules: Bool) {
+fn play_one_case(
+  moves: [Move],
+  policy: Policy,
+  has_reschedules: Bool,
+  has_additions: Bool = false,
+) {
   var hour = 10
   var post: List<(Int, Letter)> = [
     (hour, Letter { id: 0, hour, sender: :blue, case: "blue/0", action: :ask([1]) }),
@@ -407,7 +508,8 @@ fn play_one_case(moves: [Move], policy: Policy, has_reschedules: Bool) {
 
     sender = if action is :correct | :cancel | :redate(_) { Party.blue } else { Party.red }
     arrival = hour + delays[Int(move.delay) % delays.size]
-    post.push((arrival, Letter { id: post.size, hour, sender, case: "blue/0", action }))
+    extra = if has_additions and action is :correct { extra_numbers(move.extra | 1) } else { [] }
+    post.push((arrival, Letter { id: post.size, hour, sender, case: "blue/0", action, extra }))
   }
 
   post.sort_by(((arrival, _)) => arrival)
@@ -424,4 +526,12 @@ test "the rules hold however one case's replies and reschedules are delayed" (
   policy: Policy,
 ) {
   play_one_case(moves, policy, has_reschedules: true)
+}
+
+test "the rules hold however one case's replies and added numbers are delayed" (
+  moves: [Move; 8],
+  policy: Policy,
+  has_reschedules: Bool,
+) {
+  play_one_case(moves, policy, has_reschedules, has_additions: true)
 }

@@ -28,6 +28,28 @@ pub data Step {
 // A generated list tends to be short, so some histories go on for longer.
 pub data History { steps: List<Step>, more_steps: [Step; 32]? }
 
+// Other histories seldom have cases that compete to add a number. Here each round asks for one
+// number, then pauses and corrects a recent case, and ends with any step.
+pub fn contest_of(steps: [Step; 24]) -> History {
+  var rounds = List<Step>()
+  for round in steps.chunks(4) {
+    rounds.extend([
+      Step { ..round[0], kind: :ask, size: 0 },
+      Step { ..round[1], kind: :query, size: 0, pause: round[1].pause % 5 },
+      Step {
+        ..round[2],
+        kind: :correct,
+        size: 0,
+        pause: round[2].pause % 5,
+        day: round[2].day | 1,
+      },
+      round[3],
+    ])
+  }
+
+  History { steps: rounds, more_steps: none }
+}
+
 // What one run is given.
 pub data Batch { policy: Policy, letters: List<Letter>, until: Int }
 
@@ -37,6 +59,15 @@ const pauses = [0, 0, 1, 1, 2, 5, 11, 13, 24, 24, 48]
 // A day from just before this hour to a week after it.
 pub fn day_near(hour: Int, choice: u8) -> Date {
   time.date(moment_of(hour + 24 * (Int(choice) % 9 - 1)))
+}
+
+// Half of the corrections list numbers, which are mostly Red's. 0 is malformed, and 8 is nobody's.
+pub fn extra_numbers(choice: u8) -> List<Int> {
+  pool = [1, 2, 3, 4, 5, 5, 3, 1, 4, 2, 6, 8, 5, 7, 0, 3]
+  List.filled_by(
+    [0, 1, 0, 1, 0, 2, 0, 3][choice % 8],
+    offset => pool[(Int(choice) / 8 + offset) % 16],
+  )
 }
 
 // Most replies are to a recent request, and from the party that's likely to owe them.
@@ -76,6 +107,7 @@ fn letters_of(steps: [Step]) -> List<Letter> {
       sender: if size % 5 == 4 { Party.all[size % 3] } else { sender },
       case: asked.case,
       action,
+      extra: if action is :correct { extra_numbers(step.day) } else { [] },
     })
   }
 
@@ -103,6 +135,7 @@ pub fn message_of(letter: Letter) -> Message {
     body,
     details: letter.details(),
     not_before: letter.date,
+    add_numbers: letter.extra.map(number => "+{number}"),
   }
 }
 
@@ -148,6 +181,7 @@ pub data Desk {
 
 fn Desk.try_run(edit self, batch: Batch) {
   var state = bytes.try_decode<State>(bytes.encode(@state)) else panic("it reads back")
+  expect state.registry.register.latest_cases == @state.registry.register.latest_cases
   for letter in batch.letters { state.registry.receive(message_of(letter)) }
 
   // Every batch so far is given again, which should change nothing.
@@ -178,11 +212,7 @@ pub fn Desk.expect_files(self, papers: Paperwork) {
   for path, text in @folder { expect text == papers.folder[path] }
 }
 
-test "however a history is cut into runs, and whatever its rules, it matches the model" (
-  history: History,
-  first: Policy,
-  changes: List<Policy>,
-) {
+fn expect_model(history: History, first: Policy, changes: [Policy]) {
   var desk = Desk {}, expected = Model.new(first), papers = Paperwork.new()
   for batch in batches_of(history, first, changes, delays: false) {
     policy = desk.run(batch)
@@ -198,4 +228,20 @@ test "however a history is cut into runs, and whatever its rules, it matches the
       expect desk.state.registry.register.carriers.get(index + 1) == owner.text
     }
   }
+}
+
+test "however a history is cut into runs, and whatever its rules, it matches the model" (
+  history: History,
+  first: Policy,
+  changes: List<Policy>,
+) {
+  expect_model(history, first, changes)
+}
+
+test "cases that compete to add numbers match the model" (
+  steps: [Step; 24],
+  first: Policy,
+  changes: List<Policy>,
+) {
+  expect_model(contest_of(steps), first, changes)
 }

@@ -31,6 +31,7 @@ pub data Letter {
   case: Text,
   action: Action,
   date: Date? = none,
+  extra: List<Int> = [],  // The numbers that a correction lists.
 }
 
 pub fn Letter.details(self) -> Text { "letter {@id}" }
@@ -140,10 +141,17 @@ fn Model.follow(edit self, letter: Letter) -> Text? {
       @change(case, hour, :correcting, :paused(@files[case].due, letter.details()))
     }
     (:correct, :correcting) => {
+      if @enlarge(case, letter.extra) is some(reason) { return reason }
       @files[case].answer_start = @start_for(letter)
       @files[case].answer_hours = max(file.answer_hours, @policy.review_hours)
+      var shown: List<Int>? = none
+      if @files[case].numbers != file.numbers {
+        @files[case].answer_hours = max(@files[case].answer_hours, @policy.answer_hours)
+        shown = @files[case].numbers
+      }
+
       @files[case].due = @count_down(@start_for(letter), @files[case].answer_hours)
-      @change(case, hour, :answering, :resumed(@files[case].due, letter.details()))
+      @change(case, hour, :answering, :resumed(@files[case].due, letter.details(), shown))
     }
     (:cancel, _) if file.is_open() => @change(case, hour, :closed, :cancelled(letter.details()))
     (:redate(date), _) if file.is_open() => {
@@ -161,8 +169,7 @@ fn Model.follow(edit self, letter: Letter) -> Text? {
 fn Model.open(edit self, letter: Letter, numbers: [Int]) -> Text? {
   if letter.date is some(date) and @is_too_far(date, letter.hour) { return "date_too_far" }
   donor = @owners[numbers[0] - 1]
-  is_busy = @files.any((_, file) => file.is_open() and numbers.any(n => file.numbers.has(n)))
-  if is_busy { return "number_busy" }
+  if @is_any_busy(numbers) { return "number_busy" }
   if numbers.any(number => @owners[number - 1] != donor) { return "several_donors" }
   if donor == letter.sender { return "already_yours" }
   if not @could_fit(numbers.size) { return "too_many_numbers" }
@@ -181,6 +188,26 @@ fn Model.open(edit self, letter: Letter, numbers: [Int]) -> Text? {
   }
 
   @note(letter.case, letter.hour, :opened(donor.text, numbers, due, letter.date, letter.details()))
+  none
+}
+
+fn Model.is_any_busy(self, numbers: [Int]) -> Bool {
+  @files.any((_, file) => file.is_open() and numbers.any(n => file.numbers.has(n)))
+}
+
+fn Model.enlarge(edit self, case: Str, listed: [Int]) -> Text? {
+  file = @files[case]
+  var fresh = List<Int>()
+  for number in listed {
+    if not file.numbers.has(number) { fresh.push_unique(number) }
+  }
+
+  if fresh.is_empty() { return none }
+  if fresh.any(number => not (1 <= number <= 7)) { return "unknown_number" }
+  if fresh.any(number => @owners[number - 1] != file.donor) { return "several_donors" }
+  if not @could_fit(file.numbers.size + fresh.size) { return "too_many_numbers" }
+  if @is_any_busy(fresh) { return "number_busy" }
+  @files[case].numbers += fresh
   none
 }
 

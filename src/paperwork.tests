@@ -7,7 +7,7 @@ import ./policies { Place }
 pub type News =
   | opened(donor: Text, numbers: List<Int>, due: Int, date: Date?, details: Text)
   | paused(due: Int, details: Text)
-  | resumed(due: Int, details: Text)
+  | resumed(due: Int, details: Text, numbers: List<Int>?)
   | date_changed(date: Date, details: Text)
   | scheduled(window: Int)
   | completed
@@ -66,6 +66,7 @@ pub fn Paperwork.add_run(edit self, place: Place, entries: [Entry], last_hour: I
 
 fn Paperwork.record(edit self, entry: Entry) {
   Entry { case, hour, news } = entry
+  if news is :resumed(_, _, some(numbers)) { @sheets[case].numbers = numbers }
   match news {
     :opened(donor, numbers, ..) => @sheets[case] = Sheet {
       donor,
@@ -108,7 +109,11 @@ fn Paperwork.wording(self, entry: Entry) -> (Text, Text) {
     )
     :paused(due, details) =>
       ("paused", ",'due':'{moment_of(due)}','reason':'wrong_account','details':'{details}'")
-    :resumed(due, details) => ("resumed", ",'due':'{moment_of(due)}','details':'{details}'")
+    :resumed(due, details, enlarged) => (
+      "resumed",
+      ",'due':'{moment_of(due)}','details':'{details}'"
+        + if enlarged is none { "" } else { ",'numbers':[{numbers}]" },
+    )
     :date_changed(date, details) => ("date_changed", ",'not_before':'{date}','details':'{details}'")
     :scheduled(window) => ("scheduled", ",'window':'{moment_of(window)}','numbers':[{numbers}]")
     :completed => ("completed", ",'window':'{now}','numbers':[{numbers}]")
