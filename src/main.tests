@@ -140,6 +140,34 @@ test "a case that the third release booked can be put off, and its batch is stil
   })
 }
 
+// The fourth release saved this, from the batch below. It had paused blue/1 for the second time.
+const fourth_release_state =
+  "cG9ydGNsb2NrIHN0YXRlCmSjGdxEk1lzha4GCmEYnVDlRfFkQ3JlZAREYmx1ZQSF+Rq2RSJIqFwQ"
+    + "4R4AjHdtkGEGaIceNthdOnTfopSjwqqnvh4ARFDAjmEGQTFEYmx1ZcEYN2FCKzFGYmx1ZS8x4ODA"
+    + "gCqHHjbYXTp036KUo8Kqp74eABaaK49hBkExQ3JlZMG0P8ED3k13cm9uZ19hY2NvdW50RmJsdWUv"
+    + "MeDgwIAqhx422F06dN+ilKPCqqe+HgDo45aPYQZBMkRibHVlwbQ/wFU+RmJsdWUvMeDgwIAqhx42"
+    + "2F06dN+ilKPCqqe+HgC6LQKQYQZBMkNyZWTBtD/BA95Nd3JvbmdfYWNjb3VudEZibHVlLzHg4MCA"
+    + "KmCCujn+pGJDcmVkQgECYkZibHVlLzGIuAV3EukrujmMcbKu2LenvkRibHVlwXLohKsc+HgE+7P8"
+    + "HgC6LQKQYQbgHgB63D24YQbBVT4cAHwJ3gVDcmVkYQHgHgC6LQKQYQYeAERQwI5hBuBgYGAA"
+
+test "a case that the fourth release paused can gain a number, and its batch is still ignored"
+    with scenarios {
+  batch = line_of("blue", "1", december(1, "10:00"), `"request", "numbers": ["+1"]`)
+    + pause_line("1", december(1, "10:30"), "blue/1")
+    + line_of("blue", "2", december(1, "11:00"), `"correction", "case": "blue/1"`)
+    + pause_line("2", december(1, "11:30"), "blue/1")
+  adding = `"correction", "case": "blue/1", "add_numbers": ["+2"]`
+  with_registry(() => {
+    write_file("r/state", codec.from_base64(fourth_release_state) else panic("that's base64"))
+    write_file("batch", batch + line_of("blue", "3", december(1, "13:00"), adding))
+    expect run_command("run r batch --until 2026-12-01T18:00:00+01:00") == CommandResult {}
+    expect read_file("r/notices/blue/000000005.jsonl")
+      == `{"type":"resumed","sequence":5,"at":"2026-12-01T12:00:00.000Z","case":"blue/1",`
+        + `"due":"2026-12-02T12:00:00.000Z","numbers":["+1","+2"]}`
+        + "\n"
+  })
+}
+
 const run_tuesday = "run r tuesday --until 2026-12-01T18:00:00+01:00"
 
 test "cases are carried from one run to the next" with scenarios {
@@ -519,5 +547,51 @@ test "customers choose their days and change them, promptly or not" with scenari
     write_file("third", reschedule_line("blue", "k", december(1, "15:00"), "blue/e", "2026-12-15"))
     expect run_command("run r third --until 2026-12-03T17:00:00+01:00")
       == CommandResult { exit_code: 1, stderr: overtaken_warning }
+  })
+}
+
+fn pause_line(id: Str, received: Moment, case: Str) -> Text {
+  line_of("red", id, received, "\"objection\", \"case\": \"{case}\", \"reason\": \"wrong_account\"")
+}
+
+fn addition_line(sender: Str, id: Str, received: Moment, case: Str, numbers: [Int]) -> Text {
+  listed = numbers.map(number => "\"+493010000{number.zero_pad(2)}\"").join(", ")
+  line_of(sender, id, received, "\"correction\", \"case\": \"{case}\", \"add_numbers\": [{listed}]")
+}
+
+test "a correction adds a forgotten number, or is refused whole" with scenarios {
+  first = line_of("blue", "a", december(1, "10:00"), `"request", "numbers": ["+49301000001"]`)
+    + line_of("green", "b", december(1, "11:00"), `"request", "numbers": ["+49301000003"]`)
+    + pause_line("1", december(1, "13:00"), "blue/a")
+    + pause_line("2", december(1, "14:00"), "green/b")
+    + addition_line("blue", "c", december(2, "09:30"), "blue/a", [2, 1, 2])
+      .replace("}", `, "details": "and the fax line"}`)
+    + addition_line("green", "d", december(2, "10:00"), "green/b", [4, 99])
+    + addition_line("green", "e", december(2, "10:15"), "green/b", [4, 7])
+    + addition_line("green", "f", december(2, "10:30"), "green/b", [4, 5, 6])
+  second = line_of("red", "3", december(2, "14:00"), `"approval", "case": "blue/a"`)
+    + addition_line("green", "g", december(3, "09:30"), "green/b", [3])
+  not_a_list = `"correction", "case": "green/b", "add_numbers": "+49301000004"`
+  with_registry(() => {
+    remove_file("r/state")
+    reds = List.filled_by(6, index => "+4930100000{index + 1},red\n").join("")
+    write_file("numbers", reds + "+49301000007,blue\n")
+    expect run_command("allocate r numbers") == CommandResult {}
+
+    write_file("first", first)
+    expect run_command("run r first --until 2026-12-02T12:00:00+01:00") == CommandResult {}
+    expect run_command("lookup r +49301000002").stdout
+      == "red\nblue/a awaits an answer by 2026-12-03T08:30:00.000Z\n"
+    expect run_command("lookup r +49301000004").stdout == "red\n"
+
+    write_file("second", second)
+    expect run_command("run r second --until 2026-12-03T10:00:00+01:00") == CommandResult {}
+    expect run_command("lookup r +49301000002").stdout == "blue\n"
+    expect run_command("lookup r +49301000003").stdout
+      == "red\ngreen/b awaits an answer by 2026-12-03T13:30:00.000Z\n"
+
+    write_file("third", line_of("green", "h", december(3, "10:30"), not_a_list))
+    ran = run_command("run r third --until 2026-12-03T11:00:00+01:00")
+    expect ran.exit_code == 2 and ran.stderr.starts_with("portclock: third: line 1: ")
   })
 }

@@ -7,9 +7,10 @@ import collections, csv, datetime, glob, json, os, subprocess, sys, time
 
 number_count, request_count = map(int, sys.argv[1:] or [1_000_000, 50_000])
 weekdays = ["mon", "tue", "wed", "thu", "fri"]
-capacity = request_count // 25  # It takes 50 windows to move them all, so there's a backlog.
+capacity = request_count // 25  # It takes over 50 windows to move them all, so there's a backlog.
 start = datetime.datetime(2025, 3, 10, tzinfo=datetime.timezone.utc)
 dates = {}  # The latest that each case has asked for.
+added = []  # The numbers that corrections have added.
 rules = {
     "time_zone": "Europe/Berlin",
     "working_hours": [{"days": weekdays, "from": "09:00", "to": "17:00"}],
@@ -17,7 +18,7 @@ rules = {
     "answer_hours": 8,
     "correction_hours": 16,
     "silence": "approve",
-    "objections": {},
+    "objections": {"incomplete": "pause"},
     "windows": [{"days": weekdays, "at": "20:00", "capacity": capacity}],
 }
 
@@ -52,6 +53,12 @@ def write_inputs():
         week.append({**common, "from": "blue", "type": "request", "numbers": pair})
         if index % 5 == 0:
             week[-1]["not_before"] = dates[f"blue/{index}"] = date(days + index % 31)
+        if index % 7 == 0:
+            added.append(number(2 * request_count + index))
+            week.append({**common, "from": "red", "id": f"o{index}", "type": "objection",
+                         "case": f"blue/{index}", "reason": "incomplete"})
+            week.append({**common, "from": "blue", "id": f"c{index}", "type": "correction",
+                         "case": f"blue/{index}", "add_numbers": added[-1:]})
         if index % 2:
             week.append({**common, "from": "red", "type": "approval", "case": f"blue/{index}"})
         if index % 3 == 0:
@@ -83,6 +90,7 @@ assert len(lines("weekly/missed/red.csv", header=True)) == request_count // 2
 transfers = lines("weekly/transfers/*", header=True)
 assert transfers == lines("late/transfers/*", header=True)
 rows = list(csv.reader(transfers))
-assert len({row[2] for row in rows if row[5] == "completed"}) == len(rows) == 2 * request_count
+moved = {row[2] for row in rows if row[5] == "completed"}
+assert len(moved) == len(rows) == 2 * request_count + len(added) and moved.issuperset(added)
 assert max(collections.Counter(row[0] for row in rows).values()) == capacity
 assert all(row[0][:10] >= dates[row[1]] for row in rows if row[1] in dates)
