@@ -10,7 +10,22 @@ fn listed_numbers(correction: Message) -> Set<Number> {
   Set.of(correction.add_numbers.filter_map(text => parse_number(text)))
 }
 
+pub spec fn is_well_formed(correction: Message) -> Bool {
+  every text in correction.add_numbers { parse_number(text) is not none }
+}
+
+pub spec fn adds_any(case: Case, correction: Message) -> Bool {
+  any text in correction.add_numbers {
+    parse_number(text) is some(number) and not case.numbers.has(number)
+  }
+}
+
 pub fn new_numbers(case: Case, correction: Message) -> Set<Number> {
+  claim result.is_empty() == not adds_any(case, correction)
+  claim every text in correction.add_numbers {
+    if parse_number(text) is some(number) { result.has(number) == not case.numbers.has(number) }
+  }
+
   listed_numbers(correction).difference(case.numbers)
 }
 

@@ -5,6 +5,7 @@ import ./agenda { Agenda }
 import ./cases { Case, Wait }
 import ./corrections
 import ./messages { Message, Reply, RetryGroup, full_id }
+import ./names { parse_number }
 import ./notices { DateChange, Deadline, Event, Miss, Notice, Opened, Refused, Remarks, Transfer }
 import ./procedure { Decision, Refusal }
 import ./register { Register }
@@ -163,8 +164,22 @@ fn Run.accept(edit self, message: Message) {
       and procedure.on_reply(sender: message.sender, received: message.received) returned :approve
   }
 
+  // No approval books a number that was added after its receipt.
+  claim before Register.schedule(register, booked, _, _) {
+    register.cases.get(booked) is some(case)
+      and every _, at in case.added { at <= message.received }
+  }
+
+  claim before Register.add_numbers(_, enlarged, _, at) {
+    message.body is :reply(:correction) and enlarged == message.case and at == message.received
+  }
+
   claim before Register.schedule(_, _, slot, _) { windows.is_offered(old @rules, slot) }
   claim before Register.rebook(_, _, _, slot) { windows.is_offered(old @rules, slot) }
+
+  claim if succeeds and keeps_dates(@rules, (old @registry).register) {
+    keeps_dates(@rules, @registry.register)
+  }
 
   id = full_id(message.sender, message.id)
   if @accepted_ids.has(id) { fail Refusal.duplicate_id }
@@ -179,6 +194,10 @@ fn Run.accept(edit self, message: Message) {
 }
 
 fn Run.open_case(edit self, request: Message, numbers: [Text]) {
+  claim if succeeds and keeps_dates(@rules, (old @registry).register) {
+    keeps_dates(@rules, @registry.register)
+  }
+
   case = requests.admit(@rules, @registry.register, request, numbers, @clock_start(request))
   :waiting(wait) = case.stage else panic("a new case waits for an answer")
   roster.check_parties(@rules, case)
@@ -270,6 +289,22 @@ fn Run.apply_reply(edit self, message: Message, reply: Reply) {
     @registry.register.cases.get(message.case)?.stage == :ended(:rejected)
   }
 
+  // A correction adds all of the numbers that it lists, or is refused and changes no case.
+  claim if succeeds and reply is :correction { has_listed_numbers(@registry.register, message) }
+  claim if fails Refusal(_) { identical(@registry.register, (old @registry).register) }
+
+  // If the case gains a number, its donor has at least as long to answer as for a new request.
+  claim if succeeds
+      and @rules.calendar.keeps_order()
+      and not keeps_numbers((old @registry).register, @registry.register, message.case) {
+    @registry.register.cases.get(message.case)?.stage is some(:waiting(wait))
+      and allows_full_answer(@rules, wait, @clock_start(message))
+  }
+
+  claim if succeeds and keeps_dates(@rules, (old @registry).register) {
+    keeps_dates(@rules, @registry.register)
+  }
+
   case = @case_for(message)
   if @met_wait(case, message) is some(wait) {
     decision = @decide(case.during(wait), message, reply)
@@ -286,6 +321,22 @@ fn Run.apply_reply(edit self, message: Message, reply: Reply) {
 
     @follow_reply(message, reply, decision)
   }
+}
+
+spec fn has_listed_numbers(register: Register, correction: Message) -> Bool {
+  register.cases.get(correction.case) is some(case) and every text in correction.add_numbers {
+    parse_number(text) is some(number) and case.numbers.has(number)
+  }
+}
+
+spec fn keeps_numbers(before: Register, after: Register, name: Text) -> Bool {
+  before.cases.get(name) is some(was)
+    and after.cases.get(name) is some(now)
+    and identical(now.numbers, was.numbers)
+}
+
+spec fn allows_full_answer(rules: Rules, wait: Wait, start: Moment) -> Bool {
+  wait.owed is :answer and rules.calendar.worked(start, wait.due) >= rules.answer_time.micros()
 }
 
 spec fn settles(rules: Rules, reply: Reply) -> Bool {
@@ -336,6 +387,35 @@ fn Run.revise(edit self, case: Case, message: Message, reply: Reply, decision: D
 }
 
 fn Run.decide(self, case: Case, message: Message, reply: Reply) -> Decision {
+  claim if settles(@rules, reply)
+      and not (reply is :approval and case.grew_after(message.received)) {
+    never fails Refusal.overtaken
+  }
+
+  claim if reply is :cancellation and message.sender == case.recipient and case.stage.is_open() {
+    succeeds
+  }
+
+  claim if succeeds {
+    match reply {
+      :approval => result is :approve and every _, at in case.added { at <= message.received }
+      :objection(_) => if settles(@rules, reply) {
+        result is :end(:rejected)
+      } else {
+        result is :wait(_)
+      }
+      :correction => result is :wait(_) and corrections.is_well_formed(message)
+      :cancellation => result is :end(:cancelled)
+    }
+  }
+
+  claim if succeeds
+      and reply is :correction
+      and corrections.adds_any(case, message)
+      and @rules.calendar.keeps_order() {
+    result is :wait(wait) and allows_full_answer(@rules, wait, @clock_start(message))
+  }
+
   Message { sender, received, .. } = message
   adds_numbers = not corrections.new_numbers(case, message).is_empty()
   decision =
@@ -353,6 +433,29 @@ fn Run.clock_start(self, message: Message) -> Moment {
 }
 
 fn Run.follow_reply(edit self, message: Message, reply: Reply, decision: Decision) {
+  claim if succeeds and reply is :correction and corrections.is_well_formed(message) {
+    has_listed_numbers(@registry.register, message)
+  }
+
+  claim if succeeds
+      and not keeps_numbers((old @registry).register, @registry.register, message.case) {
+    reply is :correction
+      and (old @registry).register.cases.get(message.case) is some(was)
+      and corrections.adds_any(was, message)
+  }
+
+  claim if decision is :end(ending) {
+    succeeds and @registry.register.cases.get(message.case)?.stage == :ended(ending)
+  }
+
+  claim if succeeds and decision is :wait(wait) {
+    @registry.register.cases.get(message.case)?.stage == :waiting(wait)
+  }
+
+  claim if succeeds and keeps_dates(@rules, (old @registry).register) {
+    keeps_dates(@rules, @registry.register)
+  }
+
   Message { case: name, received, details, .. } = message
   numbers = corrections.new_numbers(@registry.register.case(name), message)
   adds_numbers = reply is :correction and not numbers.is_empty()

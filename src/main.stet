@@ -35,7 +35,8 @@ data RunOptions {
 Command is cli.Cli
 RunOptions is cli.Cli { until as "--until TIME" }
 
-// No other command can book or move a number, so the engine's claims cover the whole program.
+// No other command can add, book or move a number, so the engine's claims cover the whole program.
+claim never uses Register.add_numbers except [engine.advance]
 claim never uses Register.schedule except [engine.advance]
 claim never uses Register.rebook except [engine.advance]
 claim never uses Register.complete except [engine.advance]

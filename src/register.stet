@@ -123,21 +123,32 @@ pub fn Register.open(edit self, name: Str, case: Case) {
 // allow(slow-guard): it only goes through one correction's numbers.
 pub fn Register.add_numbers(edit self, name: Str, numbers: Set<Number>, received: Moment) {
   require @cases.get(name)?.stage is some(:waiting(_)), @are_free(numbers, @case(name).donor)
-  claim @carriers == old @carriers
+  claim identical(@carriers, old @carriers)
   claim every other, was in old @cases {
     @cases.get(other) is some(now)
-      and if other == name { has_gained(was, now, numbers) } else { identical(now, was) }
+      and if other == name { has_gained(was, now, numbers, received) } else { identical(now, was) }
   }
 
   assign(edit @latest_cases, numbers, name)
   edit case = @cases.get(name) else panic("the case is waiting")
-  for number in numbers { case.added[number] = received }
+  spec before = case.added
+  for number in numbers {
+    invariant every each: Number {
+      case.added.get(each)
+        == if numbers.has(each) and not _rest.has(each) { some(received) } else { before.get(each) }
+    }
+
+    case.added[number] = received
+  }
+
   case.numbers.add_all(numbers)
 }
 
-spec fn has_gained(was: Case, now: Case, numbers: Set<Number>) -> Bool {
+spec fn has_gained(was: Case, now: Case, numbers: Set<Number>, at: Moment) -> Bool {
   identical(now, Case { ..was, numbers: now.numbers, added: now.added }) and every number: Number {
     now.numbers.has(number) == (was.numbers.has(number) or numbers.has(number))
+      and now.added.get(number)
+        == if numbers.has(number) { some(at) } else { was.added.get(number) }
   }
 }
 
