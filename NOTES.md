@@ -7,7 +7,7 @@
   applies. It isn't tried again when a delayed message for the other case frees the number.
 - **Does a delayed approval count for numbers that were added after its receipt?** No, because of rule
   7, and rule 2 keeps the others from moving without them. So it's refused as `overtaken`. The enlarged
-  case's deadline, booking and any miss stand, and the donor has to answer again.
+  case's deadline, booking and any miss stand, so a donor that still owes an answer has to send it again.
 - **What if a delayed correction adds a number that another case has asked for since?** It's refused as
   `overtaken`, as a request would be. Like any refused correction it changes nothing, so the recipient
   can have a miss although it wrote in time. That's only withdrawn if its case is closed for good.

@@ -30,7 +30,7 @@ line does.
 | `request` | recipient | `numbers`, and optionally `not_before` | Opens a case, and starts the donor's clock |
 | `approval` | donor | `case` | Books the first window with room for all of the numbers, on or after the case's date |
 | `objection` | donor | `case`, `reason` | Pauses the case for a correction, or rejects it, even while it's paused |
-| `correction` | recipient | `case` | Resumes the donor's clock |
+| `correction` | recipient | `case`, and optionally `add_numbers` | Resumes the donor's clock, and adds any new numbers to the case |
 | `cancellation` | recipient | `case` | Ends the case, at any time up to its window |
 | `reschedule` | recipient | `case`, `not_before` | Sets the case's date, at any time up to its window |
 
@@ -38,10 +38,16 @@ line does.
 case is open. The clocks run as usual. A reschedule books a scheduled case again, but a window that's
 on or after the new date is only given up for an earlier one. No other case moves.
 
+`add_numbers` is a list like a request's `numbers`. If any is new to the case, the donor has at least
+`answer_hours` again, and the `resumed` notice has all of the case's `numbers`. They join the case
+together, or the correction is refused as `unknown_number`, `several_donors`, `too_many_numbers` or,
+if one is in another open case, `number_busy`. The recipient can then send another before its deadline.
+
 A message is judged by when it was received, even if it turns up after a run has passed that time.
 It's then *delayed*. Any clock that it starts, and a reschedule's lead time, is counted from the end of
 the run that accepts it, and a miss that it disproves is withdrawn. It's refused as `overtaken` if
 something later has to stand, such as the transfer itself, or a pause that its sender asked for again.
+So is an approval from before numbers were added, since it doesn't answer for those.
 A reschedule that a later one has replaced is refused as `superseded`, with no warning to the operator.
 NOTES.md has the finer rules.
 
@@ -51,7 +57,7 @@ NOTES.md has the finer rules.
 |-|-|
 | `time_zone`, `working_hours`, `holidays` | The calendar. All the hours below are working hours |
 | `carriers` | Who may be allocated numbers and send messages |
-| `answer_hours` | How long the donor has to approve or object |
+| `answer_hours` | How long the donor has to approve or object, and the least after numbers are added |
 | `silence` | Whether a donor that doesn't is taken to `approve` or `reject` |
 | `objections` | Each allowed reason, and whether it's to `pause` or `reject` |
 | `correction_hours` | How long the recipient has to correct a paused case, before it lapses |
@@ -87,7 +93,11 @@ run. Any other carrier can be dropped, and keeps its history.
 - A number has exactly one carrier, and is in at most one open case.
 - A number changes carrier only when a scheduled case is completed, which moves all of that case's
   numbers and no others. A case that's completed, cancelled or rejected stays so. (That a run only
-  opens cases for free numbers, and only changes cases that can change, is checked on every call.)
+  puts free numbers in a case, and only changes cases that can change, is checked on every call.)
+- A case never loses a number, and only its own correction adds one. After an accepted correction the
+  case has every number that was listed, and a refused one changes no case. If the case gains a number,
+  its donor has at least `answer_hours`, and no approval that was received earlier books it. Which
+  lists are refused, that nothing unlisted is added, and the numbers' order are only tested.
 - No number moves to or from a carrier that the run's rules don't list. A run can't succeed if such a
   carrier has a number or an open case at its start or its end.
 - Each booking is for a window that the run's rules hold on that day and at that time, and doesn't
@@ -105,16 +115,18 @@ run. Any other carrier can be dropped, and keeps its history.
   the request or an accepted reschedule, or is past the limit. Counting the days to that limit, which
   window is chosen, and what's tried again afterwards are only tested.
 - The rules take each reply that's in turn and in time, and the donor's final objection during a
-  pause too, unless it reuses an id, gives a reason that isn't listed or is overtaken.
+  pause too, unless it reuses an id, gives a reason that isn't listed, lists a number that can't be
+  added or is overtaken.
 - However late it turns up, the recipient's cancellation ends a case that's still open, unless it
   reuses an id or was received before the request. A final objection that's accepted ends its case.
-  Neither of those, nor an approval, is `overtaken` while its case is open or can be revived.
+  Neither of those, nor an approval, is `overtaken` while its case is open or can be revived, apart
+  from an approval that was received before numbers were added.
 - A deadline is the first moment at which the allowed working time has passed since its clock
   started. That's at its message's receipt, or for a delayed message at the end of the run. A pause
   keeps exactly the working time that the donor had left, which is its whole allowance until its
-  clock starts. A correction gives that back, or `review_hours` if that's more. So under the same
-  rules, a pause costs the donor no time. That a run acts on each deadline, and that the notices and
-  `lookup` state it, is only tested.
+  clock starts. A correction gives that back, or `review_hours` if that's more, or `answer_hours` if
+  it adds numbers and that's more still. So under the same rules, a pause costs the donor no time. That
+  a run acts on each deadline, and that the notices and `lookup` state it, is only tested.
 - No new message is taken in if it's dated more than five minutes after the present. That it stops
   the run, and that an earlier one is kept, is only tested.
 
@@ -139,6 +151,8 @@ change of nine zones, up to 2060.
   its window, that the model gives it from the same messages in order, without the overtaken ones, the
   refused reschedules and whatever follows a rescheduled transfer. Those checks leave out a case in
   which a refused reply is made good at the same moment as a delayed one, which has only examples.
+  Nor is the model given a refused approval of a case with added numbers, or a correction that was
+  refused over another case's or carrier's number. Those are checked against the notices.
 - That dropping a carrier stops just the runs that need it, and changes no other run's notices. Each
   carrier is dropped in turn from each run of generated histories.
 - That each consequence and notice is issued once, across reruns, kills, power cuts, failing disks
