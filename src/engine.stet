@@ -33,6 +33,7 @@ type Run {
 
 pub fn advance(rules: Rules, take registry: Registry, until: Moment) -> Outcome {
   require until >= registry.clock
+  claim never uses Register.add_numbers except [Run.accept]
   claim before Register.schedule(_, _, slot, _) { windows.is_offered(rules, slot) }
   claim before Register.rebook(_, _, _, slot) { windows.is_offered(rules, slot) }
 
