@@ -94,10 +94,12 @@ run. Any other carrier can be dropped, and keeps its history.
 - A number changes carrier only when a scheduled case is completed, which moves all of that case's
   numbers and no others. A case that's completed, cancelled or rejected stays so. (That a run only
   puts free numbers in a case, and only changes cases that can change, is checked on every call.)
-- A case never loses a number, and only its own correction adds one. After an accepted correction the
-  case has every number that was listed, and a refused one changes no case. If the case gains a number,
-  its donor has at least `answer_hours`, and no approval that was received earlier books it. Which
-  lists are refused, that nothing unlisted is added, and the numbers' order are only tested.
+- A case never loses a number, and only gains one by a correction. After an accepted correction the
+  case has every number that was listed, and a refused one changes no case. Which lists are refused,
+  that nothing unlisted is added, and the numbers' order are only tested.
+- A correction that adds a number leaves the donor at least `answer_hours`. No approval that was
+  received before that correction books the case. A later one can, even if the donor hadn't yet been
+  told of the number.
 - No number moves to or from a carrier that the run's rules don't list. A run can't succeed if such a
   carrier has a number or an open case at its start or its end.
 - Each booking is for a window that the run's rules hold on that day and at that time, and doesn't
@@ -106,32 +108,40 @@ run. Any other carrier can be dropped, and keeps its history.
 - An approval counts only if it's the donor's and was received while the case awaited it, and only
   the recipient can cancel. No other message wins a case its window, and silence does only if it's the
   donor's and the rules make it a yes.
-- If no case has a window before its date when a run starts, none has when it ends, so none has moved
-  early. Only a new time zone can make that untrue at the start. A case opens with its request's date,
-  and only a reschedule changes that, never one that was received before the last one accepted.
+- No run gives a case a window before its date, provided that no case had one when the run started.
+  Only a new time zone can cause that.
+- A case opens with its request's date, and a reschedule never replaces one that was received later.
+  That no other message changes the date is only tested.
 - Only the recipient can reschedule. That sets the date, and can take a scheduled case to another
   window with room. It changes no deadline, no miss and no other case, and revives nothing. A refused
   one changes no case. While the case is open, it's only refused if it reuses an id, was received before
   the request or an accepted reschedule, or is past the limit. Counting the days to that limit, which
   window is chosen, and what's tried again afterwards are only tested.
 - The rules take each reply that's in turn and in time, and the donor's final objection during a
-  pause too, unless it reuses an id, gives a reason that isn't listed, lists a number that can't be
-  added or is overtaken.
+  pause too. The exceptions are a reply that reuses an id, gives a reason that isn't listed, lists a
+  number that can't be added or is overtaken.
 - However late it turns up, the recipient's cancellation ends a case that's still open, unless it
   reuses an id or was received before the request. A final objection that's accepted ends its case.
-  Neither of those, nor an approval, is `overtaken` while its case is open or can be revived, apart
-  from an approval that was received before numbers were added.
+- While a case is open or can be revived, no cancellation or final objection is `overtaken`. Nor is an
+  approval, if the case has gained no numbers. That an approval counts if it was received after they
+  were added is only tested.
 - A deadline is the first moment at which the allowed working time has passed since its clock
-  started. That's at its message's receipt, or for a delayed message at the end of the run. A pause
-  keeps exactly the working time that the donor had left, which is its whole allowance until its
-  clock starts. A correction gives that back, or `review_hours` if that's more, or `answer_hours` if
-  it adds numbers and that's more still. So under the same rules, a pause costs the donor no time. That
-  a run acts on each deadline, and that the notices and `lookup` state it, is only tested.
+  started. That's at its message's receipt, or for a delayed message at the end of the run.
+- A pause keeps exactly the working time that the donor had left, which is its whole allowance until
+  its clock starts. A correction gives that back, or `review_hours` if that's more, or `answer_hours`
+  if it adds numbers and that's more still. So under the same rules, a pause costs the donor no working
+  time, though some of that time may pass before it's told.
 - No new message is taken in if it's dated more than five minutes after the present. That it stops
   the run, and that an earlier one is kept, is only tested.
 
 The proofs about replies begin once a reply has been matched with the wait that it was received in.
-Finding that wait, taking up every message in order, and booking each approved case are only tested.
+Finding that wait, checking ids, taking up every message in order, trying refused ones again and
+booking each approved case are only tested. So is the rule that only the donor can object and only the
+recipient can correct. **There's a known bug here:** a refused objection or cancellation that should
+count after all is lost if its sender has since used its id again. See REVIEWS.md.
+
+That a run acts on each deadline and window when its time has come, and not before, is only tested.
+So is the way that the notices and `lookup` state them.
 
 The proofs about windows and deadlines share the code that finds a date's weekday, looks up holidays
 and turns a local time into a moment, which is only tested. Those about deadlines also take for
