@@ -73,3 +73,95 @@ In a scratch copy, every claim was still proved with these three slips together:
 or correct; a run acts on deadlines and windows up to ten days after its end; and every approval of an
 enlarged case is `overtaken`. Nor does any claim say that only a reschedule sets a new date. The program
 does the right thing in all four, and README.md now says that they aren't proved.
+
+## 2027-01-08, a second review, of c20b985
+
+The examples use the same files and dates as above. Where "the request" is named, it's this line:
+
+    {"from":"blue","id":"1","received":"2026-12-01T10:00:00+01:00","type":"request","numbers":["+49301000001"]}
+
+**Tried,** on the built program, where the first review didn't look:
+
+- 8,000 histories of one case, each run promptly and with delays. No number that the prompt run had
+  cancelled or rejected moved without a warning. These had no ties and no reused ids.
+- 1,000 calendars against a model that counts minutes, with fractional hours, overlapping shifts and
+  odd clock changes in nine zones. They differed in one way, which seems fair: a window that the clocks
+  push past midnight, as in America/Nuuk, isn't offered to a case that can only move from that midnight.
+- 1,200 registries that were begun by four earlier releases, back to the first, and finished by this
+  one, with the old batches given again and with quotes, commas and line breaks in ids.
+- `details` on each kind of message, byte-order marks, repeated JSON keys, odd times and paths, an
+  emptied state, a restored backup, and rules that change between runs or while a run waits its turn.
+- A backlog of 500,000 cases at 4,800 numbers a day. It took 7 s with one window a day, and 53 s with
+  48 small ones. That grows about with the square of the backlog: 200,000 took 10 s.
+
+That found two bugs, neither of which moves a number wrongly. The first review's bug is still unfixed.
+
+### Bug 1: an approval's `details` never reach the recipient
+
+Give the request and this line, and run until the 2nd at 09:00.
+
+    {"from":"red","id":"1","received":"2026-12-01T11:00:00+01:00","type":"approval","case":"blue/1","details":"transfer code 8841"}
+
+- **Right answer:** blue gets the text in a notice. README.md says that each message has "optional
+  `details` for the other party", and neither it nor NOTES.md makes an exception. The other five kinds of
+  message do pass theirs on.
+- **What it did:** it accepted the approval, moved the number and exited with 0. The text is in no notice
+  and no list, and red isn't told that it was dropped.
+
+### Bug 2: the operator isn't told of a correction that's overtaken when it's tried again
+
+Give the request and the first two lines, and run until the 1st at 16:00. Then give the third, and run
+until 17:00.
+
+    {"from":"blue","id":"2","received":"2026-12-01T14:00:00+01:00","type":"correction","case":"blue/1","add_numbers":["+49301000002"]}
+    {"from":"green","id":"1","received":"2026-12-01T15:00:00+01:00","type":"request","numbers":["+49301000002"]}
+    {"from":"red","id":"1","received":"2026-12-01T13:00:00+01:00","type":"objection","case":"blue/1","reason":"wrong_account"}
+
+The first run refuses the correction as `not_awaited`, only because the pause is delayed.
+
+- **Right answer:** the second run exits with 1 and lists blue/2 in operator/overtaken.csv. By settled
+  question 1, "the operator is told" of a correction that would have counted and "adds a number that has
+  been asked for since". The program does that if the correction is given in the second run. With all the
+  lines in one run, the correction counts and green is refused.
+- **What it did:** it exited with 0, and operator/overtaken.csv has no rows. So nobody learns that green
+  has a number that blue asked for first. Unless blue corrects again, it gets a miss and its case lapses.
+
+### For the owner to decide
+
+Each of these was seen. An owner could have meant them, but each could hurt someone.
+
+1. **A stray approval can approve a request that the donor has never seen.** Red approves blue/1 at 11:00,
+   as it might by mistyping another case's name. Run until 12:00, and it's refused as `unknown_case`. Then
+   give the request, and run until the 2nd at 09:00. The approval is tried again, and the run that first
+   tells red of the case moves the number, with exit 0, even under `"silence": "reject"`. NOTES.md guards
+   added numbers against this, but not a request's.
+2. **A delayed approval defeats a prompt fraud objection, with no warning to the operator.** Give the
+   request and red's pause from 13:00, and run until 14:00. Then give red's approval from 11:00 and its
+   fraud objection from 15:00, and run until the 2nd at 09:00. Red had been told that the case was paused,
+   yet its objection is `not_awaited`, and the number moves with exit 0. If the approval turns up a run
+   after the objection, the case stays rejected.
+3. **A fraud objection behind an overtaken pause isn't on the operator's list.** Give the request, and run
+   until the 3rd at 09:00, so that silence moves the number. Then give red's pause from the 1st at 13:00
+   and its fraud objection from the 2nd at 11:00. A prompt run would have rejected the case. The list has
+   only the pause, and the objection is `not_awaited`, so whoever follows it up doesn't hear of the fraud.
+4. **A third carrier's stray message can undo a cancellation.** Blue's cancellation has the same receipt as
+   the request, and is given first, in a run until 12:00. The request alone then opens and cancels the case.
+   But if that run also has green's approval of blue/1 from 09:00, which is refused, the cancellation isn't
+   tried again, and silence moves the number. NOTES.md allows this by "the run's first delayed message".
+5. **Restoring a backup and giving the batches again can change what was announced.** Copy `state` on the
+   1st at 09:00. Run until the 8th at 14:00, and then with the request until the 9th at 10:00, which gives
+   red until the 10th. Restore the copy and repeat the last run. Red now missed the 2nd, and the number has
+   moved. Notice 1 also has new contents, so going "by the sequence" would hide it. README.md says to back
+   the state up, but not that every run since has to be repeated with its own batches and `--until`.
+6. **A year that's mistyped into the past still hides an objection.** Give the request and red's fraud
+   objection, dated 2025-12-01, and run until the 3rd. It's refused as `unknown_case`, and the number moves
+   with exit 0. In a registry's first run, a request with that year moves its number at once.
+7. **A run that waits for another command uses the rules from before it waited.** Hold the folder's lock,
+   start a run of the request until the 3rd, change `silence` to `reject`, and let go. The number moves.
+8. **Some changes of rules do more than an operator may expect.**
+   - Changing a full window from 20:00 to 20:05 gives that evening fresh room: four numbers moved, where
+     both the old rules and the new allow three.
+   - A transfer that's booked for a day that then becomes a holiday is still completed on that day.
+   - If the donor's only day to answer becomes a holiday, a pause at 09:00 keeps none of its eight hours.
+   - If capacity drops below a waiting case's size, its silence stops the run for every carrier. A
+     cancellation that was received after the deadline doesn't clear that.
