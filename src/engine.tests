@@ -752,3 +752,66 @@ test "a delayed correction only makes a refused approval good if it adds no numb
     each(("+2", "blue/a completed"), ("+3", "blue/a resumed, due 03T10:00, for +1 +2 +3"))
   expect desk.run(december(2, "10:00"), [adding([number])]).last() == outcome
 }
+
+fn with_id(id: Str, message: Message) -> Message { Message { ..message, id } }
+
+// Blue asks for a third number at 10:00 too, but that's delayed.
+fn lost_request() -> Message { request("blue", "b", december(1, "10:00"), ["+3"]) }
+
+fn fraud_objection(case: Str, time_of_day: Str) -> Message {
+  with_id("7", reply("red", case, december(1, time_of_day), :objection("fraud")))
+}
+
+test "a refused objection is made good though its id has been used again, and both stand" {
+  var desk = desk_with_request()
+  _ = desk.run(december(1, "12:00"), [fraud_objection("blue/b", "11:00")])
+  again = request("red", "7", december(1, each("11:00", "13:00")), ["+7"])
+  _ = desk.run(december(1, "14:00"), [again])
+  expect desk.run(december(1, "15:00"), [lost_request()])
+    == ["blue/b opened, due 02T15:00", "blue/b rejected"]
+  expect desk.registry.register.case("red/7").stage.is_open()
+}
+
+test "a refused cancellation is made good though its id has been used again" {
+  var desk = desk_with_pause()
+  cancellation = with_id("2", reply("blue", "blue/a", december(3, "15:00"), :cancellation))
+  _ = desk.run(december(3, "16:00"), [cancellation])
+  _ = desk.run(december(3, "17:00"), [request("blue", "2", december(3, "16:30"), ["+3"])])
+  expect desk.run(december(4, "10:00"), [adding([])]).last() == "blue/a cancelled"
+}
+
+test "two refused objections with one id are both made good, whichever request turns up first" {
+  var desk = desk_with_request()
+  _ = desk.run(december(1, "12:00"), [fraud_objection("blue/b", "11:00")])
+  _ = desk.run(december(1, "14:00"), [fraud_objection("blue/c", "13:00")])
+  var found = [lost_request(), request("blue", "c", december(1, "10:00"), ["+4"])]
+  if each(false, true) { found.reverse() }
+  for asked in found {
+    expect desk.run(december(1, "15:00"), [asked]).last() == "{asked.case} rejected"
+  }
+}
+
+test "a message that was refused for its id stays refused" {
+  var desk = desk_with_request()
+  _ = desk.run(december(1, "14:00"), [request("red", "7", december(1, "12:00"), ["+7"])])
+  expect desk.run(december(1, "14:00"), [fraud_objection("blue/b", each("11:00", "13:00"))])
+    == ["blue/b refused: duplicate_id"]
+  expect desk.run(december(1, "15:00"), [lost_request()]) == ["blue/b opened, due 02T15:00"]
+}
+
+test "a new message can't use the id of one that has been made good" {
+  var desk = desk_with_request()
+  _ = desk.run(december(1, "12:00"), [fraud_objection("blue/b", "11:00")])
+  if each(false, true) { _ = desk.run(december(1, "12:00"), [lost_request()]) }
+  batch = [lost_request(), request("red", "7", december(1, "13:00"), ["+7"])]
+  expect desk.run(december(1, "14:00"), batch).last() == "red/7 refused: duplicate_id"
+}
+
+test "a refused message isn't made good if an earlier one with its id was never refused" {
+  var desk = desk_with_request()
+  _ = desk.run(december(1, "12:00"), [fraud_objection("blue/b", "11:00")])
+  earlier = request("red", "7", december(1, "10:30"), ["+6"])
+  if each(false, true) { _ = desk.run(december(1, "12:00"), [earlier]) }
+  expect desk.run(december(1, "15:00"), [earlier, lost_request()])
+    == ["blue/b opened, due 02T15:00"]
+}
