@@ -489,16 +489,16 @@ const pauses = [1, 1, 2, 5, 24]
 const delays = [0, 3, 0, 12, 0, 48, 200]
 
 // Histories of many cases seldom pause and resume one of them and then delay a reply to it.
-fn play_one_case(
+fn one_case(
   moves: [Move],
   policy: Policy,
   has_reschedules: Bool,
   has_additions: Bool = false,
-) {
+  request_delay: u8 = 0,
+) -> List<Batch> {
   var hour = 10
-  var post: List<(Int, Letter)> = [
-    (hour, Letter { id: 0, hour, sender: :blue, case: "blue/0", action: :ask([1]) }),
-  ]
+  request = Letter { id: 0, hour, sender: :blue, case: "blue/0", action: :ask([1]) }
+  var post: List<(Int, Letter)> = [(hour + delays[Int(request_delay) % delays.size], request)]
   for move in moves {
     hour += pauses[Int(move.pause) % pauses.size]
     action: Action = match move.new_day {
@@ -514,18 +514,18 @@ fn play_one_case(
 
   post.sort_by(((arrival, _)) => arrival)
   batches = post.map(((arrival, letter)) => Batch { policy, letters: [letter], until: arrival })
-  play(batches + [Batch { policy, letters: [], until: 24 * 90 }]).expect_prompt_outcomes(policy)
+  batches + [Batch { policy, letters: [], until: 24 * 90 }]
 }
 
 test "the rules hold however one case's replies are delayed" (moves: [Move; 6], policy: Policy) {
-  play_one_case(moves, policy, has_reschedules: false)
+  play(one_case(moves, policy, has_reschedules: false)).expect_prompt_outcomes(policy)
 }
 
 test "the rules hold however one case's replies and reschedules are delayed" (
   moves: [Move; 8],
   policy: Policy,
 ) {
-  play_one_case(moves, policy, has_reschedules: true)
+  play(one_case(moves, policy, has_reschedules: true)).expect_prompt_outcomes(policy)
 }
 
 test "the rules hold however one case's replies and added numbers are delayed" (
@@ -533,5 +533,52 @@ test "the rules hold however one case's replies and added numbers are delayed" (
   policy: Policy,
   has_reschedules: Bool,
 ) {
-  play_one_case(moves, policy, has_reschedules, has_additions: true)
+  play(one_case(moves, policy, has_reschedules, has_additions: true)).expect_prompt_outcomes(policy)
+}
+
+// Plays the batches twice. The second time, each letter takes its sender's oldest id that's free:
+// one whose letters were all received and refused before it, and haven't been made good.
+fn expect_ids_to_be_reusable(batches: [Batch]) {
+  var plain = Record {}, reusing = Desk {}, by_id = Map<Int, List<Letter>>()
+  for batch in batches {
+    _ = plain.desk.run(batch)
+    var letters = List<Letter>()
+    for letter in batch.letters {
+      reused_id = copy by_id.keys().first_where(id => by_id[id].all(earlier => {
+        earlier.sender == letter.sender
+          and earlier.hour <= letter.hour
+          and not batch.letters.has(earlier)
+          and plain.verdict(earlier) is :refused(_)
+      }))
+
+      by_id.get_or_insert(reused_id else letter.id, []).push(letter)
+      letters.push(Letter { ..letter, reused_id })
+    }
+
+    _ = reusing.run(Batch { ..batch, letters })
+  }
+
+  expect without_ids(reusing.notices) == without_ids(plain.desk.notices)
+}
+
+fn without_ids(take notices: List<Notice>) -> List<Notice> {
+  for edit notice in notices {
+    if edit notice.event is :refused(refused) { refused.id = "" }
+  }
+
+  notices
+}
+
+test "using a refused message's id again makes no difference" (history: History, policy: Policy) {
+  expect_ids_to_be_reusable(batches_of(history, policy, [], delays: true))
+}
+
+test "using a refused message's id again makes no difference to one busy case" (
+  moves: [Move; 8],
+  policy: Policy,
+  has_reschedules: Bool,
+  has_additions: Bool,
+  request_delay: u8,
+) {
+  expect_ids_to_be_reusable(one_case(moves, policy, has_reschedules, has_additions, request_delay))
 }

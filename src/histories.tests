@@ -126,11 +126,10 @@ pub fn message_of(letter: Letter) -> Message {
     :redate(date) => :reschedule(date)
   }
 
-  (sender, id, received) = (letter.sender.text, "{letter.id}", moment_of(letter.hour))
   Message {
-    sender,
-    id,
-    received,
+    sender: letter.sender.text,
+    id: "{letter.reused_id else letter.id}",
+    received: moment_of(letter.hour),
     case: letter.case,
     body,
     details: letter.details(),

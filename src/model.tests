@@ -32,6 +32,7 @@ pub data Letter {
   action: Action,
   date: Date? = none,
   extra: List<Int> = [],  // The numbers that a correction lists.
+  reused_id: Int? = none,  // It's sent under this earlier letter's id.
 }
 
 pub fn Letter.details(self) -> Text { "letter {@id}" }
