@@ -2,6 +2,10 @@
 
 ## Open questions about the spec
 
+- **Is a message that's tried again barred by an *earlier* one with its id?** Only by one that was
+  received before it and never refused, since it was then a duplicate all along. If the earlier one had
+  been refused too, both can be made good, or an objection would be lost to an id that was free to use.
+  A message that an earlier release made good counts as never refused.
 - **May a correction add a number that's in another open case?** No, because of rule 1, though the
   ticket lists no such refusal. It's refused whole as `number_busy`, if none of the ticket's reasons
   applies. It isn't tried again when a delayed message for the other case frees the number.
@@ -89,6 +93,7 @@
 11. Changing my date never splits my numbers, overfills a window or takes another case's place.
 12. My correction adds all of the new numbers that I list, or none of them.
 13. When a number is added, I get at least as long to answer as I would for a new request.
+14. My timely objection or cancellation isn't lost because I used its id again after it was refused.
 
 ## Other rules
 
@@ -98,8 +103,9 @@
   go in the order they were requested, and then by name.
 - A message received after the end of a run is kept for a later one, within the limit of question 9.
   A run can't end in the future, or before the last run's end.
-- An exact copy of a known message is ignored. Any other message with the id of one that was
-  accepted from that sender is refused. A refused message's id can be used again.
+- An exact copy of a known message is ignored. Any other new message with the id of one that was
+  accepted from that sender is refused as `duplicate_id`, for good. A refused message's id can be used
+  again. That doesn't bar the first message when it's tried again, and both can then stand.
 - A malformed line, a time of receipt at or before the start of 1970, or a sender that the rules don't
   list stops the whole run. Any other fault in a message, apart from that of question 9, gets its
   sender one `refused` notice, and the case's clock keeps running.

@@ -137,8 +137,7 @@ run. Any other carrier can be dropped, and keeps its history.
 The proofs about replies begin once a reply has been matched with the wait that it was received in.
 Finding that wait, checking ids, taking up every message in order, trying refused ones again and
 booking each approved case are only tested. So is the rule that only the donor can object and only the
-recipient can correct. **There's a known bug here:** a refused objection or cancellation that should
-count after all is lost if its sender has since used its id again. See REVIEWS.md.
+recipient can correct.
 
 That a run acts on each deadline and window when its time has come, and not before, is only tested.
 So is the way that the notices and `lookup` state them.
@@ -163,6 +162,8 @@ change of nine zones, up to 2060.
   which a refused reply is made good at the same moment as a delayed one, which has only examples.
   Nor is the model given a refused approval of a case with added numbers, or a correction that was
   refused over another case's or carrier's number. Those are checked against the notices.
+- That using a refused message's id again loses nothing. Generated histories have to give the same
+  notices whether or not they reuse such ids.
 - That dropping a carrier stops just the runs that need it, and changes no other run's notices. Each
   carrier is dropped in turn from each run of generated histories.
 - That each consequence and notice is issued once, across reruns, kills, power cuts, failing disks

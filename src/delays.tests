@@ -72,7 +72,7 @@ fn Record.refusals(self, letter: Letter) -> Int {
 }
 
 fn Record.accepted_letters(self, case: Str) -> List<Letter> {
-  @letters.filter(letter => letter.case == case and @verdict(letter) is :accepted)
+  @letters.filter(letter => letter.case == case and @verdict(letter).stands())
 }
 
 fn story_of(entries: [Entry], case: Str) -> List<News> {
@@ -105,7 +105,7 @@ fn standing_miss(entries: [Entry], case: Str) -> (Text, Int)? {
 fn play(batches: [Batch]) -> Record {
   var record = Record {}, papers = Paperwork.new()
   for batch in batches {
-    undecided = record.letters.filter(letter => record.verdict(letter) is not :accepted)
+    undecided = record.letters.filter(letter => not record.verdict(letter).stands())
     for letter in undecided + batch.letters {
       if letter.hour < record.clock { record.run_ends[letter.id] = batch.until }
     }
@@ -207,7 +207,7 @@ fn Record.had_to_overtake(self, letter: Letter) -> Bool {
     later.case == letter.case
       and later.sender == letter.sender
       and later.hour > letter.hour
-      and @verdict(later) is :accepted
+      and @verdict(later).stands()
   })
 
   since = @entries.filter(entry => entry.hour > letter.hour)
@@ -360,7 +360,7 @@ fn Record.expect_prompt_outcomes(self, policy: Policy) {
       is_approved = letters.any(
         letter => letter.action is :approve
           and letter.sender.text == case.donor
-          and @verdict(letter) is :accepted
+          and @verdict(letter).stands()
       )
       moved = @entries.find_where(entry => entry.case == name and entry.news is :completed)
         else panic("it was announced")
@@ -394,7 +394,7 @@ fn Record.expect_prompt_outcomes(self, policy: Policy) {
 // goes for a refused reschedule, and for anything after a rescheduled transfer, which a delayed
 // approval can book sooner than the model does.
 fn Record.depends_on_window(self, case: Case, letter: Letter) -> Bool {
-  if letter.action is :redate(_) { return @verdict(letter) is not :accepted }
+  if letter.action is :redate(_) { return not @verdict(letter).stands() }
   case.rescheduled is not none
     and case.stage is :completed(window)
     and moment_of(letter.hour) > window
@@ -426,7 +426,7 @@ fn Record.expect_date_kept(self, model: Model, name: Str, case: Case) {
     if letter.date is some(date) { asked.push((letter.hour - 1, date)) }
     :redate(date) = letter.action else continue
     is_too_far = model.is_too_far(date, hour_of(case.requested))
-    if @verdict(letter) is :accepted {
+    if @verdict(letter).stands() {
       expect not is_too_far
       asked.push((letter.hour, date))
     } else if case.requested < moment_of(letter.hour) < case.changed and not is_too_far {
@@ -444,8 +444,7 @@ fn Record.expect_date_kept(self, model: Model, name: Str, case: Case) {
 // places in the order, where the model gives it one.
 fn Record.has_retried_tie(self, letters: [Letter]) -> Bool {
   letters.any(retried => {
-    @refusals(retried) > 0
-      and @verdict(retried) is :accepted
+    @verdict(retried) is :made_good
       and letters.any(
         other => other.hour == retried.hour and other != retried and @delayed.has(other)
       )

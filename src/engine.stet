@@ -4,12 +4,13 @@ import time { Date }
 import ./agenda { Agenda }
 import ./cases { Case, Wait }
 import ./corrections
-import ./messages { Message, Reply, RetryGroup, full_id }
+import ./ids { TakenIds }
+import ./messages { Message, Reply, RetryGroup }
 import ./names { parse_number }
 import ./notices { DateChange, Deadline, Event, Miss, Notice, Opened, Refused, Remarks, Transfer }
 import ./procedure { Decision, Refusal }
 import ./register { Register }
-import ./registry { Registry }
+import ./registry { Registry, Verdict }
 import ./requests
 import ./roster { Unlisted, lists_everyone, lists_parties }
 import ./rules { Rules }
@@ -23,7 +24,7 @@ type Run {
   until: Moment,
   registry: Registry,
   agenda: Agenda,
-  accepted_ids: Set<Text>,
+  taken_ids: TakenIds,
   accepted_replies: Map<Text, List<Accepted>>,  // Only for cases that have a delayed message.
   to_retry: Set<RetryGroup> = Set(),            // For cases that have accepted a delayed message.
   notices: List<Notice> = [],
@@ -61,18 +62,18 @@ pub fn advance(rules: Rules, take registry: Registry, until: Moment) -> Outcome 
   roster.check_everyone(rules, registry.register)
   inbox = registry.inbox(until)
   agenda = Agenda.of(registry.register)
-  var accepted_ids = Set<Text>(), accepted_replies = Map<Text, List<Accepted>>()
+  var taken_ids = TakenIds.new(), accepted_replies = Map<Text, List<Accepted>>()
   for message in inbox {
     if registry.is_delayed(message) { accepted_replies[message.case] = [] }
   }
 
   for message, verdict in registry.messages {
-    if verdict is not :accepted { continue }
-    accepted_ids.add(full_id(message.sender, message.id))
+    if not verdict.stands() { continue }
+    taken_ids.add(message, was_refused: verdict is :made_good)
     note_reply(edit accepted_replies, message)
   }
 
-  var run = Run { rules, until, registry, agenda, accepted_ids, accepted_replies }
+  var run = Run { rules, until, registry, agenda, taken_ids, accepted_replies }
   for message in inbox {
     invariant if keeps_dates(rules, (old registry).register) {
       keeps_dates(rules, run.registry.register)
@@ -137,10 +138,11 @@ fn Run.judge(edit self, message: Message) {
   }
 
   // A refused reply gets another try if what came before it has changed. It's only refused once.
-  is_retry = @registry.messages.get(message) is some(:refused(_))
+  so_far = @registry.messages[message]
+  is_retry = so_far is :refused(_)
   if is_retry and not @may_retry(message) { return }
 
-  @accept(message) catch Refusal(reason) {
+  @accept(message, so_far) catch Refusal(reason) {
     if is_retry { return }
     @registry.messages[message] = :refused(reason)
     event = Event.refused(Refused { id: message.id, reason })
@@ -148,7 +150,8 @@ fn Run.judge(edit self, message: Message) {
     return
   }
 
-  @registry.messages[message] = :accepted
+  @registry.messages[message] = if is_retry { :made_good } else { :accepted }
+  @taken_ids.add(message, was_refused: is_retry)
   if @registry.is_delayed(message) { @to_retry.extend(message.groups_to_retry()) }
 }
 
@@ -158,7 +161,7 @@ fn Run.may_retry(self, message: Message) -> Bool {
   @to_retry.has(message.retry_group()) and not (has_grown and message.body is :reply(:approval))
 }
 
-fn Run.accept(edit self, message: Message) {
+fn Run.accept(edit self, message: Message, so_far: Verdict) {
   // A message only wins a window if it's an approval that counts, and then only for its own case.
   claim before Register.schedule(_, booked, _, _) {
     booked == message.case
@@ -182,15 +185,13 @@ fn Run.accept(edit self, message: Message) {
     keeps_dates(@rules, @registry.register)
   }
 
-  id = full_id(message.sender, message.id)
-  if @accepted_ids.has(id) { fail Refusal.duplicate_id }
+  if @taken_ids.bars(message, so_far) { fail Refusal.duplicate_id }
   match message.body {
     :request(numbers) => @open_case(message, numbers)
     :reply(reply) => @apply_reply(message, reply)
     :reschedule(date) => @reschedule(message, date)
   }
 
-  @accepted_ids.add(id)
   note_reply(edit @accepted_replies, message)
 }
 

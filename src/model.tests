@@ -31,7 +31,7 @@ pub data Letter {
   case: Text,
   action: Action,
   date: Date? = none,
-  extra: List<Int> = [],  // The numbers that a correction lists.
+  extra: List<Int> = [],   // The numbers that a correction lists.
   reused_id: Int? = none,  // It's sent under this earlier letter's id.
 }
 

@@ -4,7 +4,13 @@ import ./messages { Message, RetryGroup }
 import ./procedure { Refusal }
 import ./register { Register }
 
-pub type Verdict = pending | accepted | refused(Refusal)
+pub type Verdict =
+  | pending
+  | accepted
+  | refused(Refusal)
+  | made_good  // It was refused, and then accepted when it was tried again.
+
+pub fn Verdict.stands(self) -> Bool { self is :accepted | :made_good }
 
 pub data Registry {
   register: Register = Register.new(),
