@@ -815,3 +815,58 @@ test "a refused message isn't made good if an earlier one with its id was never 
   expect desk.run(december(1, "15:00"), [earlier, lost_request()])
     == ["blue/b opened, due 02T15:00"]
 }
+
+fn pausing(time_of_day: Str, case: Str = "blue/a") -> Message {
+  reply("red", case, december(1, time_of_day), :objection("wrong_account"))
+}
+
+test "a later pause and correction don't take back the time that a delayed correction gave" {
+  var desk = desk_with_request()
+  _ = desk.run(december(1, "15:00"), [pausing("13:00")])
+  batch = [adding(["+3"], december(1, "14:00")), pausing("15:30"), adding([], december(1, "16:00"))]
+  expect desk.run(december(4, "09:00"), batch) == [
+    "blue/a resumed, due 04T17:00, for +1 +2 +3",
+    "blue/a paused, due 07T17:00",
+    "blue/a resumed, due 04T17:00",
+  ]
+}
+
+test "a delayed request defers only its own case's clocks, and only in its own run" {
+  var desk = desk_with_request()
+  _ = desk.run(december(1, "12:00"))
+  batch = [lost_request(), pausing("13:00", "blue/b"), pausing("13:00")]
+  expect desk.run(december(2, "09:00"), batch)[1..]
+    == ["blue/b paused, due 03T17:00", "blue/a paused, due 03T13:00"]
+  correction = reply("blue", "blue/b", december(2, "10:00"), :correction)
+  expect desk.run(december(2, "16:00"), [correction]) == ["blue/b resumed, due 03T10:00"]
+}
+
+test "a reply from the very end of the last run that's made good starts its clock after this one" {
+  var desk = desk_with_request()
+  _ = desk.run(december(1, "13:00"), [adding([])])
+  expect desk.run(december(9, "10:00"), [pausing("11:00")])
+    == ["blue/a paused, due 11T10:00", "blue/a resumed, due 09T17:00"]
+}
+
+test "a delayed request doesn't put off the lead time of a prompt approval or reschedule" {
+  var desk = desk_with_booking("2026-12-15")
+  batch = [
+    dated(lost_request(), "2026-12-03"),
+    reply("red", "blue/b", december(1, "13:00"), :approval),
+    reschedule("blue", "blue/b", december(1, "14:00"), "2026-12-01"),
+  ]
+  expect desk.run(december(9, "10:00"), batch)[1..] == [
+    "blue/b scheduled for 03T20:00",
+    "blue/b not before 2026-12-01",
+    "blue/b scheduled for 01T20:00",
+    "blue/b completed",
+  ]
+}
+
+test "a delayed reschedule, or a delayed message that's refused, defers no clock" {
+  var desk = desk_with_request()
+  _ = desk.run(december(1, "12:00"))
+  found = each(new_date(december(1, "11:00"), "2026-12-15"), adding([], december(1, "11:00")))
+  expect desk.run(december(2, "09:00"), [found, pausing("13:00")]).last()
+    == "blue/a paused, due 03T13:00"
+}
