@@ -54,7 +54,7 @@ data Record {
   delayed: List<Letter> = [],
   entries: List<Entry> = [],
   overtaken: List<(Letter, List<Letter>)> = [],  // Each with what its case had accepted by then.
-  // For each delayed letter's id, the last run that could take it.
+  // For each letter that's timed from the end of its run, the last run that could take it.
   run_ends: Map<Int, Int> = Map(),
   clock: Int = 0,
 }
@@ -106,20 +106,28 @@ fn play(batches: [Batch]) -> Record {
   var record = Record {}, papers = Paperwork.new()
   for batch in batches {
     undecided = record.letters.filter(letter => not record.verdict(letter).stands())
-    for letter in undecided + batch.letters {
-      if letter.hour < record.clock { record.run_ends[letter.id] = batch.until }
-    }
-
     (known, known_entries) = (record.desk.notices.size, record.entries.size)
     empty = Model.new(record.desk.run(batch))
     entries = entries_of(record.desk.notices[known..])
     papers.add_run(batch.policy.place, entries, batch.until)
     record.desk.expect_files(papers)
 
+    // These cases' parties only hear from this run of a clock that should have started before it.
+    told_late = entries
+      .filter(entry => entry.hour < record.clock and starts_clock(entry.news))
+      .map(entry => entry.case)
+    for letter in undecided + batch.letters {
+      follows_delay = letter.action is :query | :correct and told_late.has(letter.case)
+      if letter.hour < record.clock or follows_delay { record.run_ends[letter.id] = batch.until }
+    }
+
     record.letters += batch.letters
     record.delayed += batch.letters.filter(letter => letter.hour < record.clock)
     for entry in entries {
-      if entry.hour < record.clock { expect_time_to_reply(empty, entry.news, batch.until) }
+      if entry.hour < record.clock or told_late.has(entry.case) {
+        expect_time_to_reply(empty, entry.news, batch.until)
+      }
+
       if entry.news is :scheduled(window) {
         expect window >= record.clock
         if record.announced_date(entry.case) is some(date) { expect empty.day_of(window) >= date }
@@ -150,8 +158,10 @@ fn play(batches: [Batch]) -> Record {
   record
 }
 
-// News from before the last run's end is never a miss, and any deadline in it leaves its carrier
-// the whole allowance after this run.
+fn starts_clock(news: News) -> Bool { news is :opened(..) | :paused(..) | :resumed(..) }
+
+// News that a delayed message has held up is never a miss, and any deadline in it leaves its
+// carrier the whole allowance after this run.
 fn expect_time_to_reply(model: Model, news: News, until: Int) {
   expect news is not :missed(_)
   if news is :opened(_, _, due, ..) {
@@ -376,7 +386,7 @@ fn Record.expect_prompt_outcomes(self, policy: Policy) {
     )
     prompt = @prompt_model(policy, name, followed, @clock)
     for entry in prompt.entries {
-      if entry.news is :opened(..) | :paused(..) | :resumed(..) { expect @entries.has(entry) }
+      if starts_clock(entry.news) { expect @entries.has(entry) }
     }
 
     // The model has the windows to itself, so it may move the numbers before a cancellation.
@@ -533,6 +543,30 @@ test "the rules hold however one case's replies and added numbers are delayed" (
   has_reschedules: Bool,
 ) {
   play(one_case(moves, policy, has_reschedules, has_additions: true)).expect_prompt_outcomes(policy)
+}
+
+test "the rules hold if one case's request is delayed too, and runs take several letters" (
+  moves: [Move; 8],
+  policy: Policy,
+  has_reschedules: Bool,
+  has_additions: Bool,
+  request_delay: u8,
+  is_skipped: [Bool; 8],
+) {
+  batches = one_case(moves, policy, has_reschedules, has_additions, request_delay)
+  play(skip_runs(batches, is_skipped)).expect_prompt_outcomes(policy)
+}
+
+// A skipped run's letters go to the next, which then has both delayed and prompt ones.
+fn skip_runs(batches: [Batch], is_skipped: [Bool]) -> List<Batch> {
+  var kept = List<Batch>(), letters = List<Letter>()
+  for index, batch in batches {
+    letters += batch.letters
+    if is_skipped.get(index) == true { continue }
+    kept.push(Batch { ..batch, letters: replace(edit letters, []) })
+  }
+
+  kept
 }
 
 // Plays the batches twice. The second time, each letter takes its sender's oldest id that's free:

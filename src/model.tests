@@ -58,7 +58,7 @@ pub data Model {
   owners: List<Party> = [:red, :red, :red, :red, :red, :green, :blue],  // Of the numbers 1 to 7.
   files: Map<Text, File> = Map(),
   entries: List<Entry> = [],  // What happened in the last run.
-  // For each delayed letter's id, the end of the run that took it.
+  // For each letter whose clock or lead time counts from the end of its run, that end.
   run_ends: Map<Int, Int> = Map(),
 }
 
