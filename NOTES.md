@@ -38,10 +38,11 @@
 2. **Does a clock start when a message is received, or when the notice about it goes out?**
    When it's received, however late the run, unless the message is *delayed*: it was received before
    the previous run's end. That goes for a refused reply that's made good too. A delayed request,
-   pause or correction starts its clock at the end of the run that accepts it. Its notice is still
-   dated by its receipt, and a reply is in time from then up to the deadline. A donor that pauses the
-   case before its clock starts keeps that clock's whole allowance, and no more. For a message that
-   isn't delayed, a very late run can announce a deadline or a window that has already passed.
+   pause or correction starts its clock at the end of the run that accepts it, and every further clock
+   that this run starts for that case starts then too. Each notice is still dated by its message's
+   receipt, and a reply is in time from then up to the deadline. A donor that pauses the case before
+   its clock starts keeps that clock's whole allowance, and no more. A very late run can still announce
+   a window, or another case's deadline, that has already passed.
 3. **How does a correction arrive?** The spec lists four kinds of message, and none is a correction.
    It's a fifth kind here. It can add numbers to its case, but can't take one away or change the date.
 4. **Does a window's capacity count numbers or cases?** Numbers.
@@ -66,7 +67,8 @@
     of the run that accepts it. So a carrier still loses time if that run's `--until` is well in the
     past, or if the disk fails and a later command writes the notice.
 13. **Is a refused reply that's made good delayed if it was received at the very moment of the previous
-    run's end?** No, since it wasn't received before that end. Its clock starts at its receipt.
+    run's end?** No, since it wasn't received before that end. But it takes a delayed message to make
+    it good, so its clock starts at the end of the run, by question 2.
 14. **What about a message with a mistyped year that an earlier release saved?** It's kept until then,
     with no warning, since only a new message stops the run.
 15. **Does a new time zone move a booking that's now before its case's date?** No, since new rules move
@@ -87,7 +89,7 @@
 7. My number moves only if its carrier approved, or stayed silent where the rules make that a yes,
    and never once the request has been cancelled.
 8. A deadline that a delayed message starts leaves me my whole allowance after the run that tells me
-   of it.
+   of it. So does every further deadline that this run gives my case.
 9. No number moves to or from a carrier that the rules don't list.
 10. My numbers never move before the date in my latest accepted reschedule, or else in my request.
 11. Changing my date never splits my numbers, overfills a window or takes another case's place.

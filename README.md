@@ -45,7 +45,8 @@ if one is in another open case, `number_busy`. The recipient can then send anoth
 
 A message is judged by when it was received, even if it turns up after a run has passed that time.
 It's then *delayed*. Any clock that it starts, and a reschedule's lead time, is counted from the end of
-the run that accepts it, and a miss that it disproves is withdrawn. It's refused as `overtaken` if
+the run that accepts it, and a miss that it disproves is withdrawn. Once it has started a clock, that
+run starts all of the case's further clocks at its end too. A message is refused as `overtaken` if
 something later has to stand, such as the transfer itself, or a pause that its sender asked for again.
 So is an approval from before numbers were added, since it doesn't answer for those.
 A reschedule that a later one has replaced is refused as `superseded`, with no warning to the operator.
@@ -126,7 +127,9 @@ run. Any other carrier can be dropped, and keeps its history.
   approval, if the case has gained no numbers. That an approval counts if it was received after they
   were added is only tested.
 - A deadline is the first moment at which the allowed working time has passed since its clock
-  started. That's at its message's receipt, or for a delayed message at the end of the run.
+  started. That's at its message's receipt, or at the end of the run if the message is delayed or the
+  run has accepted a delayed request, pause or correction for its case. That a run remembers this from
+  one message to the next is only tested.
 - A pause keeps exactly the working time that the donor had left, which is its whole allowance until
   its clock starts. A correction gives that back, or `review_hours` if that's more, or `answer_hours`
   if it adds numbers and that's more still. So under the same rules, a pause costs the donor no working

@@ -26,7 +26,8 @@ type Run {
   agenda: Agenda,
   taken_ids: TakenIds,
   accepted_replies: Map<Text, List<Accepted>>,  // Only for cases that have a delayed message.
-  to_retry: Set<RetryGroup> = Set(),            // For cases that have accepted a delayed message.
+  to_retry: Set<RetryGroup> = Set(),  // For cases that have accepted a delayed message.
+  deferred: Set<Text> = Set(),  // The cases in which a delayed message has started a clock.
   notices: List<Notice> = [],
   changed_windows: Set<Moment> = Set(),
 }
@@ -43,10 +44,10 @@ pub fn advance(rules: Rules, take registry: Registry, until: Moment) -> Outcome 
     keeps_dates(rules, result.registry.register)
   }
 
-  // A message from before the last run's end uses up nobody's time until this run is over. Any
-  // other starts its clock at its receipt.
+  // A message from before the last run's end uses up nobody's time until this run is over.
+  // `Run.accept` says which of the others start their clocks at their receipts.
   claim before procedure.start_clock(_, _, since, start, _) {
-    start == if since < (old registry).clock { until } else { since }
+    start == until or (start == since and since >= (old registry).clock)
   }
 
   // No number moves to or from a carrier that the rules don't list.
@@ -178,6 +179,21 @@ fn Run.accept(edit self, message: Message, so_far: Verdict) {
     message.body is :reply(:correction) and enlarged == message.case and at == message.received
   }
 
+  // A delayed request, pause or correction defers its own clock and its case's next, and no others.
+  claim before procedure.start_clock(_, _, since, start, _) {
+    is_deferred = since < (old @registry).clock or (old @deferred).has(message.case)
+    since == message.received and start == if is_deferred { old @until } else { since }
+  }
+
+  claim every name: Text {
+    @deferred.has(name)
+      == ((old @deferred).has(name)
+        or (succeeds
+          and name == message.case
+          and message.received < @registry.clock
+          and starts_clock(@rules, message)))
+  }
+
   claim before Register.schedule(_, _, slot, _) { windows.is_offered(old @rules, slot) }
   claim before Register.rebook(_, _, _, slot) { windows.is_offered(old @rules, slot) }
 
@@ -193,6 +209,12 @@ fn Run.accept(edit self, message: Message, so_far: Verdict) {
   }
 
   note_reply(edit @accepted_replies, message)
+  if not @registry.is_delayed(message) or message.body is :reschedule(_) { return }
+  if @registry.register.case(message.case).stage is :waiting(_) { @deferred.add(message.case) }
+}
+
+spec fn starts_clock(rules: Rules, message: Message) -> Bool {
+  message.body is :request(_) or (message.body is :reply(reply) and not settles(rules, reply))
 }
 
 fn Run.open_case(edit self, request: Message, numbers: [Text]) {
@@ -258,7 +280,7 @@ fn Run.reschedule(edit self, message: Message, date: Date) {
 
   case = @registry.register.case(name)
   :scheduled(present) = case.stage else return
-  slot = windows.replacement(@rules, @registry.register.loads, case, present, @clock_start(message))
+  slot = windows.replacement(@rules, @registry.register.loads, case, present, @heard_at(message))
     else return
   transfer = Transfer { window: slot.window, numbers: case.number_texts() }
   @registry.register.rebook(name, present, slot)
@@ -430,8 +452,13 @@ fn Run.decide(self, case: Case, message: Message, reply: Reply) -> Decision {
 }
 
 // The other party only hears of a delayed message from this run, so its time starts after that.
-fn Run.clock_start(self, message: Message) -> Moment {
+fn Run.heard_at(self, message: Message) -> Moment {
   if @registry.is_delayed(message) { @until } else { message.received }
+}
+
+// A clock that started sooner than a deferred one would take back the time which that one gave.
+fn Run.clock_start(self, message: Message) -> Moment {
+  if @deferred.has(message.case) { @until } else { @heard_at(message) }
 }
 
 fn Run.follow_reply(edit self, message: Message, reply: Reply, decision: Decision) {

@@ -383,7 +383,7 @@ test "a reply is in time from a delayed request's receipt up to the new deadline
 test "a pause only uses up the donor's time once its clock has started" {
   var desk = desk_with_delayed_request()
   (objected, due) = each(
-    (december(1, "15:00"), "11T10:00"),
+    (december(1, "15:00"), "11T11:00"),
     (december(9, "10:00"), "11T10:00"),
     (december(9, "13:00"), "10T15:00"),
   )
@@ -407,7 +407,7 @@ test "a pause before the clock starts keeps that clock's allowance, even under n
     reply("red", "blue/a", december(2, "15:00"), :objection("wrong_account")),
     reply("blue", "blue/a", december(10, "09:00"), :correction),
   ]
-  expect desk.run(december(10, "10:00"), batch).last() == "blue/a resumed, due 10T17:00"
+  expect desk.run(december(10, "09:00"), batch).last() == "blue/a resumed, due 10T17:00"
 }
 
 test "a refused correction that's made good starts the donor's clock at the end of that run" {
