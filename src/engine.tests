@@ -870,3 +870,49 @@ test "a delayed reschedule, or a delayed message that's refused, defers no clock
   expect desk.run(december(2, "09:00"), [found, pausing("13:00")]).last()
     == "blue/a paused, due 03T13:00"
 }
+
+// Blue's correction from 13:00 adds a number, but only turns up for the run that ends on the 2nd.
+fn Desk.add_late(edit self, others: [Message] = []) -> List<Text> {
+  _ = @run(december(1, "15:00"))
+  @run(december(2, "09:00"), [adding(["+3"])] + others)
+}
+
+fn approving(received: Moment) -> Message { reply("red", "blue/a", received, :approval) }
+
+test "an approval doesn't answer for a number that its own run is the first to announce" {
+  var desk = desk_with_pause()
+  expect desk.add_late([approving(december(1, each("13:00", "15:00")))])
+    == ["blue/a resumed, due 02T17:00, for +1 +2 +3", "blue/a refused: overtaken"]
+  expect desk.carriers() == ["red", "red", "red"]
+}
+
+test "an approval from before a delayed addition was announced is overtaken in later runs too" {
+  var desk = desk_with_pause(each(example_rules, strict_rules()))
+  _ = desk.add_late()
+  _ = desk.run(december(each(2, 3, 4), "09:00"))
+  before = desk.registry
+  expect desk.run(before.clock, [approving(december(2, "09:00") - 1us)])
+    == ["blue/a refused: overtaken"]
+  expect desk.registry.register == before.register and desk.registry.misses == before.misses
+}
+
+test "an approval from the very end of the run that announces an added number counts" {
+  var desk = desk_with_pause()
+  approval = approving(december(2, "09:00"))
+  _ = desk.add_late(if each(false, true) { [approval] } else { [] })
+  expect desk.run(december(3, "09:00"), [approval]).last() == "blue/a completed"
+  expect desk.registry.misses.is_empty()
+}
+
+test "an approval that's out of turn after a delayed addition isn't called overtaken" {
+  var desk = desk_with_pause()
+  expect desk.add_late([pausing("15:00"), approving(december(1, "16:00"))]).last()
+    == "blue/a refused: not_awaited"
+}
+
+test "an approval answers for a prompt addition, even if a delayed pause has deferred its clock" {
+  var desk = desk_with_request()
+  _ = desk.run(december(1, "13:00"))
+  batch = [pausing("11:00"), adding(["+3"]), approving(december(1, "14:00"))]
+  expect desk.run(december(2, "09:00"), batch).last() == "blue/a completed"
+}
