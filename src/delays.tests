@@ -56,6 +56,8 @@ data Record {
   overtaken: List<(Letter, List<Letter>)> = [],  // Each with what its case had accepted by then.
   // For each letter that's timed from the end of its run, the last run that could take it.
   run_ends: Map<Int, Int> = Map(),
+  // For each case that a delayed correction has enlarged, the end of the last run that said so.
+  late_additions: Map<Text, Int> = Map(),
   clock: Int = 0,
 }
 
@@ -128,7 +130,11 @@ fn play(batches: [Batch]) -> Record {
         expect_time_to_reply(empty, entry.news, batch.until)
       }
 
-      if entry.news is :scheduled(window) {
+      if entry.news is :resumed(_, _, some(_)) and entry.hour < record.clock {
+        // A number never moves in the run that first tells its carrier of it.
+        expect not story_of(entries, entry.case).has(:completed)
+        record.late_additions[entry.case] = batch.until
+      } else if entry.news is :scheduled(window) {
         expect window >= record.clock
         if record.announced_date(entry.case) is some(date) { expect empty.day_of(window) >= date }
         expect empty.has_room(window, record.desk.state.registry.register.loads[moment_of(window)])
@@ -224,8 +230,12 @@ fn Record.had_to_overtake(self, letter: Letter) -> Bool {
   has_grown = story_of(since, letter.case).any(news => news is :resumed(_, _, some(_)))
   @is_closed_for_good(letter.case)
     or (letter.action is :query | :correct and is_replaced)
-    or (letter.action is :approve and has_grown)
+    or (letter.action is :approve and (has_grown or @is_before_late_addition(letter)))
     or since.any(entry => entry.case != letter.case and asks_for_any(entry, letter.extra))
+}
+
+fn Record.is_before_late_addition(self, letter: Letter) -> Bool {
+  @late_additions.get(letter.case) is some(announced) and letter.hour < announced
 }
 
 // Checks the refusals of a correction that depend on other cases, against what was announced.
@@ -315,15 +325,18 @@ fn Record.expect_no_objection(self, name: Str, case: Case) {
   }
 }
 
-// An added number only moves on an approval from after it was added, which its carrier wasn't told
-// had been refused, or on silence since then.
+// An added number only moves on an approval from after it was added and could have been heard of,
+// which its carrier wasn't told had been refused, or on silence since then.
 fn Record.expect_consent_to_additions(self, name: Str) {
   added = @entries.last_where(entry => entry.case == name and entry.news is :resumed(_, _, some(_)))
     else return
   moved = @entries.find_where(entry => entry.case == name and entry.news is :completed)
     else panic("it was announced")
   is_approved = @accepted_letters(name).any(
-    letter => letter.action is :approve and letter.hour >= added.hour and @refusals(letter) == 0
+    letter => letter.action is :approve
+      and letter.hour >= added.hour
+      and not @is_before_late_addition(letter)
+      and @refusals(letter) == 0
   )
   expect is_approved
     or (standing_miss(@entries[..moved], name) is some((_, due)) and due > added.hour)
@@ -554,6 +567,21 @@ test "the rules hold if one case's request is delayed too, and runs take several
   is_skipped: [Bool; 8],
 ) {
   batches = one_case(moves, policy, has_reschedules, has_additions, request_delay)
+  play(skip_runs(batches, is_skipped)).expect_prompt_outcomes(policy)
+}
+
+test "the rules hold however an added number and the approval after it are delayed" (
+  drawn: [Move; 8],
+  policy: Policy,
+  is_skipped: [Bool; 8],
+) {
+  // The history begins with a pause, a correction that lists the number 2, and an approval.
+  var moves = drawn
+  for index in 0..3 {
+    moves[index] = Move { ..moves[index], action: u8(index), extra: 9 }
+  }
+
+  batches = one_case(moves, policy, has_reschedules: false, has_additions: true)
   play(skip_runs(batches, is_skipped)).expect_prompt_outcomes(policy)
 }
 
