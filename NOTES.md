@@ -6,18 +6,6 @@
   received before it and never refused, since it was then a duplicate all along. If the earlier one had
   been refused too, both can be made good, or an objection would be lost to an id that was free to use.
   A message that an earlier release made good counts as never refused.
-- **May a correction add a number that's in another open case?** No, because of rule 1, though the
-  ticket lists no such refusal. It's refused whole as `number_busy`, if none of the ticket's reasons
-  applies. It isn't tried again when a delayed message for the other case frees the number.
-- **Does a delayed approval count for numbers that were added after its receipt?** No, because of rule
-  7, and rule 2 keeps the others from moving without them. So it's refused as `overtaken`. The enlarged
-  case's deadline, booking and any miss stand, so a donor that still owes an answer has to send it again.
-- **What if a delayed correction adds a number that another case has asked for since?** It's refused as
-  `overtaken`, as a request would be. Like any refused correction it changes nothing, so the recipient
-  can have a miss although it wrote in time. That's only withdrawn if its case is closed for good.
-- **Does an approval count for added numbers if it was received after the correction, but before the
-  `resumed` notice went out?** Yes, because of rule 3. But one that has been refused isn't tried again
-  once its case has added numbers, or a delayed correction could move numbers that the donor never saw.
 
 ## Settled questions
 
@@ -33,8 +21,8 @@
      them. So a donor that objects twice isn't given back the hours between its two objections.
      It can then miss the announced deadline, and lose the number, with a reply that a prompt run
      would have taken.
-   - It's an approval from before numbers were added, or a correction that adds a number that has been
-     asked for since. These two are open questions, above.
+   - It's an approval from before the donor could have heard of an added number (questions 18 and 20),
+     or a correction that adds a number that has been asked for since (question 19).
 2. **Does a clock start when a message is received, or when the notice about it goes out?**
    When it's received, however late the run, unless the message is *delayed*: it was received before
    the previous run's end. That goes for a refused reply that's made good too. A delayed request,
@@ -76,13 +64,26 @@
     or kept by a reschedule.
 16. **Does a delayed reschedule have its case's refused messages tried again?** Only its reschedules.
     Any other might change a deadline, withdraw a miss or revive the case, which a reschedule never does.
+17. **May a correction add a number that's in another open case?** No, because of rule 1. It's refused
+    whole as `number_busy`, and isn't tried again when a delayed message for the other case frees it.
+18. **Does a delayed approval count for numbers that were added after its receipt?** No, because of rule
+    7, and rule 2 keeps the others from moving without them. So it's refused as `overtaken`. The enlarged
+    case's deadline, booking and any miss stand, so a donor that still owes an answer has to send it again.
+19. **What if a delayed correction adds a number that another case has asked for since?** It's refused as
+    `overtaken`, as a request would be. Like any refused correction it changes nothing, so the recipient
+    can have a miss although it wrote in time. That's only withdrawn if its case is closed for good.
+20. **Does an approval count for added numbers if it was received after the correction, but before the
+    `resumed` notice went out?** Yes, unless the correction was delayed. Then an approval from before the
+    end of the run that accepted the correction is `overtaken` as in question 18, in that run or any
+    later one. One from that very end counts. Additions that an earlier release saved count as not
+    delayed. An approval that has been refused isn't tried again once its case has added numbers.
 
 ## Rules that must always hold
 
 1. My number has exactly one carrier, and is in at most one open transfer.
 2. Numbers that I asked for together move together, or none of them moves.
 3. A message that was received in time counts as in time, however late the command is run. Where
-   none is delayed, it makes no difference when the command is run.
+   none is delayed, it makes no difference when the command is run. This gives way to question 20.
 4. A deadline's consequence is issued once: not twice and not never, whatever is rerun or crashes.
 5. Only working hours count against a carrier, and none count while it waits for a correction.
 6. No changeover window is given more numbers than it can take.
@@ -96,6 +97,7 @@
 12. My correction adds all of the new numbers that I list, or none of them.
 13. When a number is added, I get at least as long to answer as I would for a new request.
 14. My timely objection or cancellation isn't lost because I used its id again after it was refused.
+15. A number that a delayed correction adds never moves in the run that first tells me of it.
 
 ## Other rules
 

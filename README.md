@@ -48,7 +48,8 @@ It's then *delayed*. Any clock that it starts, and a reschedule's lead time, is 
 the run that accepts it, and a miss that it disproves is withdrawn. Once it has started a clock, that
 run starts all of the case's further clocks at its end too. A message is refused as `overtaken` if
 something later has to stand, such as the transfer itself, or a pause that its sender asked for again.
-So is an approval from before numbers were added, since it doesn't answer for those.
+So is an approval from before numbers were added, since it doesn't answer for those. If a delayed
+correction added them, that goes for any approval from before the end of the run that accepted it.
 A reschedule that a later one has replaced is refused as `superseded`, with no warning to the operator.
 NOTES.md has the finer rules.
 
@@ -99,8 +100,9 @@ run. Any other carrier can be dropped, and keeps its history.
   case has every number that was listed, and a refused one changes no case. Which lists are refused,
   that nothing unlisted is added, and the numbers' order are only tested.
 - A correction that adds a number leaves the donor at least `answer_hours`. No approval that was
-  received before that correction books the case. A later one can, even if the donor hadn't yet been
-  told of the number.
+  received before that correction books the case. If the correction was delayed, nor does one from
+  before the end of the run that accepted it, unless an earlier release made that run. That the case
+  then never moves in that run is only tested.
 - No number moves to or from a carrier that the run's rules don't list. A run can't succeed if such a
   carrier has a number or an open case at its start or its end.
 - Each booking is for a window that the run's rules hold on that day and at that time, and doesn't
@@ -125,7 +127,7 @@ run. Any other carrier can be dropped, and keeps its history.
   reuses an id or was received before the request. A final objection that's accepted ends its case.
 - While a case is open or can be revived, no cancellation or final objection is `overtaken`. Nor is an
   approval, if the case has gained no numbers. That an approval counts if it was received after they
-  were added is only tested.
+  were announced is only tested.
 - A deadline is the first moment at which the allowed working time has passed since its clock
   started. That's at its message's receipt, or at the end of the run if the message is delayed or the
   run has accepted a delayed request, pause or correction for its case. That a run remembers this from

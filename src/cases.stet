@@ -34,6 +34,7 @@ pub data Case {
   not_before: Date? = none,            // The first day on which its numbers may move.
   rescheduled: Moment? = none,         // When its latest accepted reschedule was received.
   added: Map<Number, Moment> = Map(),  // Its numbers that came by a correction, and when.
+  announced: Moment? = none,           // When the donor could first have heard of all of those.
 }
 
 // Whether the case reached its stage after a message from this time. Deadlines and windows come
@@ -45,7 +46,11 @@ pub fn Case.changed_after(self, received: Moment) -> Bool {
 // When the message that asked for one of its numbers was received.
 pub fn Case.asked_at(self, number: Number) -> Moment { @added.get(number) else @requested }
 
-pub fn Case.grew_after(self, received: Moment) -> Bool { @added.any((_, at) => at > received) }
+// Whether the case has a number that its donor can't have known of at this time. An earlier release
+// only saved when each was added.
+pub fn Case.grew_after(self, received: Moment) -> Bool {
+  (@announced is some(told) and told > received) or @added.any((_, at) => at > received)
+}
 
 // The case as it was during an earlier wait.
 pub fn Case.during(self, wait: Wait) -> Case {

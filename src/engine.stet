@@ -169,14 +169,17 @@ fn Run.accept(edit self, message: Message, so_far: Verdict) {
       and procedure.on_reply(sender: message.sender, received: message.received) returned :approve
   }
 
-  // No approval books a number that was added after its receipt.
+  // No approval books a number that was added, or announced, after its receipt.
   claim before Register.schedule(register, booked, _, _) {
-    register.cases.get(booked) is some(case)
-      and every _, at in case.added { at <= message.received }
+    register.cases.get(booked) is some(case) and was_known_by(case, message.received)
   }
 
-  claim before Register.add_numbers(_, enlarged, _, at) {
-    message.body is :reply(:correction) and enlarged == message.case and at == message.received
+  // A delayed correction's numbers are only announced at the end of the run.
+  claim before Register.add_numbers(_, enlarged, _, at, announced) {
+    message.body is :reply(:correction)
+      and enlarged == message.case
+      and at == message.received
+      and announced == if at < (old @registry).clock { old @until } else { at }
   }
 
   // A delayed request, pause or correction defers its own clock and its case's next, and no others.
@@ -211,6 +214,10 @@ fn Run.accept(edit self, message: Message, so_far: Verdict) {
   note_reply(edit @accepted_replies, message)
   if not @registry.is_delayed(message) or message.body is :reschedule(_) { return }
   if @registry.register.case(message.case).stage is :waiting(_) { @deferred.add(message.case) }
+}
+
+spec fn was_known_by(case: Case, received: Moment) -> Bool {
+  (case.announced else received) <= received and every _, at in case.added { at <= received }
 }
 
 spec fn starts_clock(rules: Rules, message: Message) -> Bool {
@@ -291,7 +298,7 @@ fn Run.reschedule(edit self, message: Message, date: Date) {
 
 fn Run.apply_reply(edit self, message: Message, reply: Reply) {
   // While a case can still change, no reply that would settle it is overtaken, apart from an
-  // approval from before numbers were added.
+  // approval from before added numbers were announced.
   claim if settles(@rules, reply)
       and (old @registry).register.can_change(message.case)
       and not (reply is :approval
@@ -422,7 +429,7 @@ fn Run.decide(self, case: Case, message: Message, reply: Reply) -> Decision {
 
   claim if succeeds {
     match reply {
-      :approval => result is :approve and every _, at in case.added { at <= message.received }
+      :approval => result is :approve and was_known_by(case, message.received)
       :objection(_) => if settles(@rules, reply) {
         result is :end(:rejected)
       } else {
@@ -446,7 +453,7 @@ fn Run.decide(self, case: Case, message: Message, reply: Reply) -> Decision {
     procedure.on_reply(@rules, case, sender, reply, received, @clock_start(message), adds_numbers)
   if reply is :correction { corrections.check(@rules, @registry.register, case, message) }
 
-  // An approval doesn't cover numbers that were added later, and the rest can't go without them.
+  // An approval doesn't cover numbers that were announced later, and the rest can't go alone.
   if decision is :approve and case.grew_after(received) { fail Refusal.overtaken }
   decision
 }
@@ -489,7 +496,10 @@ fn Run.follow_reply(edit self, message: Message, reply: Reply, decision: Decisio
   numbers = corrections.new_numbers(@registry.register.case(name), message)
   adds_numbers = reply is :correction and not numbers.is_empty()
   @carry_out(name, decision, received)
-  if adds_numbers { @registry.register.add_numbers(name, numbers, received) }
+  if adds_numbers {
+    @registry.register.add_numbers(name, numbers, received, @heard_at(message))
+  }
+
   @announce(name, Remarks { reason: reply.reason(), details }, has_new_numbers: adds_numbers)
 }
 

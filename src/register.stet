@@ -121,12 +121,22 @@ pub fn Register.open(edit self, name: Str, case: Case) {
 }
 
 // allow(slow-guard): it only goes through one correction's numbers.
-pub fn Register.add_numbers(edit self, name: Str, numbers: Set<Number>, received: Moment) {
+pub fn Register.add_numbers(
+  edit self,
+  name: Str,
+  numbers: Set<Number>,
+  received: Moment,
+  announced: Moment,
+) {
   require @cases.get(name)?.stage is some(:waiting(_)), @are_free(numbers, @case(name).donor)
   claim identical(@carriers, old @carriers)
   claim every other, was in old @cases {
     @cases.get(other) is some(now)
-      and if other == name { has_gained(was, now, numbers, received) } else { identical(now, was) }
+      and if other == name {
+        has_gained(was, now, numbers, received, announced)
+      } else {
+        identical(now, was)
+      }
   }
 
   assign(edit @latest_cases, numbers, name)
@@ -142,14 +152,17 @@ pub fn Register.add_numbers(edit self, name: Str, numbers: Set<Number>, received
   }
 
   case.numbers.add_all(numbers)
+  case.announced = max(case.announced else announced, announced)
 }
 
-spec fn has_gained(was: Case, now: Case, numbers: Set<Number>, at: Moment) -> Bool {
-  identical(now, Case { ..was, numbers: now.numbers, added: now.added }) and every number: Number {
-    now.numbers.has(number) == (was.numbers.has(number) or numbers.has(number))
-      and now.added.get(number)
-        == if numbers.has(number) { some(at) } else { was.added.get(number) }
-  }
+spec fn has_gained(was: Case, now: Case, numbers: Set<Number>, at: Moment, told: Moment) -> Bool {
+  announced = max(was.announced else told, told)
+  identical(now, Case { ..was, numbers: now.numbers, added: now.added, announced })
+    and every number: Number {
+      now.numbers.has(number) == (was.numbers.has(number) or numbers.has(number))
+        and now.added.get(number)
+          == if numbers.has(number) { some(at) } else { was.added.get(number) }
+    }
 }
 
 // Whether the case is open, or has lapsed and nobody has asked for its numbers since.

@@ -73,7 +73,7 @@ test "records that put a number in two open cases aren't read" {
 
 test "an added number is taken, and moves with its case" {
   var register = sample()
-  register.add_numbers("a", Set.of([3]), noon)
+  register.add_numbers("a", Set.of([3]), noon, noon)
   expect not register.can_open("b", request("red", [3]))
   register.schedule("a", Slot { window: noon, capacity: 3 }, noon)
   register.complete("a", noon)
@@ -84,7 +84,7 @@ test "a number that went from a later case to an earlier one reads back with its
   var register = sample()
   register.open("b", request("red", [3]))
   register.set_stage("b", :ended(:lapsed), noon)
-  register.add_numbers("a", Set.of([3]), noon)
+  register.add_numbers("a", Set.of([3]), noon, noon)
   if each(false, true) {
     register.set_stage("a", :ended(:lapsed), noon)
     if each(false, true) { register.open("c", request("red", [3])) }
