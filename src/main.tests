@@ -595,3 +595,27 @@ test "a correction adds a forgotten number, or is refused whole" with scenarios 
     expect ran.exit_code == 2 and ran.stderr.starts_with("portclock: third: line 1: ")
   })
 }
+
+test "the operator is told once of a correction that's overtaken when it's tried again"
+    with scenarios {
+  first = line_of("blue", "1", december(1, "10:00"), `"request", "numbers": ["+49301000001"]`)
+    + addition_line("blue", "2", december(1, "14:00"), "blue/1", [2])
+    + line_of("green", "1", december(1, "15:00"), `"request", "numbers": ["+49301000002"]`)
+  third = addition_line("blue", "3", december(1, "13:15"), "blue/1", [])
+    + pause_line("2", december(1, "13:30"), "blue/1")
+  with_registry(() => {
+    write_file("first", first)
+    write_file("second", pause_line("1", december(1, "13:00"), "blue/1"))
+    expect run_command("run r first --until 2026-12-01T16:00:00+01:00") == CommandResult {}
+    expect run_command("run r second --until 2026-12-01T17:00:00+01:00")
+      == CommandResult { exit_code: 1, stderr: overtaken_warning }
+    expect read_file("r/notices/blue/000000003.jsonl")?.contains(`"id":"2","reason":"overtaken"`)
+      == true
+
+    // These have the correction tried, and overtaken, once more.
+    write_file("third", third)
+    expect run_command("run r third --until 2026-12-01T17:00:00+01:00") == CommandResult {}
+    expect read_file("r/operator/overtaken.csv")
+      == "received,case,message\n2026-12-01T14:00:00+01:00,blue/1,blue/2\n"
+  })
+}
