@@ -138,6 +138,16 @@ fn Run.judge(edit self, message: Message) {
     keeps_dates(@rules, @registry.register)
   }
 
+  // However often it has been tried, an overtaken message is listed, and gets one notice of that.
+  claim every Run.accept(tried, _, _) failed problem {
+    if problem is Refusal.overtaken {
+      was_listed = (old @registry).messages.get(message) == :refused(:overtaken)
+      @registry.messages.get(message) == :refused(:overtaken)
+        and @notices.size == tried.notices.size + if was_listed { 0 } else { 1 }
+        and (was_listed or (@notices.last() is some(notice) and says_overtaken(notice, message)))
+    }
+  }
+
   // A refused reply gets another try if what came before it has changed. It's only refused once.
   so_far = @registry.messages[message]
   is_retry = so_far is :refused(_)
@@ -154,6 +164,11 @@ fn Run.judge(edit self, message: Message) {
   @registry.messages[message] = if is_retry { :made_good } else { :accepted }
   @taken_ids.add(message, was_refused: is_retry)
   if @registry.is_delayed(message) { @to_retry.extend(message.groups_to_retry()) }
+}
+
+spec fn says_overtaken(notice: Notice, message: Message) -> Bool {
+  notice.to == message.sender
+    and notice.event == :refused(Refused { id: message.id, reason: :overtaken })
 }
 
 // A refused approval may be from before the donor could have heard of an added number.
