@@ -98,6 +98,7 @@
 13. When a number is added, I get at least as long to answer as I would for a new request.
 14. My timely objection or cancellation isn't lost because I used its id again after it was refused.
 15. A number that a delayed correction adds never moves in the run that first tells me of it.
+16. The operator is told once of each overtaken message.
 
 ## Other rules
 
@@ -131,7 +132,8 @@
   When a case accepts a delayed message, its later replies that were refused are tried again, and so
   are those from the same moment as the run's first delayed message for it. A refused request isn't,
   nor is an approval of a case with added numbers. Here a reschedule counts as a reply, but a delayed
-  one only has reschedules tried again.
+  one only has reschedules tried again. A message that's refused again gets no new notice, unless it's
+  overtaken for the first time.
 - A delayed request is refused as `overtaken` if a later request or correction has put any of its
   numbers in a case.
 - A delayed approval of a case that's approved already keeps the window that was announced, even if

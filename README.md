@@ -50,6 +50,8 @@ run starts all of the case's further clocks at its end too. A message is refused
 something later has to stand, such as the transfer itself, or a pause that its sender asked for again.
 So is an approval from before numbers were added, since it doesn't answer for those. If a delayed
 correction added them, that goes for any approval from before the end of the run that accepted it.
+A refused message is tried again if a delayed one might make it good. If it's then overtaken, that's
+reported as for a new one, once.
 A reschedule that a later one has replaced is refused as `superseded`, with no warning to the operator.
 NOTES.md has the finer rules.
 
@@ -128,6 +130,8 @@ run. Any other carrier can be dropped, and keeps its history.
 - While a case is open or can be revived, no cancellation or final objection is `overtaken`. Nor is an
   approval, if the case has gained no numbers. That an approval counts if it was received after they
   were announced is only tested.
+- A message that's overtaken, whether it's new or tried again, is recorded as such, and its sender gets
+  a notice unless it was already. The operator's list and warning, which go by those, are only tested.
 - A deadline is the first moment at which the allowed working time has passed since its clock
   started. That's at its message's receipt, or at the end of the run if the message is delayed or the
   run has accepted a delayed request, pause or correction for its case. That a run remembers this from

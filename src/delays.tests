@@ -69,8 +69,10 @@ fn Record.verdict(self, letter: Letter) -> Verdict {
   @desk.state.registry.messages[message_of(letter)]
 }
 
-fn Record.refusals(self, letter: Letter) -> Int {
-  @entries.count(entry => entry.news is :refused(_, id, _) and id == letter.id)
+fn Record.refusals(self, letter: Letter) -> List<Text> {
+  @entries.filter_map(entry => {
+    if entry.news is :refused(_, id, reason) and id == letter.id { some(reason) } else { none }
+  })
 }
 
 fn Record.accepted_letters(self, case: Str) -> List<Letter> {
@@ -156,8 +158,13 @@ fn play(batches: [Batch]) -> Record {
 
   for letter in record.letters {
     refusals = record.refusals(letter)
-    expect refusals == 1 or (refusals == 0 and record.verdict(letter) is :accepted)
-    expect record.verdict(letter) is not :pending
+    expect match record.verdict(letter) {
+      :pending => false
+      :accepted => refusals.is_empty()
+      :made_good => refusals.size == 1
+      :refused(reason) => refusals == [reason.name]
+        or (reason is :overtaken and refusals is [first, "overtaken"] and first != "overtaken")
+    }
   }
 
   for name, case in record.desk.state.registry.register.cases { record.expect_settled(name, case) }
@@ -336,7 +343,7 @@ fn Record.expect_consent_to_additions(self, name: Str) {
     letter => letter.action is :approve
       and letter.hour >= added.hour
       and not @is_before_late_addition(letter)
-      and @refusals(letter) == 0
+      and @refusals(letter).is_empty()
   )
   expect is_approved
     or (standing_miss(@entries[..moved], name) is some((_, due)) and due > added.hour)

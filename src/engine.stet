@@ -148,13 +148,14 @@ fn Run.judge(edit self, message: Message) {
     }
   }
 
-  // A refused reply gets another try if what came before it has changed. It's only refused once.
+  // A refused reply gets another try if what came before it has changed.
   so_far = @registry.messages[message]
   is_retry = so_far is :refused(_)
   if is_retry and not @may_retry(message) { return }
 
   @accept(message, so_far) catch Refusal(reason) {
-    if is_retry { return }
+    // Another refusal is only news if the message has now been overtaken.
+    if is_retry and (reason is not :overtaken or so_far == :refused(:overtaken)) { return }
     @registry.messages[message] = :refused(reason)
     event = Event.refused(Refused { id: message.id, reason })
     @notices.push(Notice { to: message.sender, at: message.received, case: message.case, event })
