@@ -619,3 +619,48 @@ test "the operator is told once of a correction that's overtaken when it's tried
       == "received,case,message\n2026-12-01T14:00:00+01:00,blue/1,blue/2\n"
   })
 }
+
+fn request_line(sender: Str, id: Str, received: Moment, number: Int) -> Text {
+  line_of(sender, id, received, "\"request\", \"numbers\": [\"+4930100000{number}\"]")
+}
+
+const approval_with_code = `"approval", "case": "blue/1", "details": "transfer code 8841"`
+
+test "an approval's details are in its scheduled notices, and in no others" with scenarios {
+  batch = request_line("blue", "1", december(1, "10:00"), 1)
+    + line_of("red", "1", december(1, "11:00"), approval_with_code)
+    + reschedule_line("blue", "2", december(1, "12:00"), "blue/1", "2026-12-02")
+  with_registry(() => {
+    write_file("batch", batch)
+    expect run_command("run r batch") == CommandResult {}
+    for party in ["blue", "red"] {
+      written = read_file("r/notices/{party}/000000001.jsonl") else panic("it has notices")
+      expect written.lines().filter(line => line.contains("details")) == [
+        `{"type":"scheduled","sequence":2,"at":"2026-12-01T10:00:00.000Z","case":"blue/1",`
+          + `"window":"2026-12-01T19:00:00.000Z","numbers":["+49301000001"],`
+          + `"details":"transfer code 8841"}`,
+      ]
+    }
+  })
+}
+
+test "an approval that books nothing passes its details on in a notice of its own" with scenarios {
+  (day, sequence) = each((1, 3), (2, 4))  // By the 2nd, the case is completed.
+  batch = request_line("blue", "1", december(1, "10:00"), 1)
+    + line_of("red", "2", december(1, "12:00"), `"approval", "case": "blue/1"`)
+  with_registry(() => {
+    write_file("batch", batch)
+    write_file("found", line_of("red", "1", december(1, "11:00"), approval_with_code))
+    for file in ["batch", "found"] {
+      expect run_command("run r {file} --until {december(day, "13:00")}") == CommandResult {}
+    }
+
+    for party in ["blue", "red"] {
+      expect read_file("r/notices/{party}/00000000{sequence}.jsonl")
+        == `{"type":"approved","sequence":`
+          + "{sequence}"
+          + `,"at":"2026-12-01T10:00:00.000Z","case":"blue/1","details":"transfer code 8841"}`
+          + "\n"
+    }
+  })
+}
