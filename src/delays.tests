@@ -157,6 +157,7 @@ fn play(batches: [Batch]) -> Record {
   }
 
   for letter in record.letters {
+    record.expect_details_passed_on(letter)
     refusals = record.refusals(letter)
     expect match record.verdict(letter) {
       :pending => false
@@ -169,6 +170,23 @@ fn play(batches: [Batch]) -> Record {
 
   for name, case in record.desk.state.registry.register.cases { record.expect_settled(name, case) }
   record
+}
+
+// Each party's files have an accepted letter's details once, and nobody's have any other's.
+fn Record.expect_details_passed_on(self, letter: Letter) {
+  var readers = List<Text>()
+  for path, text in @desk.folder {
+    for _ in 0..text.count("\"details\":\"{letter.details()}\"") {
+      readers.push(path.cut_last('/').0)
+    }
+  }
+
+  if @verdict(letter).stands() {
+    case = @desk.state.registry.register.case(letter.case)
+    expect readers.sorted() == ["notices/{case.donor}", "notices/{case.recipient}"].sorted()
+  } else {
+    expect readers.is_empty()
+  }
 }
 
 fn starts_clock(news: News) -> Bool { news is :opened(..) | :paused(..) | :resumed(..) }
