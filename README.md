@@ -79,10 +79,12 @@ run. Any other carrier can be dropped, and keeps its history.
 ## What a run writes in the registry's folder
 
 - `notices/CARRIER/N.jsonl` has that carrier's new notices, numbered by `sequence` from N, with times
-  in UTC. Their types are `opened`, `paused`, `resumed`, `date_changed`, `scheduled`, `completed`,
-  `rejected`, `cancelled`, `lapsed`, `deadline_missed`, `miss_withdrawn` and `refused`. A case's last
-  `scheduled` has its window. Remove a file once you've sent it. After a crash it may appear again,
-  with the same name and contents, so go by the sequence.
+  in UTC. Their types are `opened`, `paused`, `resumed`, `date_changed`, `approved`, `scheduled`,
+  `completed`, `rejected`, `cancelled`, `lapsed`, `deadline_missed`, `miss_withdrawn` and `refused`. A
+  case's last `scheduled` has its window. An approval's `details` are in the `scheduled` that it causes,
+  or in an `approved` if its case was already booked or completed. Without them there's no `approved`.
+  Remove a file once you've sent it. After a crash it may appear again, with the same name and
+  contents, so go by the sequence.
 - `transfers/DATE.csv` lists a day's scheduled and completed transfers. It's written for the day of
   the run, and for any other day that has changed.
 - `missed/CARRIER.csv` lists all of that carrier's missed deadlines.
@@ -171,6 +173,7 @@ change of nine zones, up to 2060.
   which a refused reply is made good at the same moment as a delayed one, which has only examples.
   Nor is the model given a refused approval of a case with added numbers, or a correction that was
   refused over another case's or carrier's number. Those are checked against the notices.
+- That each accepted message's `details` reach both parties once, and nobody else.
 - That using a refused message's id again loses nothing. Generated histories have to give the same
   notices whether or not they reuse such ids.
 - That dropping a carrier stops just the runs that need it, and changes no other run's notices. Each

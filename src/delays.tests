@@ -34,7 +34,8 @@ fn news_of(notice: Notice) -> News {
       deadline.numbers.map(numbers => numbers.map(int_of)),
     )
     :date_changed(change) => :date_changed(change.not_before, change.details else "")
-    :scheduled(transfer) => :scheduled(hour_of(transfer.window))
+    :approved(remarks) => :approved(remarks.details else "")
+    :scheduled(transfer) => :scheduled(hour_of(transfer.window), transfer.details)
     :completed(_) => :completed
     :rejected(remarks) => :rejected(remarks.details else "")
     :cancelled(remarks) => :cancelled(remarks.details else "")
@@ -85,7 +86,11 @@ fn story_of(entries: [Entry], case: Str) -> List<News> {
 
 fn last_stage(story: [News]) -> News? {
   story.last_where(
-    news => news is not :missed(_) | :withdrawn(..) | :refused(..) | :date_changed(..)
+    news => news is not :missed(_)
+      | :withdrawn(..)
+      | :refused(..)
+      | :date_changed(..)
+      | :approved(_)
   )
 }
 
@@ -136,7 +141,7 @@ fn play(batches: [Batch]) -> Record {
         // A number never moves in the run that first tells its carrier of it.
         expect not story_of(entries, entry.case).has(:completed)
         record.late_additions[entry.case] = batch.until
-      } else if entry.news is :scheduled(window) {
+      } else if entry.news is :scheduled(window, _) {
         expect window >= record.clock
         if record.announced_date(entry.case) is some(date) { expect empty.day_of(window) >= date }
         expect empty.has_room(window, record.desk.state.registry.register.loads[moment_of(window)])
@@ -224,11 +229,11 @@ fn Record.expect_reschedules(self, model: Model, first_entry: Int, until: Int) {
     :date_changed(date, _) = news else continue
     expect not is_superseded
 
-    :scheduled(present) = last_stage(story_of(earlier, case)) else continue
+    :scheduled(present, _) = last_stage(story_of(earlier, case)) else continue
     may_stay = model.day_of(present) >= date
     if @entries.get(index + 1) is some(next)
         and next.case == case
-        and next.news is :scheduled(window) {
+        and next.news is :scheduled(window, _) {
       expect next.hour == hour and (window < present or not may_stay)
       expect window
         >= model.count_down(if hour < @clock { until } else { hour }, model.policy.lead_hours)

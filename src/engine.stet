@@ -428,7 +428,12 @@ fn Run.revise(edit self, case: Case, message: Message, reply: Reply, decision: D
   }
 
   // The case has been approved already, and it keeps the window that was announced.
-  if decision is :approve and case.stage.window() is not none { return }
+  if decision is :approve and case.stage.window() is not none {
+    details = message.details else return
+    @tell_parties(message.case, message.received, :approved(Remarks { details }))
+    return
+  }
+
   if not can_undo { fail Refusal.overtaken }
   @follow_reply(message, reply, decision)
 }
@@ -558,14 +563,14 @@ fn Run.announce(
   has_new_numbers: Bool = false,
 ) {
   case = @registry.register.case(name)
+  Remarks { reason, details } = remarks
   event: Event = match case.stage {
     :waiting(wait) => {
-      Remarks { reason, details } = remarks
       numbers = if has_new_numbers { some(case.number_texts()) } else { none }
       deadline = Deadline { due: wait.due, reason, details, numbers }
       if wait.owed is :answer { :resumed(deadline) } else { :paused(deadline) }
     }
-    :scheduled(window) => :scheduled(Transfer { window, numbers: case.number_texts() })
+    :scheduled(window) => :scheduled(Transfer { window, numbers: case.number_texts(), details })
     :completed(window) => :completed(Transfer { window, numbers: case.number_texts() })
     :ended(:rejected) => :rejected(remarks)
     :ended(:cancelled) => :cancelled(remarks)

@@ -38,6 +38,7 @@ fn Desk.describe(self, event: Event) -> Text {
     :resumed(deadline) => "resumed, due {@day_and_time(deadline.due)}"
       + (deadline.numbers.map(numbers => ", for " + numbers.join(" ")) else "")
     :date_changed(change) => "not before {change.not_before}"
+    :approved(_) => "approved"
     :scheduled(transfer) => "scheduled for {@day_and_time(transfer.window)}"
     :completed(_) => "completed"
     :rejected(_) => "rejected"

@@ -133,7 +133,7 @@ fn Model.follow(edit self, letter: Letter) -> Text? {
   writer = if action is :correct | :cancel | :redate(_) { file.recipient } else { file.donor }
   if sender != writer { return "wrong_sender" }
   match (action, file.status) {
-    (:approve, :answering) => @book(case, hour)
+    (:approve, :answering) => @book(case, hour, letter.details())
     (:reject, :answering | :correcting) => @change(case, hour, :closed, :rejected(letter.details()))
     (:grumble, :answering) => return "unknown_reason"
     (:query, :answering) => {
@@ -219,7 +219,7 @@ fn Model.tick(edit self, case: Str, hour: Int) {
     culprit = if is_silent { file.donor } else { file.recipient }
     @note(case, hour, :missed(culprit.text))
     if is_silent and @policy.silence is :approve {
-      @book(case, hour)
+      @book(case, hour, none)
     } else {
       @change(case, hour, :closed, :lapsed)
     }
@@ -231,9 +231,9 @@ fn Model.tick(edit self, case: Str, hour: Int) {
   }
 }
 
-fn Model.book(edit self, case: Str, hour: Int) {
+fn Model.book(edit self, case: Str, hour: Int, details: Text?) {
   window = @find_window(case, hour)
-  @change(case, hour, :booked(window), :scheduled(window))
+  @change(case, hour, :booked(window), :scheduled(window, details))
 }
 
 fn Model.book_again(edit self, letter: Letter, present: Int, date: Date) {
@@ -245,7 +245,7 @@ fn Model.book_again(edit self, letter: Letter, present: Int, date: Date) {
   window = @find_window(letter.case, @start_for(letter))
   @files[letter.case].status = :booked(present)
   if not may_stay or window < present {
-    @change(letter.case, letter.hour, :booked(window), :scheduled(window))
+    @change(letter.case, letter.hour, :booked(window), :scheduled(window, none))
   }
 }
 

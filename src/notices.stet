@@ -12,6 +12,7 @@ pub type Event =
   | paused(Deadline)
   | resumed(Deadline)
   | date_changed(DateChange)
+  | approved(Remarks)  // The details of an approval whose case had its window already.
   | scheduled(Transfer)
   | completed(Transfer)
   | rejected(Remarks)
@@ -40,7 +41,7 @@ pub data Deadline {
 }
 
 pub data DateChange { not_before: Date, details: Text? }
-pub data Transfer { window: Moment, numbers: List<Text> }
+pub data Transfer { window: Moment, numbers: List<Text>, details: Text? = none }
 pub data Remarks { reason: Text? = none, details: Text? = none }
 pub data Miss { carrier: Text, due: Moment }
 pub data Refused { id: Text, reason: Refusal }

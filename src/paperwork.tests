@@ -9,7 +9,8 @@ pub type News =
   | paused(due: Int, details: Text)
   | resumed(due: Int, details: Text, numbers: List<Int>?)
   | date_changed(date: Date, details: Text)
-  | scheduled(window: Int)
+  | approved(details: Text)
+  | scheduled(window: Int, details: Text?)
   | completed
   | rejected(details: Text)
   | cancelled(details: Text)
@@ -73,8 +74,8 @@ fn Paperwork.record(edit self, entry: Entry) {
       recipient: case.cut('/').0,
       numbers,
     }
-    :date_changed(..) => {}
-    :scheduled(window) => {
+    :date_changed(..) | :approved(_) => {}
+    :scheduled(window, _) => {
       @sheets[case].booking = (window, "scheduled")
       if not @announced.has(window) { @announced[window] = @local(window) }
       @days.add(day_of(@announced[window]))
@@ -115,7 +116,12 @@ fn Paperwork.wording(self, entry: Entry) -> (Text, Text) {
         + if enlarged is none { "" } else { ",'numbers':[{numbers}]" },
     )
     :date_changed(date, details) => ("date_changed", ",'not_before':'{date}','details':'{details}'")
-    :scheduled(window) => ("scheduled", ",'window':'{moment_of(window)}','numbers':[{numbers}]")
+    :approved(details) => ("approved", ",'details':'{details}'")
+    :scheduled(window, details) => (
+      "scheduled",
+      ",'window':'{moment_of(window)}','numbers':[{numbers}]"
+        + (details.map(text => ",'details':'{text}'") else ""),
+    )
     :completed => ("completed", ",'window':'{now}','numbers':[{numbers}]")
     :rejected(details) => ("rejected", ",'reason':'fraud','details':'{details}'")
     :cancelled(details) => ("cancelled", ",'details':'{details}'")
