@@ -168,6 +168,37 @@ test "a case that the fourth release paused can gain a number, and its batch is 
   })
 }
 
+// The fifth release saved this, from the batch below. The correction was delayed, until a run that
+// ended on Tuesday at 17:00.
+const fifth_release_state =
+  "cG9ydGNsb2NrIHN0YXRlCnPAIsN6DnFWha4GCmEYnVDlRfFkQ3JlZANEYmx1ZQOF+Rq2RSJIqFwQ"
+    + "4R4AwFmelGEGZogeNthdOnTfopSjwqqnvpDlHgBEUMCOYQZBMURibHVlwRg3YUIrMUZibHVlLzHg"
+    + "4GDAgCqIHjbYXTp036KUo8Kqp76Q5R4AMAtEkWEGQTFDcmVkwbQ/wQPeTXdyb25nX2FjY291bnRG"
+    + "Ymx1ZS8x4OBgwIAqiB422F06dN+ilKPCqqe+kOUeANSeGpJhBkEyRGJsdWXBtD/AVT5GYmx1ZS8x"
+    + "4OBhQisywIAqYIO6Obp7/qRiQ3JlZEIBAmICRmJsdWUvMWJGYmx1ZS8xibgFdxLpK7o5w12McbKu"
+    + "2LenvkRibHVlwXLohKsc+HgE+7P8HgDUnhqSYQaC9GEteh4AwFmelGEGHAAgnbQGHgAgMbyoYQbA"
+    + "X51DcmVkYgECYgIeANSeGpJhBuAeANSeGpJhBh4ARFDAjmEG4GBgYAA="
+
+test "an addition that the fifth release saved isn't delayed, and its batch is still ignored"
+    with scenarios {
+  adding = `"correction", "case": "blue/1", "add_numbers": ["+2"]`
+  batch = line_of("blue", "1", december(1, "10:00"), `"request", "numbers": ["+1"]`)
+    + pause_line("1", december(1, "13:00"), "blue/1")
+    + line_of("blue", "2", december(1, "14:00"), adding)
+  approvals = line_of("red", "2", december(1, "12:00"), `"approval", "case": "blue/1"`)
+    + line_of("red", "3", december(1, "14:00"), `"approval", "case": "blue/1"`)
+  with_registry(() => {
+    write_file("r/state", codec.from_base64(fifth_release_state) else panic("that's base64"))
+    write_file("batch", batch + approvals)
+    expect run_command("run r batch --until 2026-12-01T18:00:00+01:00")
+      == CommandResult { exit_code: 1, stderr: overtaken_warning }
+    expect read_file("r/notices/blue/000000004.jsonl")
+      == `{"type":"scheduled","sequence":4,"at":"2026-12-01T13:00:00.000Z","case":"blue/1",`
+        + `"window":"2026-12-01T19:00:00.000Z","numbers":["+1","+2"]}`
+        + "\n"
+  })
+}
+
 const run_tuesday = "run r tuesday --until 2026-12-01T18:00:00+01:00"
 
 test "cases are carried from one run to the next" with scenarios {
@@ -662,5 +693,56 @@ test "an approval that books nothing passes its details on in a notice of its ow
           + `,"at":"2026-12-01T10:00:00.000Z","case":"blue/1","details":"transfer code 8841"}`
           + "\n"
     }
+  })
+}
+
+test "reused ids and delayed messages lose no carrier its message or its time" with scenarios {
+  fraud = `"objection", "case": "blue/a", "reason": "fraud"`
+  first = request_line("blue", "b", december(1, "10:00"), 2)
+    + request_line("blue", "c", december(1, "10:00"), 4)
+    + request_line("blue", "d", december(1, "10:00"), 6)
+    + line_of("red", "7", december(1, "11:00"), fraud)
+    + request_line("red", "7", december(1, "13:00"), 8)
+    + pause_line("1", december(1, "13:00"), "blue/b")
+    + pause_line("2", december(1, "13:00"), "blue/c")
+    + addition_line("blue", "f", december(1, "14:00"), "blue/d", [7])
+    + line_of("green", "1", december(1, "14:00"), approval_with_code.replace("blue/1", "red/7"))
+    + request_line("green", "e", december(1, "15:00"), 7)
+  second = request_line("blue", "a", december(1, "10:00"), 1)
+    + pause_line("3", december(1, "13:00"), "blue/d")
+  third = addition_line("blue", "g", december(1, "14:00"), "blue/b", [3])
+    + addition_line("blue", "h", december(1, "14:00"), "blue/c", [5])
+    + pause_line("5", december(1, "16:30"), "blue/b")
+    + line_of("red", "6", december(1, "16:30"), `"approval", "case": "blue/c"`)
+    + addition_line("blue", "i", december(1, "16:45"), "blue/b", [3])
+  warned = CommandResult { exit_code: 1, stderr: overtaken_warning }
+  with_registry(() => {
+    remove_file("r/state")
+    reds = List.filled_by(7, index => "+4930100000{index + 1},red\n").join("")
+    write_file("numbers", reds + "+49301000008,green\n")
+    expect run_command("allocate r numbers") == CommandResult {}
+
+    write_file("first", first)
+    write_file("second", second)
+    write_file("third", third)
+    expect run_command("run r first --until 2026-12-01T16:00:00+01:00") == CommandResult {}
+    expect run_command("run r second --until 2026-12-01T16:15:00+01:00") == warned
+    expect run_command("run r third --until 2026-12-04T09:00:00+01:00") == warned
+
+    expect run_command("lookup r +49301000001").stdout == "red\n"
+    expect run_command("lookup r +49301000008").stdout == "red\n"
+    expect run_command("lookup r +49301000003").stdout
+      == "red\nblue/b awaits an answer by 2026-12-04T16:00:00.000Z\n"
+    expect run_command("lookup r +49301000005").stdout
+      == "red\nblue/c awaits an answer by 2026-12-04T16:00:00.000Z\n"
+    expect read_file("r/operator/overtaken.csv") == """
+      received,case,message
+      2026-12-01T14:00:00+01:00,blue/d,blue/f
+      2026-12-01T16:30:00+01:00,blue/c,red/6
+
+      """
+    expect read_file("r/notices/red/000000001.jsonl")
+        ?.contains(`"numbers":["+49301000008"],"details":"transfer code 8841"}`)
+      == true
   })
 }
