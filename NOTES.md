@@ -6,6 +6,8 @@
   received before it and never refused, since it was then a duplicate all along. If the earlier one had
   been refused too, both can be made good, or an objection would be lost to an id that was free to use.
   A message that an earlier release made good counts as never refused.
+- **Does rule 15 follow a number into another case?** No. If the enlarged case ends, a request for that
+  number that isn't delayed is timed from its receipt, so a very late run can move it (question 2).
 
 ## Settled questions
 

@@ -50,10 +50,10 @@ run starts all of the case's further clocks at its end too. A message is refused
 something later has to stand, such as the transfer itself, or a pause that its sender asked for again.
 So is an approval from before numbers were added, since it doesn't answer for those. If a delayed
 correction added them, that goes for any approval from before the end of the run that accepted it.
-A refused message is tried again if a delayed one might make it good. If it's then overtaken, that's
-reported as for a new one, once.
 A reschedule that a later one has replaced is refused as `superseded`, with no warning to the operator.
-NOTES.md has the finer rules.
+
+A delayed message can have its case's refused replies tried again, even if their ids have been reused
+since. One that's then overtaken is reported like a new one, once. NOTES.md has the finer rules.
 
 ## rules.json
 

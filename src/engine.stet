@@ -198,7 +198,7 @@ fn Run.accept(edit self, message: Message, so_far: Verdict) {
       and announced == if at < (old @registry).clock { old @until } else { at }
   }
 
-  // A delayed request, pause or correction defers its own clock and its case's next, and no others.
+  // A delayed request, pause or correction defers its case's clocks from then on, and no others.
   claim before procedure.start_clock(_, _, since, start, _) {
     is_deferred = since < (old @registry).clock or (old @deferred).has(message.case)
     since == message.received and start == if is_deferred { old @until } else { since }
