@@ -336,6 +336,12 @@ fn Run.apply_reply(edit self, message: Message, reply: Reply) {
     @registry.register.cases.get(message.case)?.stage == :ended(:rejected)
   }
 
+  // Only a pause or a correction leaves its case with a clock running.
+  claim if succeeds {
+    (@registry.register.cases.get(message.case)?.stage is some(:waiting(_)))
+      == not settles(@rules, reply)
+  }
+
   // A correction adds all of the numbers that it lists, or is refused and changes no case.
   claim if succeeds and reply is :correction { has_listed_numbers(@registry.register, message) }
   claim if fails Refusal(_) { identical(@registry.register, (old @registry).register) }
