@@ -7,7 +7,7 @@ import ./corrections
 import ./ids { TakenIds }
 import ./messages { Message, Reply, RetryGroup }
 import ./names { parse_number }
-import ./notices { DateChange, Deadline, Event, Miss, Notice, Opened, Refused, Remarks, Transfer }
+import ./notices { DateChange, Event, Miss, Notice, Refused, Remarks }
 import ./procedure { Decision, Refusal }
 import ./register { Register }
 import ./registry { Registry, Verdict }
@@ -114,7 +114,7 @@ fn Run.pass_time(edit self, until: Moment) {
       :scheduled(window) => {
         @registry.register.complete(name, window)
         @changed_windows.add(window)
-        @announce(name)
+        @tell_parties(name, window, Event.of_stage(@registry.register.case(name)))
       }
       :completed(_) | :ended(_) => panic("only open cases are on the agenda")
     }
@@ -130,7 +130,7 @@ fn Run.miss(edit self, name: Str, wait: Wait) {
   @registry.misses[name] = wait
   @tell_parties(name, wait.due, :deadline_missed(Miss.of(@registry.register.case(name), wait)))
   @carry_out(name, procedure.on_silence(@rules, wait.owed), wait.due)
-  @announce(name)
+  @tell_parties(name, wait.due, Event.of_stage(@registry.register.case(name)))
 }
 
 fn Run.judge(edit self, message: Message) {
@@ -157,8 +157,7 @@ fn Run.judge(edit self, message: Message) {
     // Another refusal is only news if the message has now been overtaken.
     if is_retry and (reason is not :overtaken or so_far == :refused(:overtaken)) { return }
     @registry.messages[message] = :refused(reason)
-    event = Event.refused(Refused { id: message.id, reason })
-    @notices.push(Notice { to: message.sender, at: message.received, case: message.case, event })
+    @notices.push(Notice.of_refusal(message, reason))
     return
   }
 
@@ -246,18 +245,10 @@ fn Run.open_case(edit self, request: Message, numbers: [Text]) {
   }
 
   case = requests.admit(@rules, @registry.register, request, numbers, @clock_start(request))
-  :waiting(wait) = case.stage else panic("a new case waits for an answer")
   roster.check_parties(@rules, case)
   @registry.register.open(request.case, case)
   @agenda.watch(request.case, case)
-  @tell_parties(request.case, request.received, :opened(Opened {
-    donor: case.donor,
-    recipient: case.recipient,
-    numbers: case.number_texts(),
-    due: wait.due,
-    not_before: case.not_before,
-    details: request.details,
-  }))
+  @tell_parties(request.case, request.received, Event.of_opening(case, request.details))
 }
 
 fn Run.case_for(self, message: Message) -> read Case {
@@ -305,11 +296,10 @@ fn Run.reschedule(edit self, message: Message, date: Date) {
   :scheduled(present) = case.stage else return
   slot = windows.replacement(@rules, @registry.register.loads, case, present, @heard_at(message))
     else return
-  transfer = Transfer { window: slot.window, numbers: case.number_texts() }
   @registry.register.rebook(name, present, slot)
   @changed_windows.extend([present, slot.window])
   @agenda.watch(name, @registry.register.case(name))
-  @tell_parties(name, received, :scheduled(transfer))
+  @tell_parties(name, received, Event.of_stage(@registry.register.case(name)))
 }
 
 fn Run.apply_reply(edit self, message: Message, reply: Reply) {
@@ -527,7 +517,12 @@ fn Run.follow_reply(edit self, message: Message, reply: Reply, decision: Decisio
     @registry.register.add_numbers(name, numbers, received, @heard_at(message))
   }
 
-  @announce(name, Remarks { reason: reply.reason(), details }, has_new_numbers: adds_numbers)
+  remarks = Remarks { reason: reply.reason(), details }
+  @tell_parties(
+    name,
+    received,
+    Event.of_stage(@registry.register.case(name), remarks, adds_numbers),
+  )
 }
 
 fn Run.carry_out(edit self, name: Str, decision: Decision, at: Moment) {
@@ -559,31 +554,6 @@ fn Run.carry_out(edit self, name: Str, decision: Decision, at: Moment) {
   }
 
   @agenda.watch(name, register.case(name))
-}
-
-// Tells the parties of the stage that their case has just reached.
-fn Run.announce(
-  edit self,
-  name: Str,
-  remarks: Remarks = Remarks {},
-  has_new_numbers: Bool = false,
-) {
-  case = @registry.register.case(name)
-  Remarks { reason, details } = remarks
-  event: Event = match case.stage {
-    :waiting(wait) => {
-      numbers = if has_new_numbers { some(case.number_texts()) } else { none }
-      deadline = Deadline { due: wait.due, reason, details, numbers }
-      if wait.owed is :answer { :resumed(deadline) } else { :paused(deadline) }
-    }
-    :scheduled(window) => :scheduled(Transfer { window, numbers: case.number_texts(), details })
-    :completed(window) => :completed(Transfer { window, numbers: case.number_texts() })
-    :ended(:rejected) => :rejected(remarks)
-    :ended(:cancelled) => :cancelled(remarks)
-    :ended(:lapsed) => :lapsed
-  }
-
-  @tell_parties(name, case.changed, event)
 }
 
 fn Run.tell_parties(edit self, name: Str, at: Moment, event: Event) {

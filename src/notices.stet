@@ -2,6 +2,7 @@
 import json { Json }
 import time { Date }
 import ./cases { Case, Wait }
+import ./messages { Message }
 import ./procedure { Refusal, debtor }
 
 pub data Notice { to: Text, at: Moment, case: Text, event: Event }
@@ -48,4 +49,42 @@ pub data Refused { id: Text, reason: Refusal }
 
 pub fn Miss.of(case: Case, wait: Wait) -> Miss {
   Miss { carrier: debtor(case, wait.owed), due: wait.due }
+}
+
+pub fn Notice.of_refusal(message: Message, reason: Refusal) -> Notice {
+  event = Event.refused(Refused { id: message.id, reason })
+  Notice { to: message.sender, at: message.received, case: message.case, event }
+}
+
+pub fn Event.of_opening(case: Case, details: Text?) -> Event {
+  :waiting(wait) = case.stage else panic("a new case waits for an answer")
+  :opened(Opened {
+    donor: case.donor,
+    recipient: case.recipient,
+    numbers: case.number_texts(),
+    due: wait.due,
+    not_before: case.not_before,
+    details,
+  })
+}
+
+// Describes the stage that a case has just reached.
+pub fn Event.of_stage(
+  case: Case,
+  remarks: Remarks = Remarks {},
+  has_new_numbers: Bool = false,
+) -> Event {
+  Remarks { reason, details } = remarks
+  match case.stage {
+    :waiting(wait) => {
+      numbers = if has_new_numbers { some(case.number_texts()) } else { none }
+      deadline = Deadline { due: wait.due, reason, details, numbers }
+      if wait.owed is :answer { :resumed(deadline) } else { :paused(deadline) }
+    }
+    :scheduled(window) => :scheduled(Transfer { window, numbers: case.number_texts(), details })
+    :completed(window) => :completed(Transfer { window, numbers: case.number_texts() })
+    :ended(:rejected) => :rejected(remarks)
+    :ended(:cancelled) => :cancelled(remarks)
+    :ended(:lapsed) => :lapsed
+  }
 }
