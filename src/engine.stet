@@ -8,13 +8,13 @@ import ./ids { TakenIds }
 import ./messages { Message, Reply, RetryGroup }
 import ./names { parse_number }
 import ./notices { DateChange, Event, Miss, Notice, Refused, Remarks }
+import ./past { Past }
 import ./procedure { Decision, Refusal }
 import ./register { Register }
 import ./registry { Registry, Verdict }
 import ./requests
 import ./roster { Unlisted, lists_everyone, lists_parties }
 import ./rules { Rules }
-import ./turns { Accepted }
 import ./windows
 
 pub data Outcome { registry: Registry, notices: List<Notice>, changed_windows: Set<Moment> }
@@ -25,9 +25,9 @@ type Run {
   registry: Registry,
   agenda: Agenda,
   taken_ids: TakenIds,
-  accepted_replies: Map<Text, List<Accepted>>,  // Only for cases that have a delayed message.
+  past: Past,
   to_retry: Set<RetryGroup> = Set(),  // For cases that have accepted a delayed message.
-  deferred: Set<Text> = Set(),  // The cases in which a delayed message has started a clock.
+  deferred: Set<Text> = Set(),        // The cases in which a delayed message has started a clock.
   notices: List<Notice> = [],
   changed_windows: Set<Moment> = Set(),
 }
@@ -63,18 +63,13 @@ pub fn advance(rules: Rules, take registry: Registry, until: Moment) -> Outcome 
   roster.check_everyone(rules, registry.register)
   inbox = registry.inbox(until)
   agenda = Agenda.of(registry.register)
-  var taken_ids = TakenIds.new(), accepted_replies = Map<Text, List<Accepted>>()
-  for message in inbox {
-    if registry.is_delayed(message) { accepted_replies[message.case] = [] }
-  }
-
+  past = Past.of(registry, inbox)
+  var taken_ids = TakenIds.new()
   for message, verdict in registry.messages {
-    if not verdict.stands() { continue }
-    taken_ids.add(message, was_refused: verdict is :made_good)
-    note_reply(edit accepted_replies, message)
+    if verdict.stands() { taken_ids.add(message, was_refused: verdict is :made_good) }
   }
 
-  var run = Run { rules, until, registry, agenda, taken_ids, accepted_replies }
+  var run = Run { rules, until, registry, agenda, taken_ids, past }
   for message in inbox {
     invariant if keeps_dates(rules, (old registry).register) {
       keeps_dates(rules, run.registry.register)
@@ -91,12 +86,6 @@ pub fn advance(rules: Rules, take registry: Registry, until: Moment) -> Outcome 
 
 spec fn keeps_dates(rules: Rules, register: Register) -> Bool {
   every _, case in register.cases { windows.keeps_date(rules, case) }
-}
-
-fn note_reply(edit by_case: Map<Text, List<Accepted>>, message: Message) {
-  :reply(reply) = message.body else return
-  edit replies = by_case.get(message.case) else return
-  replies.push(Accepted { reply, received: message.received })
 }
 
 fn Run.pass_time(edit self, until: Moment) {
@@ -226,7 +215,7 @@ fn Run.accept(edit self, message: Message, so_far: Verdict) {
     :reschedule(date) => @reschedule(message, date)
   }
 
-  note_reply(edit @accepted_replies, message)
+  @past.note_accepted(message)
   if not @registry.is_delayed(message) or message.body is :reschedule(_) { return }
   if @registry.register.case(message.case).stage is :waiting(_) { @deferred.add(message.case) }
 }
@@ -349,20 +338,17 @@ fn Run.apply_reply(edit self, message: Message, reply: Reply) {
   }
 
   case = @case_for(message)
-  if @met_wait(case, message) is some(wait) {
-    decision = @decide(case.during(wait), message, reply)
+  match @past.sequel_to(message, case, @registry) {
+    :nothing => @follow_reply(message, reply, @decide(case, message, reply))
+    :missed(wait) => @revise(case, message, reply, @decide(case.during(wait), message, reply))
+    :met(wait) => {
+      decision = @decide(case.during(wait), message, reply)
 
-    // The later reply's pause, resumption or booking stands, since both parties have gone by it.
-    if decision is :wait(_) { fail Refusal.overtaken }
-    @revise(case, message, reply, decision)
-  } else if @registry.misses.get(message.case) is some(wait) and message.received <= wait.due {
-    @revise(case, message, reply, @decide(case.during(wait), message, reply))
-  } else {
-    decision = @decide(case, message, reply) catch Refusal.not_awaited {
-      fail @refusal_for(case, message, reply)
+      // The later reply's pause, resumption or booking stands, since both parties have gone by it.
+      if decision is :wait(_) { fail Refusal.overtaken }
+      @revise(case, message, reply, decision)
     }
-
-    @follow_reply(message, reply, decision)
+    :closed => fail @refusal_after_closing(case, message, reply)
   }
 }
 
@@ -387,27 +373,14 @@ spec fn settles(rules: Rules, reply: Reply) -> Bool {
     or (reply is :objection(reason) and rules.objections.get(reason) == :reject)
 }
 
-// Why a reply that its case doesn't await now is refused. It's overtaken if it would have counted
-// when it was received, and the case has been closed since.
-fn Run.refusal_for(self, case: Case, message: Message, reply: Reply) -> Refusal {
-  is_closed = not @registry.register.can_change(message.case)
-  if not (is_closed and case.changed_after(message.received)) { return :not_awaited }
+// A reply to a case that has since been closed for good is overtaken if it would have counted.
+// Otherwise it gets the refusal that it would have had then.
+fn Run.refusal_after_closing(self, case: Case, message: Message, reply: Reply) -> Refusal {
+  if message.sender != procedure.rightful_sender(case, reply) { return :wrong_sender }
   if reply is :cancellation { return :overtaken }
-  if @registry.passed_deadline(message.case) is some(due) and message.received > due {
-    return :not_awaited
-  }
-
-  accepted = @accepted_replies.get(message.case) else return :not_awaited
-  owed = turns.owed_at(accepted, message.received) else return :not_awaited
-  wait = Wait { owed, since: message.received, due: message.received }
+  wait = @past.wait_before_closing(message, @registry) else return :not_awaited
   _ = @decide(case.during(wait), message, reply) catch Refusal(reason) { return reason }
   :overtaken
-}
-
-// The wait in which a delayed message was received, if a later reply has ended it.
-fn Run.met_wait(self, case: Case, message: Message) -> Wait? {
-  if not case.changed_after(message.received) { return none }
-  turns.met_wait(try @accepted_replies.get(message.case), message.received)
 }
 
 // Follows a delayed reply in place of all that its case has done since. A carrier that replied in

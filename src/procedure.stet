@@ -29,6 +29,10 @@ pub fn debtor(case: Case, owed: Owed) -> Str {
   if owed is :answer { case.donor } else { case.recipient }
 }
 
+pub fn rightful_sender(case: Case, reply: Reply) -> Str {
+  if reply is :approval | :objection(_) { case.donor } else { case.recipient }
+}
+
 // The wait takes replies from `since` on, and is due exactly this much working time after `start`.
 pub spec fn allows(
   rules: Rules,
@@ -131,11 +135,7 @@ pub fn on_reply(
       }
   }
 
-  is_donors_reply = reply is :approval | :objection(_)
-  if sender != if is_donors_reply { case.donor } else { case.recipient } {
-    fail Refusal.wrong_sender
-  }
-
+  if sender != rightful_sender(case, reply) { fail Refusal.wrong_sender }
   if reply is :cancellation and case.stage.is_open() { return :end(:cancelled) }
   :waiting(wait) = case.stage else fail Refusal.not_awaited
   if not (wait.since <= received <= wait.due) { fail Refusal.not_awaited }
