@@ -10,10 +10,6 @@ fn listed_numbers(correction: Message) -> Set<Number> {
   Set.of(correction.add_numbers.filter_map(text => parse_number(text)))
 }
 
-pub spec fn is_well_formed(correction: Message) -> Bool {
-  every text in correction.add_numbers { parse_number(text) is not none }
-}
-
 pub spec fn adds_any(case: Case, correction: Message) -> Bool {
   any text in correction.add_numbers {
     parse_number(text) is some(number) and not case.numbers.has(number)
@@ -29,10 +25,15 @@ pub fn new_numbers(case: Case, correction: Message) -> Set<Number> {
   listed_numbers(correction).difference(case.numbers)
 }
 
-// Each reason is tried on all of the numbers before the next, since their order is fixed.
-pub fn check(rules: Rules, register: Register, case: Case, correction: Message) {
+// Each reason is tried on all of the new `numbers` before the next, since their order is fixed.
+pub fn check(
+  rules: Rules,
+  register: Register,
+  case: Case,
+  correction: Message,
+  numbers: Set<Number>,
+) {
   if correction.add_numbers.any(text => parse_number(text) is none) { fail Refusal.unknown_number }
-  numbers = new_numbers(case, correction)
   if numbers.is_empty() { return }
 
   (listed, received) = (listed_numbers(correction), correction.received)

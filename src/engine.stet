@@ -3,15 +3,15 @@
 import time { Date }
 import ./agenda { Agenda }
 import ./cases { Case, Wait }
-import ./corrections
 import ./ids { TakenIds }
 import ./messages { Message, Reply, RetryGroup }
-import ./names { parse_number }
+import ./names { Number, parse_number }
 import ./notices { DateChange, Event, Miss, Notice, Refused, Remarks }
 import ./past { Past }
 import ./procedure { Decision, Refusal }
 import ./register { Register }
 import ./registry { Registry, Verdict }
+import ./replies { Ruling, allows_full_answer, settles, was_known_by }
 import ./requests
 import ./roster { Unlisted, lists_everyone, lists_parties }
 import ./rules { Rules }
@@ -220,10 +220,6 @@ fn Run.accept(edit self, message: Message, so_far: Verdict) {
   if @registry.register.case(message.case).stage is :waiting(_) { @deferred.add(message.case) }
 }
 
-spec fn was_known_by(case: Case, received: Moment) -> Bool {
-  (case.announced else received) <= received and every _, at in case.added { at <= received }
-}
-
 spec fn starts_clock(rules: Rules, message: Message) -> Bool {
   message.body is :request(_) or (message.body is :reply(reply) and not settles(rules, reply))
 }
@@ -342,11 +338,11 @@ fn Run.apply_reply(edit self, message: Message, reply: Reply) {
     :nothing => @follow_reply(message, reply, @decide(case, message, reply))
     :missed(wait) => @revise(case, message, reply, @decide(case.during(wait), message, reply))
     :met(wait) => {
-      decision = @decide(case.during(wait), message, reply)
+      ruling = @decide(case.during(wait), message, reply)
 
       // The later reply's pause, resumption or booking stands, since both parties have gone by it.
-      if decision is :wait(_) { fail Refusal.overtaken }
-      @revise(case, message, reply, decision)
+      if ruling.decision is :wait(_) { fail Refusal.overtaken }
+      @revise(case, message, reply, ruling)
     }
     :closed => fail @refusal_after_closing(case, message, reply)
   }
@@ -364,15 +360,6 @@ spec fn keeps_numbers(before: Register, after: Register, name: Text) -> Bool {
     and identical(now.numbers, was.numbers)
 }
 
-spec fn allows_full_answer(rules: Rules, wait: Wait, start: Moment) -> Bool {
-  wait.owed is :answer and rules.calendar.worked(start, wait.due) >= rules.answer_time.micros()
-}
-
-spec fn settles(rules: Rules, reply: Reply) -> Bool {
-  reply is :approval | :cancellation
-    or (reply is :objection(reason) and rules.objections.get(reason) == :reject)
-}
-
 // A reply to a case that has since been closed for good is overtaken if it would have counted.
 // Otherwise it gets the refusal that it would have had then.
 fn Run.refusal_after_closing(self, case: Case, message: Message, reply: Reply) -> Refusal {
@@ -385,7 +372,7 @@ fn Run.refusal_after_closing(self, case: Case, message: Message, reply: Reply) -
 
 // Follows a delayed reply in place of all that its case has done since. A carrier that replied in
 // time has its own miss withdrawn, even where it's too late to undo the consequence.
-fn Run.revise(edit self, case: Case, message: Message, reply: Reply, decision: Decision) {
+fn Run.revise(edit self, case: Case, message: Message, reply: Reply, ruling: Ruling) {
   can_undo = @registry.register.can_change(message.case)
   if @registry.misses.get(message.case) is some(wait) {
     miss = Miss.of(case, wait)
@@ -397,55 +384,18 @@ fn Run.revise(edit self, case: Case, message: Message, reply: Reply, decision: D
   }
 
   // The case has been approved already, and it keeps the window that was announced.
-  if decision is :approve and case.stage.window() is not none {
+  if ruling.decision is :approve and case.stage.window() is not none {
     details = message.details else return
     @tell_parties(message.case, message.received, :approved(Remarks { details }))
     return
   }
 
   if not can_undo { fail Refusal.overtaken }
-  @follow_reply(message, reply, decision)
+  @follow_reply(message, reply, ruling)
 }
 
-fn Run.decide(self, case: Case, message: Message, reply: Reply) -> Decision {
-  claim if settles(@rules, reply)
-      and not (reply is :approval and case.grew_after(message.received)) {
-    never fails Refusal.overtaken
-  }
-
-  claim if reply is :cancellation and message.sender == case.recipient and case.stage.is_open() {
-    succeeds
-  }
-
-  claim if succeeds {
-    match reply {
-      :approval => result is :approve and was_known_by(case, message.received)
-      :objection(_) => if settles(@rules, reply) {
-        result is :end(:rejected)
-      } else {
-        result is :wait(_)
-      }
-      :correction => result is :wait(_) and corrections.is_well_formed(message)
-      :cancellation => result is :end(:cancelled)
-    }
-  }
-
-  claim if succeeds
-      and reply is :correction
-      and corrections.adds_any(case, message)
-      and @rules.calendar.keeps_order() {
-    result is :wait(wait) and allows_full_answer(@rules, wait, @clock_start(message))
-  }
-
-  Message { sender, received, .. } = message
-  adds_numbers = not corrections.new_numbers(case, message).is_empty()
-  decision =
-    procedure.on_reply(@rules, case, sender, reply, received, @clock_start(message), adds_numbers)
-  if reply is :correction { corrections.check(@rules, @registry.register, case, message) }
-
-  // An approval doesn't cover numbers that were announced later, and the rest can't go alone.
-  if decision is :approve and case.grew_after(received) { fail Refusal.overtaken }
-  decision
+fn Run.decide(self, case: Case, message: Message, reply: Reply) -> Ruling {
+  replies.decide(@rules, @registry.register, case, message, reply, @clock_start(message))
 }
 
 // The other party only hears of a delayed message from this run, so its time starts after that.
@@ -458,23 +408,25 @@ fn Run.clock_start(self, message: Message) -> Moment {
   if @deferred.has(message.case) { @until } else { @heard_at(message) }
 }
 
-fn Run.follow_reply(edit self, message: Message, reply: Reply, decision: Decision) {
-  claim if succeeds and reply is :correction and corrections.is_well_formed(message) {
-    has_listed_numbers(@registry.register, message)
+fn Run.follow_reply(edit self, message: Message, reply: Reply, ruling: Ruling) {
+  // The case gains the ruling's new numbers, and is otherwise left with those that it had.
+  claim if succeeds {
+    (old @registry).register.cases.get(message.case) is some(was)
+      and @registry.register.cases.get(message.case) is some(now)
+      and every number: Number {
+        now.numbers.has(number) == (was.numbers.has(number) or ruling.new_numbers.has(number))
+      }
   }
 
-  claim if succeeds
-      and not keeps_numbers((old @registry).register, @registry.register, message.case) {
-    reply is :correction
-      and (old @registry).register.cases.get(message.case) is some(was)
-      and corrections.adds_any(was, message)
+  claim if succeeds and ruling.new_numbers.is_empty() {
+    keeps_numbers((old @registry).register, @registry.register, message.case)
   }
 
-  claim if decision is :end(ending) {
+  claim if ruling.decision is :end(ending) {
     succeeds and @registry.register.cases.get(message.case)?.stage == :ended(ending)
   }
 
-  claim if succeeds and decision is :wait(wait) {
+  claim if succeeds and ruling.decision is :wait(wait) {
     @registry.register.cases.get(message.case)?.stage == :waiting(wait)
   }
 
@@ -483,19 +435,14 @@ fn Run.follow_reply(edit self, message: Message, reply: Reply, decision: Decisio
   }
 
   Message { case: name, received, details, .. } = message
-  numbers = corrections.new_numbers(@registry.register.case(name), message)
-  adds_numbers = reply is :correction and not numbers.is_empty()
-  @carry_out(name, decision, received)
-  if adds_numbers {
-    @registry.register.add_numbers(name, numbers, received, @heard_at(message))
+  @carry_out(name, ruling.decision, received)
+  if ruling.adds_numbers() {
+    @registry.register.add_numbers(name, ruling.new_numbers, received, @heard_at(message))
   }
 
   remarks = Remarks { reason: reply.reason(), details }
-  @tell_parties(
-    name,
-    received,
-    Event.of_stage(@registry.register.case(name), remarks, adds_numbers),
-  )
+  event = Event.of_stage(@registry.register.case(name), remarks, ruling.adds_numbers())
+  @tell_parties(name, received, event)
 }
 
 fn Run.carry_out(edit self, name: Str, decision: Decision, at: Moment) {
