@@ -33,13 +33,21 @@ type Run {
 }
   claim lists_everyone(@rules, @registry.register)
 
+  // No step of a run books a case before its date. This can't be a claim about every Run, since a
+  // new time zone can leave a booking before its date when the run starts.
+  claim every method {
+    if succeeds and keeps_dates(@rules, (old @registry).register) {
+      keeps_dates(@rules, @registry.register)
+    }
+  }
+
 pub fn advance(rules: Rules, take registry: Registry, until: Moment) -> Outcome {
   require until >= registry.clock
   claim never uses Register.add_numbers except [Run.accept]
   claim before Register.schedule(_, _, slot, _) { windows.is_offered(rules, slot) }
   claim before Register.rebook(_, _, _, slot) { windows.is_offered(rules, slot) }
 
-  // No case is booked or moved before its date. Only a new time zone can break this beforehand.
+  // Each step keeps the dates, so the whole run does.
   claim if succeeds and keeps_dates(rules, (old registry).register) {
     keeps_dates(rules, result.registry.register)
   }
@@ -89,10 +97,6 @@ spec fn keeps_dates(rules: Rules, register: Register) -> Bool {
 }
 
 fn Run.pass_time(edit self, until: Moment) {
-  claim if succeeds and keeps_dates(@rules, (old @registry).register) {
-    keeps_dates(@rules, @registry.register)
-  }
-
   while @agenda.next_before(until, @registry.register) is some(name) {
     invariant if keeps_dates(@rules, (old @registry).register) {
       keeps_dates(@rules, @registry.register)
@@ -123,10 +127,6 @@ fn Run.miss(edit self, name: Str, wait: Wait) {
 }
 
 fn Run.judge(edit self, message: Message) {
-  claim if succeeds and keeps_dates(@rules, (old @registry).register) {
-    keeps_dates(@rules, @registry.register)
-  }
-
   // However often it has been tried, an overtaken message is listed, and gets one notice of that.
   claim every Run.accept(tried, _, _) failed problem {
     if problem is Refusal.overtaken {
@@ -204,10 +204,6 @@ fn Run.accept(edit self, message: Message, so_far: Verdict) {
   claim before Register.schedule(_, _, slot, _) { windows.is_offered(old @rules, slot) }
   claim before Register.rebook(_, _, _, slot) { windows.is_offered(old @rules, slot) }
 
-  claim if succeeds and keeps_dates(@rules, (old @registry).register) {
-    keeps_dates(@rules, @registry.register)
-  }
-
   if @taken_ids.bars(message, so_far) { fail Refusal.duplicate_id }
   match message.body {
     :request(numbers) => @open_case(message, numbers)
@@ -225,10 +221,6 @@ spec fn starts_clock(rules: Rules, message: Message) -> Bool {
 }
 
 fn Run.open_case(edit self, request: Message, numbers: [Text]) {
-  claim if succeeds and keeps_dates(@rules, (old @registry).register) {
-    keeps_dates(@rules, @registry.register)
-  }
-
   case = requests.admit(@rules, @registry.register, request, numbers, @clock_start(request))
   roster.check_parties(@rules, case)
   @registry.register.open(request.case, case)
@@ -329,10 +321,6 @@ fn Run.apply_reply(edit self, message: Message, reply: Reply) {
       and allows_full_answer(@rules, wait, @clock_start(message))
   }
 
-  claim if succeeds and keeps_dates(@rules, (old @registry).register) {
-    keeps_dates(@rules, @registry.register)
-  }
-
   case = @case_for(message)
   match @past.sequel_to(message, case, @registry) {
     :nothing => @follow_reply(message, reply, @decide(case, message, reply))
@@ -430,10 +418,6 @@ fn Run.follow_reply(edit self, message: Message, reply: Reply, ruling: Ruling) {
     @registry.register.cases.get(message.case)?.stage == :waiting(wait)
   }
 
-  claim if succeeds and keeps_dates(@rules, (old @registry).register) {
-    keeps_dates(@rules, @registry.register)
-  }
-
   Message { case: name, received, details, .. } = message
   @carry_out(name, ruling.decision, received)
   if ruling.adds_numbers() {
@@ -449,10 +433,6 @@ fn Run.carry_out(edit self, name: Str, decision: Decision, at: Moment) {
   // The deadline that's saved is the one that was decided.
   claim if decision is :wait(wait) {
     (fails Unlisted) or @registry.register.cases.get(name)?.stage == :waiting(wait)
-  }
-
-  claim if succeeds and keeps_dates(@rules, (old @registry).register) {
-    keeps_dates(@rules, @registry.register)
   }
 
   edit register = @registry.register
