@@ -6,8 +6,7 @@ part judging, replying
 import time { Date }
 import ./agenda { Agenda }
 import ./cases { Case, Wait }
-import ./ids { TakenIds }
-import ./messages { Message, Reply, RetryGroup }
+import ./messages { Message, Reply }
 import ./names { Number, parse_number }
 import ./notices { DateChange, Event, Miss, Notice, Refused, Remarks }
 import ./past { Past }
@@ -16,6 +15,7 @@ import ./register { Register }
 import ./registry { Registry, Verdict }
 import ./replies { Ruling, allows_full_answer, settles, was_known_by }
 import ./requests
+import ./retries { Retries }
 import ./roster { Unlisted, lists_everyone, lists_parties }
 import ./rules { Rules }
 import ./windows
@@ -27,10 +27,9 @@ type Run {
   until: Moment,
   registry: Registry,
   agenda: Agenda,
-  taken_ids: TakenIds,
+  retries: Retries,
   past: Past,
-  to_retry: Set<RetryGroup> = Set(),  // For cases that have accepted a delayed message.
-  deferred: Set<Text> = Set(),        // The cases in which a delayed message has started a clock.
+  deferred: Set<Text> = Set(),  // The cases in which a delayed message has started a clock.
   notices: List<Notice> = [],
   changed_windows: Set<Moment> = Set(),
 }
@@ -72,15 +71,16 @@ pub fn advance(rules: Rules, take registry: Registry, until: Moment) -> Outcome 
   }
 
   roster.check_everyone(rules, registry.register)
-  inbox = registry.inbox(until)
-  agenda = Agenda.of(registry.register)
-  past = Past.of(registry, inbox)
-  var taken_ids = TakenIds.new()
-  for message, verdict in registry.messages {
-    if verdict.stands() { taken_ids.add(message, was_refused: verdict is :made_good) }
+  inbox = retries.inbox(registry, until)
+  var run = Run {
+    rules,
+    until,
+    agenda: Agenda.of(registry.register),
+    retries: Retries.of(registry),
+    past: Past.of(registry, inbox),
+    registry,
   }
 
-  var run = Run { rules, until, registry, agenda, taken_ids, past }
   for message in inbox {
     invariant if keeps_dates(rules, (old registry).register) {
       keeps_dates(rules, run.registry.register)

@@ -12,33 +12,26 @@ fn Run.judge(edit self, message: Message) {
     }
   }
 
-  // A refused reply gets another try if what came before it has changed.
   so_far = @registry.messages[message]
-  is_retry = so_far is :refused(_)
-  if is_retry and not @may_retry(message) { return }
+  if not @retries.should_try(message, so_far, @registry.register) { return }
 
   @accept(message, so_far) catch Refusal(reason) {
-    // Another refusal is only news if the message has now been overtaken.
-    if is_retry and (reason is not :overtaken or so_far == :refused(:overtaken)) { return }
-    @registry.messages[message] = :refused(reason)
-    @notices.push(Notice.of_refusal(message, reason))
+    if retries.is_news(reason, so_far) {
+      @registry.messages[message] = :refused(reason)
+      @notices.push(Notice.of_refusal(message, reason))
+    }
+
     return
   }
 
-  @registry.messages[message] = if is_retry { :made_good } else { :accepted }
-  @taken_ids.add(message, was_refused: is_retry)
-  if @registry.is_delayed(message) { @to_retry.extend(message.groups_to_retry()) }
+  @registry.messages[message] =
+    @retries.note_accepted(message, so_far, @registry.is_delayed(message))
+  @past.note_accepted(message)
 }
 
 spec fn says_overtaken(notice: Notice, message: Message) -> Bool {
   notice.to == message.sender
     and notice.event == :refused(Refused { id: message.id, reason: :overtaken })
-}
-
-// A refused approval may be from before the donor could have heard of an added number.
-fn Run.may_retry(self, message: Message) -> Bool {
-  has_grown = @registry.register.cases.get(message.case) is some(case) and not case.added.is_empty()
-  @to_retry.has(message.retry_group()) and not (has_grown and message.body is :reply(:approval))
 }
 
 fn Run.accept(edit self, message: Message, so_far: Verdict) {
@@ -79,14 +72,13 @@ fn Run.accept(edit self, message: Message, so_far: Verdict) {
   claim before Register.schedule(_, _, slot, _) { windows.is_offered(old @rules, slot) }
   claim before Register.rebook(_, _, _, slot) { windows.is_offered(old @rules, slot) }
 
-  if @taken_ids.bars(message, so_far) { fail Refusal.duplicate_id }
+  if @retries.is_duplicate(message, so_far) { fail Refusal.duplicate_id }
   match message.body {
     :request(numbers) => @open_case(message, numbers)
     :reply(reply) => @apply_reply(message, reply)
     :reschedule(date) => @reschedule(message, date)
   }
 
-  @past.note_accepted(message)
   if not @registry.is_delayed(message) or message.body is :reschedule(_) { return }
   if @registry.register.case(message.case).stage is :waiting(_) { @deferred.add(message.case) }
 }

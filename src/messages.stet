@@ -23,23 +23,6 @@ pub data Message {
   add_numbers: List<Text> = [],  // A correction's numbers, which are here for the same reason.
 }
 
-// Refused messages that are tried again together.
-pub type RetryGroup = replies(case: Text) | reschedules(case: Text)
-
-pub fn Message.retry_group(self) -> RetryGroup {
-  if @body is :reschedule(_) { :reschedules(@case) } else { :replies(@case) }
-}
-
-// What's tried again if this is accepted after a delay. A reschedule leaves the replies alone,
-// since one of those could change a deadline or revive the case.
-pub fn Message.groups_to_retry(self) -> List<RetryGroup> {
-  if @body is :reschedule(_) {
-    [:reschedules(@case)]
-  } else {
-    [:reschedules(@case), :replies(@case)]
-  }
-}
-
 pub data InvalidLine { line_number: Int, reason: Text }
 
 type Id = Text where not it.is_empty(), "can't be empty"

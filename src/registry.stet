@@ -1,6 +1,6 @@
 // All that the registry remembers from one run to the next.
 import ./cases { Wait }
-import ./messages { Message, RetryGroup }
+import ./messages { Message }
 import ./procedure { Refusal }
 import ./register { Register }
 
@@ -36,30 +36,12 @@ pub fn Registry.receive(edit self, message: Message) {
 // received.
 pub fn Registry.is_delayed(self, message: Message) -> Bool { message.received < @clock }
 
-// The messages that a run up to `until` has to look at, in the order they were received. They
-// include the refused replies and reschedules that a delayed message might make good.
-pub fn Registry.inbox(self, until: Moment) -> List<Message> {
-  var pending = List<Message>(), first_delayed = Map<RetryGroup, Moment>()
+// The messages up to `until` that haven't been judged yet, in the order they were given.
+pub fn Registry.pending(self, until: Moment) -> List<Message> {
+  var pending = List<Message>()
   for message, verdict in @messages {
-    if verdict is not :pending or message.received > until { continue }
-    pending.push(message)
-    if not @is_delayed(message) { continue }
-    for group in message.groups_to_retry() {
-      edit first = first_delayed.get_or_insert(group, message.received)
-      first = min(first, message.received)
-    }
+    if verdict is :pending and message.received <= until { pending.push(message) }
   }
 
-  // A refused reply was given before any pending message of the same moment, so it goes first,
-  // unless it would then come before all that could make it good.
-  var ahead = List<Message>(), behind = List<Message>()
-  for message, verdict in @messages {
-    if verdict is not :refused(_) or message.body is :request(_) { continue }
-    first = first_delayed.get(message.retry_group()) else continue
-    if message.received > first { ahead.push(message) } else { behind.push(message) }
-  }
-
-  var inbox = ahead + pending + behind
-  inbox.sort_by(message => message.received)
-  inbox
+  pending
 }
