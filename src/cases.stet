@@ -9,7 +9,8 @@ pub type Owed = answer | correction(answer_time_left: Duration)
 // A reply is in time from `since` up to `due`. The clock starts at `since`, unless it's deferred.
 pub data Wait { owed: Owed, since: Moment, due: Moment, deferral: Deferral? = none }
 
-// The allowance is kept, since a new calendar could change the working time from `start` to `due`.
+// A clock that starts after its message's receipt, as timing.stet explains. The allowance is kept,
+// since a new calendar could change the working time from `start` to `due`.
 pub data Deferral { start: Moment, allowance: Duration }
 
 pub type Ending =

@@ -18,22 +18,23 @@ import ./requests
 import ./retries { Retries }
 import ./roster { Unlisted, lists_everyone, lists_parties }
 import ./rules { Rules }
+import ./timing { Timing }
 import ./windows
 
 pub data Outcome { registry: Registry, notices: List<Notice>, changed_windows: Set<Moment> }
 
 type Run {
   rules: read Rules,
-  until: Moment,
+  timing: Timing,
   registry: Registry,
   agenda: Agenda,
   retries: Retries,
   past: Past,
-  deferred: Set<Text> = Set(),  // The cases in which a delayed message has started a clock.
   notices: List<Notice> = [],
   changed_windows: Set<Moment> = Set(),
 }
   claim lists_everyone(@rules, @registry.register)
+  claim @timing.last_run_end == @registry.clock
 
   // No step of a run books a case before its date. This can't be a claim about every Run, since a
   // new time zone can leave a booking before its date when the run starts.
@@ -71,13 +72,14 @@ pub fn advance(rules: Rules, take registry: Registry, until: Moment) -> Outcome 
   }
 
   roster.check_everyone(rules, registry.register)
-  inbox = retries.inbox(registry, until)
+  timing = Timing.new(registry.clock, until)
+  inbox = retries.inbox(registry, timing)
   var run = Run {
     rules,
-    until,
     agenda: Agenda.of(registry.register),
     retries: Retries.of(registry),
-    past: Past.of(registry, inbox),
+    past: Past.of(registry, inbox, timing),
+    timing,
     registry,
   }
 

@@ -24,8 +24,7 @@ fn Run.judge(edit self, message: Message) {
     return
   }
 
-  @registry.messages[message] =
-    @retries.note_accepted(message, so_far, @registry.is_delayed(message))
+  @registry.messages[message] = @retries.note_accepted(message, so_far, @timing)
   @past.note_accepted(message)
 }
 
@@ -51,18 +50,18 @@ fn Run.accept(edit self, message: Message, so_far: Verdict) {
     message.body is :reply(:correction)
       and enlarged == message.case
       and at == message.received
-      and announced == if at < (old @registry).clock { old @until } else { at }
+      and announced == if at < (old @registry).clock { (old @timing).run_end } else { at }
   }
 
   // A delayed request, pause or correction defers its case's clocks from then on, and no others.
   claim before procedure.start_clock(_, _, since, start, _) {
-    is_deferred = since < (old @registry).clock or (old @deferred).has(message.case)
-    since == message.received and start == if is_deferred { old @until } else { since }
+    is_deferred = since < (old @registry).clock or (old @timing).deferred_cases.has(message.case)
+    since == message.received and start == if is_deferred { (old @timing).run_end } else { since }
   }
 
   claim every name: Text {
-    @deferred.has(name)
-      == ((old @deferred).has(name)
+    @timing.deferred_cases.has(name)
+      == ((old @timing).deferred_cases.has(name)
         or (succeeds
           and name == message.case
           and message.received < @registry.clock
@@ -78,9 +77,6 @@ fn Run.accept(edit self, message: Message, so_far: Verdict) {
     :reply(reply) => @apply_reply(message, reply)
     :reschedule(date) => @reschedule(message, date)
   }
-
-  if not @registry.is_delayed(message) or message.body is :reschedule(_) { return }
-  if @registry.register.case(message.case).stage is :waiting(_) { @deferred.add(message.case) }
 }
 
 spec fn starts_clock(rules: Rules, message: Message) -> Bool {
@@ -88,9 +84,10 @@ spec fn starts_clock(rules: Rules, message: Message) -> Bool {
 }
 
 fn Run.open_case(edit self, request: Message, numbers: [Text]) {
-  case = requests.admit(@rules, @registry.register, request, numbers, @clock_start(request))
+  case = requests.admit(@rules, @registry.register, request, numbers, @timing.clock_start(request))
   roster.check_parties(@rules, case)
   @registry.register.open(request.case, case)
+  @timing.note_clock_started(request)
   @agenda.watch(request.case, case)
   @tell_parties(request.case, request.received, Event.of_opening(case, request.details))
 }
@@ -132,8 +129,13 @@ fn Run.reschedule(edit self, message: Message, date: Date) {
 
   case = @registry.register.case(name)
   :scheduled(present) = case.stage else return
-  slot = windows.replacement(@rules, @registry.register.loads, case, present, @heard_at(message))
-    else return
+  slot = windows.replacement(
+    @rules,
+    @registry.register.loads,
+    case,
+    present,
+    @timing.heard_at(message),
+  ) else return
   @registry.register.rebook(name, present, slot)
   @changed_windows.extend([present, slot.window])
   @agenda.watch(name, @registry.register.case(name))
@@ -144,14 +146,4 @@ fn Run.case_for(self, message: Message) -> read Case {
   case = @registry.register.cases.get(message.case) else fail Refusal.unknown_case
   if message.received < case.requested { fail Refusal.unknown_case }
   case
-}
-
-// The other party only hears of a delayed message from this run, so its time starts after that.
-fn Run.heard_at(self, message: Message) -> Moment {
-  if @registry.is_delayed(message) { @until } else { message.received }
-}
-
-// A clock that started sooner than a deferred one would take back the time which that one gave.
-fn Run.clock_start(self, message: Message) -> Moment {
-  if @deferred.has(message.case) { @until } else { @heard_at(message) }
 }

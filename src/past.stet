@@ -3,6 +3,7 @@
 import ./cases { Case, Owed, Wait }
 import ./messages { Message, Reply }
 import ./registry { Registry }
+import ./timing { Timing }
 
 data Accepted { reply: Reply, received: Moment }
 
@@ -16,10 +17,10 @@ pub type Sequel =
   | closed        // Neither of those, but the case has since been closed for good.
   | nothing       // Nothing that matters, so the reply is judged against the case as it is.
 
-pub fn Past.of(registry: Registry, inbox: [Message]) -> Past {
+pub fn Past.of(registry: Registry, inbox: [Message], timing: Timing) -> Past {
   var past = Past {}
   for message in inbox {
-    if registry.is_delayed(message) { past.replies[message.case] = [] }
+    if timing.is_delayed(message) { past.replies[message.case] = [] }
   }
 
   for message, verdict in registry.messages {

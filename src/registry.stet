@@ -32,10 +32,6 @@ pub fn Registry.receive(edit self, message: Message) {
   if not @messages.has(message) { @messages[message] = :pending }
 }
 
-// A delayed message is one that reached the command after a run had passed the time it was
-// received.
-pub fn Registry.is_delayed(self, message: Message) -> Bool { message.received < @clock }
-
 // The messages up to `until` that haven't been judged yet, in the order they were given.
 pub fn Registry.pending(self, until: Moment) -> List<Message> {
   var pending = List<Message>()

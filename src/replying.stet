@@ -40,7 +40,7 @@ fn Run.apply_reply(edit self, message: Message, reply: Reply) {
       and @rules.calendar.keeps_order()
       and not keeps_numbers((old @registry).register, @registry.register, message.case) {
     @registry.register.cases.get(message.case)?.stage is some(:waiting(wait))
-      and allows_full_answer(@rules, wait, @clock_start(message))
+      and allows_full_answer(@rules, wait, @timing.clock_start(message))
   }
 
   case = @case_for(message)
@@ -105,7 +105,7 @@ fn Run.revise(edit self, case: Case, message: Message, reply: Reply, ruling: Rul
 }
 
 fn Run.decide(self, case: Case, message: Message, reply: Reply) -> Ruling {
-  replies.decide(@rules, @registry.register, case, message, reply, @clock_start(message))
+  replies.decide(@rules, @registry.register, case, message, reply, @timing.clock_start(message))
 }
 
 fn Run.follow_reply(edit self, message: Message, reply: Reply, ruling: Ruling) {
@@ -132,8 +132,9 @@ fn Run.follow_reply(edit self, message: Message, reply: Reply, ruling: Ruling) {
 
   Message { case: name, received, details, .. } = message
   @carry_out(name, ruling.decision, received)
+  if ruling.decision is :wait(_) { @timing.note_clock_started(message) }
   if ruling.adds_numbers() {
-    @registry.register.add_numbers(name, ruling.new_numbers, received, @heard_at(message))
+    @registry.register.add_numbers(name, ruling.new_numbers, received, @timing.heard_at(message))
   }
 
   remarks = Remarks { reason: reply.reason(), details }

@@ -4,6 +4,7 @@ import ./messages { Message, full_id }
 import ./procedure { Refusal }
 import ./register { Register }
 import ./registry { Registry, Verdict }
+import ./timing { Timing }
 
 // Refused messages that are tried again together.
 type Group = replies(case: Text) | reschedules(case: Text)
@@ -22,13 +23,13 @@ fn groups_reopened_by(delayed: Message) -> List<Group> {
   }
 }
 
-// The messages that a run up to `until` has to look at, in the order they were received. They're
-// the pending ones, and the refused replies and reschedules that a delayed one might make good.
-pub fn inbox(registry: Registry, until: Moment) -> List<Message> {
-  pending = registry.pending(until)
+// The messages that a run has to look at, in the order they were received. They're the pending
+// ones, and the refused replies and reschedules that a delayed one might make good.
+pub fn inbox(registry: Registry, timing: Timing) -> List<Message> {
+  pending = registry.pending(timing.run_end)
   var first_delayed = Map<Group, Moment>()
   for message in pending {
-    if not registry.is_delayed(message) { continue }
+    if not timing.is_delayed(message) { continue }
     for group in groups_reopened_by(message) {
       edit first = first_delayed.get_or_insert(group, message.received)
       first = min(first, message.received)
@@ -103,10 +104,10 @@ pub fn Retries.note_accepted(
   edit self,
   message: Message,
   so_far: Verdict,
-  is_delayed: Bool,
+  timing: Timing,
 ) -> Verdict {
   verdict: Verdict = if so_far is :refused(_) { :made_good } else { :accepted }
   @take_id(message, verdict)
-  if is_delayed { @reopened.extend(groups_reopened_by(message)) }
+  if timing.is_delayed(message) { @reopened.extend(groups_reopened_by(message)) }
   verdict
 }

@@ -25,7 +25,7 @@ pub data Rules {
   answer_time: Duration,
   correction_time: Duration,
   review_time: Duration,  // The least that a donor has left after a correction.
-  lead_time: Duration,    // The least between an approval and its window.
+  lead_time: Duration,    // The least from an approval or a reschedule to the window that it books.
   max_days_ahead: DaysAhead,
   silence: Silence,
   objections: Map<Text, Effect>,
