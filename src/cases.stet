@@ -34,8 +34,8 @@ pub data Case {
   changed: Moment,                     // When it reached that stage.
   not_before: Date? = none,            // The first day on which its numbers may move.
   rescheduled: Moment? = none,         // When its latest accepted reschedule was received.
-  added: Map<Number, Moment> = Map(),  // Its numbers that came by a correction, and when.
-  announced: Moment? = none,           // When the donor could first have heard of all of those.
+  added: Map<Number, Moment> = Map(),  // The numbers that corrections added, with their receipts.
+  announced: Moment? = none,           // The latest `announced_at` of the corrections that did.
 }
 
 // Whether the case reached its stage after a message from this time. Deadlines and windows come
@@ -47,10 +47,10 @@ pub fn Case.changed_after(self, received: Moment) -> Bool {
 // When the message that asked for one of its numbers was received.
 pub fn Case.asked_at(self, number: Number) -> Moment { @added.get(number) else @requested }
 
-// Whether the case has a number that its donor can't have known of at this time. An earlier release
+// Whether the case has an added number that hadn't been announced by this time. An earlier release
 // only saved when each was added.
-pub fn Case.grew_after(self, received: Moment) -> Bool {
-  (@announced is some(told) and told > received) or @added.any((_, at) => at > received)
+pub fn Case.has_unannounced_number(self, time: Moment) -> Bool {
+  (@announced is some(latest) and latest > time) or @added.any((_, received) => received > time)
 }
 
 // The case as it was during an earlier wait.

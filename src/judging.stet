@@ -134,7 +134,7 @@ fn Run.reschedule(edit self, message: Message, date: Date) {
     @registry.register.loads,
     case,
     present,
-    @timing.heard_at(message),
+    @timing.announced_at(message),
   ) else return
   @registry.register.rebook(name, present, slot)
   @changed_windows.extend([present, slot.window])

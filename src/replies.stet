@@ -22,7 +22,7 @@ pub fn decide(
   start: Moment,
 ) -> Ruling {
   claim if settles(rules, reply)
-      and not (reply is :approval and case.grew_after(message.received)) {
+      and not (reply is :approval and case.has_unannounced_number(message.received)) {
     never fails Refusal.overtaken
   }
 
@@ -65,7 +65,7 @@ pub fn decide(
   }
 
   // An approval doesn't cover numbers that were announced later, and the rest can't go alone.
-  if decision is :approve and case.grew_after(received) { fail Refusal.overtaken }
+  if decision is :approve and case.has_unannounced_number(received) { fail Refusal.overtaken }
   Ruling { decision, new_numbers }
 }
 

@@ -7,7 +7,7 @@ fn Run.apply_reply(edit self, message: Message, reply: Reply) {
   claim if settles(@rules, reply)
       and (old @registry).register.can_change(message.case)
       and not (reply is :approval
-        and (old @registry).register.case(message.case).grew_after(message.received)) {
+        and (old @registry).register.case(message.case).has_unannounced_number(message.received)) {
     never fails Refusal.overtaken
   }
 
@@ -134,7 +134,12 @@ fn Run.follow_reply(edit self, message: Message, reply: Reply, ruling: Ruling) {
   @carry_out(name, ruling.decision, received)
   if ruling.decision is :wait(_) { @timing.note_clock_started(message) }
   if ruling.adds_numbers() {
-    @registry.register.add_numbers(name, ruling.new_numbers, received, @timing.heard_at(message))
+    @registry.register.add_numbers(
+      name,
+      ruling.new_numbers,
+      received,
+      @timing.announced_at(message),
+    )
   }
 
   remarks = Remarks { reason: reply.reason(), details }

@@ -1,6 +1,7 @@
 // A message has three times, each of which is the one before it or else the end of the run:
 // - `received` says whether it was in time, and dates its notices.
-// - `heard_at` is when the other party could first have heard of it.
+// - `announced_at` is when the other party could first have heard of it. A case keeps this for the
+//   numbers that it gains.
 // - `clock_start` is when any clock that it sets going starts. If that's after its receipt, the
 //   clock is deferred, and its Wait has a Deferral.
 import ./messages { Message }
@@ -22,13 +23,13 @@ pub fn Timing.new(last_run_end: Moment, run_end: Moment) -> Timing {
 pub fn Timing.is_delayed(self, message: Message) -> Bool { message.received < @last_run_end }
 
 // The other party only hears of a delayed message from this run.
-pub fn Timing.heard_at(self, message: Message) -> Moment {
+pub fn Timing.announced_at(self, message: Message) -> Moment {
   if @is_delayed(message) { @run_end } else { message.received }
 }
 
 // A clock that started sooner than a deferred one would take back the time which that one gave.
 pub fn Timing.clock_start(self, message: Message) -> Moment {
-  if @deferred_cases.has(message.case) { @run_end } else { @heard_at(message) }
+  if @deferred_cases.has(message.case) { @run_end } else { @announced_at(message) }
 }
 
 pub fn Timing.note_clock_started(edit self, message: Message) {
