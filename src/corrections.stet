@@ -46,23 +46,14 @@ pub fn check(
   others =
     case.numbers.count(number => case.asked_at(number) <= received and not listed.has(number))
   if not rules.has_window_for(others + listed.size) { fail Refusal.too_many_numbers }
-  if numbers.any(number => was_busy(register, number, received)) { fail Refusal.number_busy }
+  found = numbers.map(number => register.availability_at(number, received))
+  if found.has(:busy) { fail Refusal.number_busy }
 
   // A case that's closed for good overtakes it too, but first has the sender's miss withdrawn.
-  is_taken = numbers.any(number => was_asked_for_after(register, number, received))
-  if is_taken and register.can_change(correction.case) { fail Refusal.overtaken }
+  if found.has(:asked_for_later) and register.can_change(correction.case) { fail Refusal.overtaken }
 }
 
 fn carrier_at(register: Register, number: Number, at: Moment) -> read Text? {
   if register.latest_case(number) is some(other) and other.changed_after(at) { return other.donor }
   register.carriers.get(number)
-}
-
-fn was_busy(register: Register, number: Number, at: Moment) -> Bool {
-  other = register.latest_case(number) else return false
-  other.asked_at(number) <= at and (other.stage.is_open() or other.changed_after(at))
-}
-
-fn was_asked_for_after(register: Register, number: Number, at: Moment) -> Bool {
-  register.latest_case(number) is some(other) and other.asked_at(number) > at
 }

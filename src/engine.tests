@@ -731,6 +731,18 @@ test "a delayed request is judged by when its number was added to another case" 
     == ["green/b refused: {reason}"]
 }
 
+test "a request is refused for its first faulty number, and a correction for its first reason" {
+  var desk = desk_with_pause(rules_with(`"capacity": 3`, `"capacity": 4`))
+  _ = desk.run(december(1, "15:00"), [
+    request("green", "before", december(1, "12:00"), ["+3"]),
+    request("green", "after", december(1, "14:00"), ["+4"]),
+  ])
+  (first, second, reason) = each(("+3", "+4", "number_busy"), ("+4", "+3", "overtaken"))
+  batch = [request("blue", "b", december(1, "13:00"), [first, second]), adding([first, second])]
+  expect desk.run(december(1, "15:00"), batch)
+    == ["blue/b refused: {reason}", "blue/a refused: number_busy"]
+}
+
 test "a delayed approval doesn't answer for a number that was added after it" {
   var desk = desk_with_pause(each(example_rules, strict_rules()))
   _ = desk.run(december(each(1, 2, 3), "15:00"), [adding(["+3"])])

@@ -87,6 +87,15 @@ pub fn Register.latest_case(self, number: Number) -> read Case? {
   @cases.get(try @latest_cases.get(number))
 }
 
+// How a number stood for a message from some time, as far as the number's latest case shows.
+pub type Availability = free | busy | asked_for_later
+
+pub fn Register.availability_at(self, number: Number, at: Moment) -> Availability {
+  case = @latest_case(number) else return :free
+  if case.asked_at(number) > at { return :asked_for_later }
+  if case.stage.is_open() or case.changed_after(at) { :busy } else { :free }
+}
+
 // Gives a new number its first carrier. Returns false if the number belongs to another.
 pub fn Register.allocate(edit self, number: Number, carrier: Str) -> Bool {
   claim result == (@carriers.get(number) == carrier)

@@ -26,16 +26,16 @@ pub fn admit(
     fail Refusal.date_too_far
   }
 
+  // Unlike a correction, a request is refused for the first of its numbers that has a fault.
   var numbers = Set<Number>(), donors = Set<Text>()
   for text in asked_for {
     number = parse_number(text) else fail Refusal.unknown_number
     donors.add(register.carriers.get(number) else fail Refusal.unknown_number)
-    if register.latest_case(number) is some(other) {
-      if other.asked_at(number) > request.received { fail Refusal.overtaken }
-      if other.stage.is_open() or other.changed_after(request.received) { fail Refusal.number_busy }
+    match register.availability_at(number, request.received) {
+      :free => numbers.add(number)
+      :busy => fail Refusal.number_busy
+      :asked_for_later => fail Refusal.overtaken
     }
-
-    numbers.add(number)
   }
 
   if numbers.is_empty() { fail Refusal.no_numbers }
