@@ -5,15 +5,15 @@ part judging, replying
 
 import time { Date }
 import ./agenda { Agenda }
-import ./cases { Case, Wait }
+import ./cases { Case, Stage, Wait }
 import ./messages { Message, Reply }
-import ./names { Number, parse_number }
+import ./names { parse_number }
 import ./notices { DateChange, Event, Miss, Notice, Refused, Remarks }
 import ./past { Past }
 import ./procedure { Decision, Refusal }
 import ./register { Register }
 import ./registry { Registry, Verdict }
-import ./replies { Ruling, allows_full_answer, settles, was_known_by }
+import ./replies { Ruling, allows_full_answer, covers_list, settles, was_known_by }
 import ./requests
 import ./retries { Retries }
 import ./roster { Unlisted, lists_everyone, lists_parties }
@@ -109,14 +109,18 @@ fn Run.pass_time(edit self, until: Moment) {
 
     match @registry.register.case(name).stage {
       :waiting(wait) => @miss(name, wait)
-      :scheduled(window) => {
-        @registry.register.complete(name, window)
-        @changed_windows.add(window)
-        @tell_parties(name, window, Event.of_stage(@registry.register.case(name)))
-      }
+      :scheduled(window) => @complete(name, window)
       :completed(_) | :ended(_) => panic("only open cases are on the agenda")
     }
   }
+}
+
+fn Run.complete(edit self, name: Str, window: Moment) {
+  proved require @registry.register.cases.get(name)?.stage == :scheduled(window)
+
+  @registry.register.complete(name, window)
+  @changed_windows.add(window)
+  @tell_parties(name, window, Event.of_stage(@registry.register.case(name)))
 }
 
 fn Run.miss(edit self, name: Str, wait: Wait) {

@@ -129,13 +129,8 @@ fn Run.reschedule(edit self, message: Message, date: Date) {
 
   case = @registry.register.case(name)
   :scheduled(present) = case.stage else return
-  slot = windows.replacement(
-    @rules,
-    @registry.register.loads,
-    case,
-    present,
-    @timing.announced_at(message),
-  ) else return
+  announced = @timing.announced_at(message)
+  slot = windows.replacement(@rules, @registry.register.loads, case, present, announced) else return
   @registry.register.rebook(name, present, slot)
   @changed_windows.extend([present, slot.window])
   @agenda.watch(name, @registry.register.case(name))

@@ -70,7 +70,7 @@ pub fn decide(
 }
 
 // All that the correction lists are numbers, and each is in the case or about to join it.
-spec fn covers_list(case: Case, new_numbers: Set<Number>, correction: Message) -> Bool {
+pub spec fn covers_list(case: Case, new_numbers: Set<Number>, correction: Message) -> Bool {
   every text in correction.add_numbers {
     parse_number(text) is some(number) and (case.numbers.has(number) or new_numbers.has(number))
   }

@@ -40,19 +40,19 @@ fn Run.apply_reply(edit self, message: Message, reply: Reply) {
       and @rules.calendar.keeps_order()
       and not keeps_numbers((old @registry).register, @registry.register, message.case) {
     @registry.register.cases.get(message.case)?.stage is some(:waiting(wait))
-      and allows_full_answer(@rules, wait, @timing.clock_start(message))
+      and allows_full_answer(@rules, wait, (old @timing).clock_start(message))
   }
 
   case = @case_for(message)
   match @past.sequel_to(message, case, @registry) {
     :nothing => @follow_reply(message, reply, @decide(case, message, reply))
-    :missed(wait) => @revise(case, message, reply, @decide(case.during(wait), message, reply))
+    :missed(wait) => @revise(message, reply, @decide(case.during(wait), message, reply))
     :met(wait) => {
       ruling = @decide(case.during(wait), message, reply)
 
       // The later reply's pause, resumption or booking stands, since both parties have gone by it.
       if ruling.decision is :wait(_) { fail Refusal.overtaken }
-      @revise(case, message, reply, ruling)
+      @revise(message, reply, ruling)
     }
     :closed => fail @refusal_after_closing(case, message, reply)
   }
@@ -80,28 +80,40 @@ fn Run.refusal_after_closing(self, case: Case, message: Message, reply: Reply) -
   :overtaken
 }
 
-// Follows a delayed reply in place of all that its case has done since. A carrier that replied in
-// time has its own miss withdrawn, even where it's too late to undo the consequence.
-fn Run.revise(edit self, case: Case, message: Message, reply: Reply, ruling: Ruling) {
-  can_undo = @registry.register.can_change(message.case)
-  if @registry.misses.get(message.case) is some(wait) {
-    miss = Miss.of(case, wait)
-    if can_undo or message.sender == miss.carrier {
-      _ = @registry.misses.swap_remove(message.case)
-      if not can_undo { @registry.excused[message.case] = wait.due }
-      @tell_parties(message.case, message.received, :miss_withdrawn(miss))
-    }
+// Follows a delayed reply in place of all that its case has done since.
+fn Run.revise(edit self, message: Message, reply: Reply, ruling: Ruling) {
+  proved require @registry.register.cases.has(message.case)
+  proved require if ruling.decision is :approve { not ruling.adds_numbers() }
+  claim if succeeds {
+    has_followed((old @registry).register, @registry.register, message, ruling)
   }
 
+  @withdraw_miss(message)
+
   // The case has been approved already, and it keeps the window that was announced.
-  if ruling.decision is :approve and case.stage.window() is not none {
+  is_booked = @registry.register.case(message.case).stage.window() is not none
+  if ruling.decision is :approve and is_booked {
     details = message.details else return
     @tell_parties(message.case, message.received, :approved(Remarks { details }))
     return
   }
 
-  if not can_undo { fail Refusal.overtaken }
+  if not @registry.register.can_change(message.case) { fail Refusal.overtaken }
   @follow_reply(message, reply, ruling)
+}
+
+// A carrier that replied in time has its own miss withdrawn, even where it's too late to undo the
+// consequence.
+fn Run.withdraw_miss(edit self, message: Message) {
+  Message { case: name, sender, received, .. } = message
+  wait = @registry.misses.get(name) else return
+  miss = Miss.of(@registry.register.case(name), wait)
+  can_undo = @registry.register.can_change(name)
+  if not can_undo and sender != miss.carrier { return }
+
+  _ = @registry.misses.swap_remove(name)
+  if not can_undo { @registry.excused[name] = miss.due }
+  @tell_parties(name, received, :miss_withdrawn(miss))
 }
 
 fn Run.decide(self, case: Case, message: Message, reply: Reply) -> Ruling {
@@ -109,40 +121,39 @@ fn Run.decide(self, case: Case, message: Message, reply: Reply) -> Ruling {
 }
 
 fn Run.follow_reply(edit self, message: Message, reply: Reply, ruling: Ruling) {
-  // The case gains the ruling's new numbers, and is otherwise left with those that it had.
   claim if succeeds {
-    (old @registry).register.cases.get(message.case) is some(was)
-      and @registry.register.cases.get(message.case) is some(now)
-      and every number: Number {
-        now.numbers.has(number) == (was.numbers.has(number) or ruling.new_numbers.has(number))
-      }
+    has_followed((old @registry).register, @registry.register, message, ruling)
   }
 
-  claim if succeeds and ruling.new_numbers.is_empty() {
-    keeps_numbers((old @registry).register, @registry.register, message.case)
-  }
-
-  claim if ruling.decision is :end(ending) {
-    succeeds and @registry.register.cases.get(message.case)?.stage == :ended(ending)
-  }
-
-  claim if succeeds and ruling.decision is :wait(wait) {
-    @registry.register.cases.get(message.case)?.stage == :waiting(wait)
-  }
+  claim if ruling.decision is :end(_) { succeeds }
 
   Message { case: name, received, details, .. } = message
   @carry_out(name, ruling.decision, received)
   if ruling.decision is :wait(_) { @timing.note_clock_started(message) }
   if ruling.adds_numbers() {
-    @registry.register.add_numbers(
-      name,
-      ruling.new_numbers,
-      received,
-      @timing.announced_at(message),
-    )
+    announced = @timing.announced_at(message)
+    @registry.register.add_numbers(name, ruling.new_numbers, received, announced)
   }
 
   remarks = Remarks { reason: reply.reason(), details }
   event = Event.of_stage(@registry.register.case(name), remarks, ruling.adds_numbers())
   @tell_parties(name, received, event)
+}
+
+// The case is at the stage that was decided. It has every number that the message listed if the
+// ruling covers them, and just its old ones if the ruling adds none.
+spec fn has_followed(before: Register, after: Register, message: Message, ruling: Ruling) -> Bool {
+  before.cases.get(message.case) is some(was)
+    and after.cases.get(message.case) is some(now)
+    and is_decided_stage(now.stage, ruling.decision)
+    and (if covers_list(was, ruling.new_numbers, message) { has_listed_numbers(after, message) })
+    and (ruling.adds_numbers() or keeps_numbers(before, after, message.case))
+}
+
+spec fn is_decided_stage(stage: Stage, decision: Decision) -> Bool {
+  match decision {
+    :wait(wait) => stage == :waiting(wait)
+    :end(ending) => stage == :ended(ending)
+    :approve => stage is :scheduled(_) | :completed(_)
+  }
 }
