@@ -1,9 +1,11 @@
 // Histories in which messages reach the command after a run has passed the time they were received.
 import time { Date }
 import ./cases { Case }
+import ./desk { Desk }
 import ./helpers { hour_of, moment_of, sample_register }
 import ./histories {
-  Batch, Desk, History, Step, batches_of, contest_of, day_near, extra_numbers, message_of,
+  Batch, History, Step, batches_of, contest_of, day_near, expect_files, extra_numbers, message_of,
+  run_batch,
 }
 import ./model { Action, Letter, Model, Party }
 import ./notices { Notice }
@@ -50,7 +52,7 @@ fn int_of(text: Text) -> Int { text.to_int() else panic("that's a number") }
 
 // All that a registry was given and all that it said, each in order.
 data Record {
-  desk: Desk = Desk {},
+  desk: Desk = Desk(),
   letters: List<Letter> = [],
   delayed: List<Letter> = [],
   entries: List<Entry> = [],
@@ -66,9 +68,7 @@ fn Record.letter(self, id: Int) -> Letter {
   @letters.first_where(each => each.id == id) else panic("it was given")
 }
 
-fn Record.verdict(self, letter: Letter) -> Verdict {
-  @desk.state.registry.messages[message_of(letter)]
-}
+fn Record.verdict(self, letter: Letter) -> Verdict { @desk.registry.messages[message_of(letter)] }
 
 fn Record.refusals(self, letter: Letter) -> List<Text> {
   @entries.filter_map(entry => {
@@ -116,10 +116,10 @@ fn play(batches: [Batch]) -> Record {
   for batch in batches {
     undecided = record.letters.filter(letter => not record.verdict(letter).stands())
     (known, known_entries) = (record.desk.notices.size, record.entries.size)
-    empty = Model.new(record.desk.run(batch))
+    empty = Model.new(run_batch(edit record.desk, batch))
     entries = entries_of(record.desk.notices[known..])
     papers.add_run(batch.policy.place, entries, batch.until)
-    record.desk.expect_files(papers)
+    expect_files(record.desk, papers)
 
     // These cases' parties only hear from this run of a clock that should have started before it.
     told_late = entries
@@ -144,7 +144,7 @@ fn play(batches: [Batch]) -> Record {
       } else if entry.news is :scheduled(window, _) {
         expect window >= record.clock
         if record.announced_date(entry.case) is some(date) { expect empty.day_of(window) >= date }
-        expect empty.has_room(window, record.desk.state.registry.register.loads[moment_of(window)])
+        expect empty.has_room(window, record.desk.registry.register.loads[moment_of(window)])
       } else if entry.news is :refused(_, id, "overtaken") {
         letter = record.letter(id)
         expect record.had_to_overtake(letter)
@@ -173,7 +173,7 @@ fn play(batches: [Batch]) -> Record {
     }
   }
 
-  for name, case in record.desk.state.registry.register.cases { record.expect_settled(name, case) }
+  for name, case in record.desk.registry.register.cases { record.expect_settled(name, case) }
   record
 }
 
@@ -187,7 +187,7 @@ fn Record.expect_details_passed_on(self, letter: Letter) {
   }
 
   if @verdict(letter).stands() {
-    case = @desk.state.registry.register.case(letter.case)
+    case = @desk.registry.register.case(letter.case)
     expect readers.sorted() == ["notices/{case.donor}", "notices/{case.recipient}"].sorted()
   } else {
     expect readers.is_empty()
@@ -271,7 +271,7 @@ fn Record.is_before_late_addition(self, letter: Letter) -> Bool {
 // Checks the refusals of a correction that depend on other cases, against what was announced.
 fn Record.expect_fault(self, correction: Letter, reason: Str) {
   if reason == "several_donors" {
-    donor = @desk.state.registry.register.case(correction.case).donor
+    donor = @desk.registry.register.case(correction.case).donor
     expect correction.extra.any(number => @owners_since(number, correction.hour) != [donor])
   } else if reason == "number_busy" {
     expect @entries.any(entry => {
@@ -287,7 +287,7 @@ fn Record.owners_since(self, number: Int, hour: Int) -> List<Text> {
   var owners: List<Text> = [sample_register().carriers[number]]
   for entry in @entries {
     if entry.news is not :completed { continue }
-    case = @desk.state.registry.register.case(entry.case)
+    case = @desk.registry.register.case(entry.case)
     if not case.numbers.has(number) { continue }
     if entry.hour < hour { owners.clear() }
     owners.push(case.recipient)
@@ -309,7 +309,7 @@ fn Record.is_closed_for_good(self, case: Str) -> Bool {
     return last_stage(story) is some(:completed | :rejected(_) | :cancelled(_))
   }
 
-  numbers = @desk.state.registry.register.case(case).numbers.map(number => Int(number))
+  numbers = @desk.registry.register.case(case).numbers.map(number => Int(number))
   @entries.last_where(entry => asks_for_any(entry, numbers))?.case != case
 }
 
@@ -320,7 +320,7 @@ fn asks_for_any(entry: Entry, numbers: [Int]) -> Bool {
 
 fn Record.expect_settled(self, name: Str, case: Case) {
   expect not case.stage.is_open()
-  expect (standing_miss(@entries, name) is not none) == @desk.state.registry.misses.has(name)
+  expect (standing_miss(@entries, name) is not none) == @desk.registry.misses.has(name)
   expect story_of(@entries, name).count(news => news is :completed)
     == if case.stage is :completed(_) { 1 } else { 0 }
 
@@ -374,7 +374,7 @@ fn Record.expect_consent_to_additions(self, name: Str) {
 
 // The model, once it has had these letters about one case in the order they were received.
 fn Record.prompt_model(self, policy: Policy, case: Str, letters: [Letter], until: Int) -> Model {
-  donor = @desk.state.registry.register.case(case).donor
+  donor = @desk.registry.register.case(case).donor
   var prompt = Model.new(policy)
   prompt.owners = List.filled(7, Party.from_name(donor) else panic("that's a carrier"))
   prompt.run_ends = @run_ends
@@ -404,7 +404,7 @@ fn Record.expect_prompt_outcomes(self, policy: Policy) {
     expect @would_have_counted(policy, letter, accepted)
   }
 
-  for name, case in @desk.state.registry.register.cases {
+  for name, case in @desk.registry.register.cases {
     letters = @letters.filter(letter => letter.case == name)
     overtaken = letters.filter(letter => @verdict(letter) == :refused(:overtaken))
     miss = standing_miss(@entries, name)
@@ -630,9 +630,9 @@ fn skip_runs(batches: [Batch], is_skipped: [Bool]) -> List<Batch> {
 // Plays the batches twice. The second time, each letter takes its sender's oldest id that's free:
 // one whose letters were all received and refused before it, and haven't been made good.
 fn expect_ids_to_be_reusable(batches: [Batch]) {
-  var plain = Record {}, reusing = Desk {}, by_id = Map<Int, List<Letter>>()
+  var plain = Record {}, reusing = Desk(), by_id = Map<Int, List<Letter>>()
   for batch in batches {
-    _ = plain.desk.run(batch)
+    _ = run_batch(edit plain.desk, batch)
     var letters = List<Letter>()
     for letter in batch.letters {
       reused_id = copy by_id.keys().first_where(id => by_id[id].all(earlier => {
@@ -646,7 +646,7 @@ fn expect_ids_to_be_reusable(batches: [Batch]) {
       letters.push(Letter { ..letter, reused_id })
     }
 
-    _ = reusing.run(Batch { ..batch, letters })
+    _ = run_batch(edit reusing, Batch { ..batch, letters })
   }
 
   expect without_ids(reusing.notices) == without_ids(plain.desk.notices)

@@ -1,56 +1,17 @@
+import ./desk { Desk }
 import ./helpers {
-  addition, dated, december, example_rules, reply, request, reschedule, rules_with, sample_register,
+  addition, dated, december, example_rules, reply, request, reschedule, rules_with,
 }
-
-// A registry that's kept from run to run.
-type Desk { rules: Rules, registry: Registry }
 
 // Blue asks for two of Red's numbers on Tuesday at 10:00, so the answer is due a day later.
 fn desk_with_request(rules_text: Str = example_rules) -> Desk {
-  var desk = Desk {
-    rules: rules.parse(rules_text),
-    registry: Registry { register: sample_register() },
-  }
-
+  var desk = Desk.new(rules_text)
   expect desk.run(december(1, "10:00"), [request("blue", "a", december(1, "10:00"), ["+1", "+2"])])
     == ["blue/a opened, due 02T10:00"]
   desk
 }
 
 fn strict_rules() -> Text { rules_with(`"silence": "approve"`, `"silence": "reject"`) }
-
-// Returns Blue's notices, and anyone's refusals.
-fn Desk.run(edit self, until: Moment, batch: [Message] = []) -> List<Text> {
-  for message in batch { @registry.receive(message) }
-  outcome = advance(@rules, @registry, until)
-  @registry = outcome.registry
-  outcome.notices
-    .filter(notice => notice.to == "blue" or notice.event is :refused(_))
-    .map(notice => "{notice.case} {@describe(notice.event)}")
-}
-
-fn Desk.day_and_time(self, at: Moment) -> Text { @rules.calendar.format(at)[8..16] }
-
-fn Desk.describe(self, event: Event) -> Text {
-  match event {
-    :opened(opened) => "opened, due {@day_and_time(opened.due)}"
-    :paused(deadline) => "paused, due {@day_and_time(deadline.due)}"
-    :resumed(deadline) => "resumed, due {@day_and_time(deadline.due)}"
-      + (deadline.numbers.map(numbers => ", for " + numbers.join(" ")) else "")
-    :date_changed(change) => "not before {change.not_before}"
-    :approved(_) => "approved"
-    :scheduled(transfer) => "scheduled for {@day_and_time(transfer.window)}"
-    :completed(_) => "completed"
-    :rejected(_) => "rejected"
-    :cancelled(_) => "cancelled"
-    :lapsed => "lapsed"
-    :deadline_missed(miss) => "missed by {miss.carrier}"
-    :miss_withdrawn(miss) => "not missed by {miss.carrier}"
-    :refused(refused) => "refused: {refused.reason.name}"
-  }
-}
-
-fn Desk.carriers(self) -> List<Text> { @registry.register.carriers.values().first_items(3) }
 
 test "an approved case moves in its window, and not before" {
   var desk = desk_with_request()
@@ -203,12 +164,12 @@ test "a delayed request is refused if its number was busy then, or has been aske
 }
 
 // Red objects at 12:00 and Blue corrects at 13:00, so the answer is now due on Wednesday at 11:00.
-fn Desk.pause_and_resume(edit self) {
+fn pause_and_resume(edit desk: Desk) {
   batch = [
     reply("red", "blue/a", december(1, "12:00"), :objection("wrong_account")),
     reply("blue", "blue/a", december(1, "13:00"), :correction),
   ]
-  expect @run(december(1, "14:00"), batch)
+  expect desk.run(december(1, "14:00"), batch)
     == ["blue/a paused, due 03T12:00", "blue/a resumed, due 02T11:00"]
 }
 
@@ -216,7 +177,7 @@ fn early_reply(content: Reply) -> Message { reply("red", "blue/a", december(1, "
 
 test "a delayed final objection from before a pause ends its case" {
   var desk = desk_with_request()
-  desk.pause_and_resume()
+  pause_and_resume(edit desk)
   expect desk.run(december(1, "15:00"), [early_reply(:objection("fraud"))]) == ["blue/a rejected"]
   expect desk.run(december(31, "10:00")) == []
   expect desk.carriers() == ["red", "red", "red"] and desk.registry.misses.is_empty()
@@ -224,7 +185,7 @@ test "a delayed final objection from before a pause ends its case" {
 
 test "a delayed final objection from before a pause undoes the silence after it" {
   var desk = desk_with_request()
-  desk.pause_and_resume()
+  pause_and_resume(edit desk)
   _ = desk.run(december(2, "20:00"))
   expect desk.run(december(31, "10:00"), [early_reply(:objection("fraud"))])
     == ["blue/a not missed by red", "blue/a rejected"]
@@ -250,7 +211,7 @@ test "a final objection ends a paused case, whether it's prompt or delayed" {
 
 test "a final objection counts after a delayed correction that was sent again" {
   var desk = desk_with_request()
-  desk.pause_and_resume()
+  pause_and_resume(edit desk)
   batch = [
     reply("blue", "blue/a", december(1, "12:15"), :correction),
     reply("red", "blue/a", december(1, "12:30"), :objection("fraud")),
@@ -268,7 +229,7 @@ test "a delayed approval from before a pause leaves no correction owing" {
 
 test "a delayed pause or correction that was sent again moves no deadline" {
   var desk = desk_with_request()
-  desk.pause_and_resume()
+  pause_and_resume(edit desk)
   first_try = each(
     early_reply(:objection("wrong_account")),
     reply("blue", "blue/a", december(1, "12:30"), :correction),
@@ -279,7 +240,7 @@ test "a delayed pause or correction that was sent again moves no deadline" {
 
 test "a delayed reply that was late or out of turn anyway isn't called overtaken" {
   var desk = desk_with_request()
-  desk.pause_and_resume()
+  pause_and_resume(edit desk)
   until = december(each(2, 3), "13:00")
   _ = desk.run(until)
   misplaced = each(
@@ -336,7 +297,7 @@ test "a reply is tried again after a delayed message from the same moment" {
 
 test "nothing is awaited after a delayed reply has settled a case" {
   var desk = desk_with_request()
-  desk.pause_and_resume()
+  pause_and_resume(edit desk)
   _ = desk.run(december(1, "15:00"), [reply("red", "blue/a", december(1, "15:00"), :approval)])
   next = each(
     reply("red", "blue/a", december(1, "11:30"), :objection("fraud")),
@@ -357,11 +318,8 @@ test "a delayed objection counts after a pause and a correction from its own mom
 
 // Blue's request from the 1st only turns up for the run that ends on the 9th at 10:00.
 fn desk_with_delayed_request() -> Desk {
-  var desk = Desk {
-    rules: rules.parse(example_rules),
-    registry: Registry { register: sample_register(), clock: december(8, "14:00") },
-  }
-
+  var desk = Desk()
+  _ = desk.run(december(8, "14:00"))
   expect desk.run(december(9, "10:00"), [request("blue", "a", december(1, "10:00"), ["+1"])])
     == ["blue/a opened, due 10T10:00"]
   desk
@@ -428,11 +386,7 @@ test "a message from the very end of the last run isn't delayed" {
 
 // As `desk_with_request`, but the request has a date.
 fn desk_with_date(date: Str, rules_text: Str = example_rules) -> Desk {
-  var desk = Desk {
-    rules: rules.parse(rules_text),
-    registry: Registry { register: sample_register() },
-  }
-
+  var desk = Desk.new(rules_text)
   asked = dated(request("blue", "a", december(1, "10:00"), ["+1", "+2"]), date)
   expect desk.run(december(1, "10:00"), [asked]) == ["blue/a opened, due 02T10:00"]
   desk
@@ -885,23 +839,23 @@ test "a delayed reschedule, or a delayed message that's refused, defers no clock
 }
 
 // Blue's correction from 13:00 adds a number, but only turns up for the run that ends on the 2nd.
-fn Desk.add_late(edit self, others: [Message] = []) -> List<Text> {
-  _ = @run(december(1, "15:00"))
-  @run(december(2, "09:00"), [adding(["+3"])] + others)
+fn add_late(edit desk: Desk, others: [Message] = []) -> List<Text> {
+  _ = desk.run(december(1, "15:00"))
+  desk.run(december(2, "09:00"), [adding(["+3"])] + others)
 }
 
 fn approving(received: Moment) -> Message { reply("red", "blue/a", received, :approval) }
 
 test "an approval doesn't answer for a number that its own run is the first to announce" {
   var desk = desk_with_pause()
-  expect desk.add_late([approving(december(1, each("13:00", "15:00")))])
+  expect add_late(edit desk, [approving(december(1, each("13:00", "15:00")))])
     == ["blue/a resumed, due 02T17:00, for +1 +2 +3", "blue/a refused: overtaken"]
   expect desk.carriers() == ["red", "red", "red"]
 }
 
 test "an approval from before a delayed addition was announced is overtaken in later runs too" {
   var desk = desk_with_pause(each(example_rules, strict_rules()))
-  _ = desk.add_late()
+  _ = add_late(edit desk)
   _ = desk.run(december(each(2, 3, 4), "09:00"))
   before = desk.registry
   expect desk.run(before.clock, [approving(december(2, "09:00") - 1us)])
@@ -912,14 +866,14 @@ test "an approval from before a delayed addition was announced is overtaken in l
 test "an approval from the very end of the run that announces an added number counts" {
   var desk = desk_with_pause()
   approval = approving(december(2, "09:00"))
-  _ = desk.add_late(if each(false, true) { [approval] } else { [] })
+  _ = add_late(edit desk, if each(false, true) { [approval] } else { [] })
   expect desk.run(december(3, "09:00"), [approval]).last() == "blue/a completed"
   expect desk.registry.misses.is_empty()
 }
 
 test "an approval that's out of turn after a delayed addition isn't called overtaken" {
   var desk = desk_with_pause()
-  expect desk.add_late([pausing("15:00"), approving(december(1, "16:00"))]).last()
+  expect add_late(edit desk, [pausing("15:00"), approving(december(1, "16:00"))]).last()
     == "blue/a refused: not_awaited"
 }
 

@@ -1,16 +1,11 @@
 // Plays generated histories through the engine, cut into runs at generated places.
-import bytes
 import time { Date }
-import ./engine
-import ./helpers { moment_of, sample_register }
+import ./desk { Desk }
+import ./helpers { moment_of }
 import ./messages { Body, Message }
 import ./model { Action, Letter, Model, NoRoom, Party }
-import ./notices { Notice }
-import ./outputs
 import ./paperwork { Paperwork }
 import ./policies { Policy }
-import ./registry { Registry }
-import ./store { State }
 import ./windows { NoWindow }
 
 pub type Kind = ask | approve | query | reject | grumble | correct | cancel | redate
@@ -171,50 +166,28 @@ pub fn batches_of(history: History, first: Policy, changes: [Policy], delays: Bo
   batches
 }
 
-// A registry that's saved and read back between its runs.
-pub data Desk {
-  state: State = State { registry: Registry { register: sample_register() } },
-  notices: List<Notice> = [],
-  folder: Map<Text, Text> = Map(),
-}
-
-fn Desk.try_run(edit self, batch: Batch) {
-  var state = bytes.try_decode<State>(bytes.encode(@state)) else panic("it reads back")
-  expect state.registry.register.latest_cases == @state.registry.register.latest_cases
-  for letter in batch.letters { state.registry.receive(message_of(letter)) }
-
-  // Every batch so far is given again, which should change nothing.
-  for message, _ in @state.registry.messages { state.registry.receive(message) }
-
-  in_force = batch.policy.rules()
-  outcome = engine.advance(in_force, state.registry, moment_of(batch.until))
-  for file in outputs.files_for(in_force, outcome, edit state.notice_counts, edit state.listings) {
-    @folder[file.path] = file.text
-  }
-
-  @state = State { ..state, registry: outcome.registry }
-  @notices += outcome.notices
-}
-
 // Returns the rules that the run went ahead with.
-pub fn Desk.run(edit self, batch: Batch) -> Policy {
-  @try_run(batch) catch NoWindow(_) {
-    @try_run(Batch { ..batch, policy: batch.policy.mended() })
+pub fn run_batch(edit desk: Desk, batch: Batch) -> Policy {
+  (until, messages) = (moment_of(batch.until), batch.letters.map(message_of))
+  desk.rules = batch.policy.rules()
+  _ = desk.run(until, messages) catch NoWindow(_) {
+    desk.rules = batch.policy.mended().rules()
+    _ = desk.run(until, messages)
     return batch.policy.mended()
   }
 
   batch.policy
 }
 
-pub fn Desk.expect_files(self, papers: Paperwork) {
-  expect @folder.keys().sorted() == papers.folder.keys().sorted()
-  for path, text in @folder { expect text == papers.folder[path] }
+pub fn expect_files(desk: Desk, papers: Paperwork) {
+  expect desk.folder.keys().sorted() == papers.folder.keys().sorted()
+  for path, text in desk.folder { expect text == papers.folder[path] }
 }
 
 fn expect_model(history: History, first: Policy, changes: [Policy]) {
-  var desk = Desk {}, expected = Model.new(first), papers = Paperwork.new()
+  var desk = Desk(), expected = Model.new(first), papers = Paperwork.new()
   for batch in batches_of(history, first, changes, delays: false) {
-    policy = desk.run(batch)
+    policy = run_batch(edit desk, batch)
     if policy != batch.policy {
       var stuck = copy expected
       expect stuck.run(batch.policy, batch.letters, batch.until) fails NoRoom {}
@@ -222,9 +195,9 @@ fn expect_model(history: History, first: Policy, changes: [Policy]) {
 
     expected.run(policy, batch.letters, batch.until)
     papers.add_run(policy.place, expected.entries, batch.until)
-    desk.expect_files(papers)
+    expect_files(desk, papers)
     for index, owner in expected.owners {
-      expect desk.state.registry.register.carriers.get(index + 1) == owner.text
+      expect desk.registry.register.carriers.get(index + 1) == owner.text
     }
   }
 }

@@ -1,6 +1,7 @@
+import ./desk { Desk }
 import ./engine
 import ./helpers { moment_of }
-import ./histories { Desk, History, batches_of, message_of }
+import ./histories { History, batches_of, message_of, run_batch }
 import ./model { Party }
 import ./notices { Notice }
 import ./policies { Policy }
@@ -19,15 +20,15 @@ test "dropping a carrier stops a run that needs it, and makes no difference to a
   policy: Policy,
 ) {
   // Red starts with every number, so that there are times when the others can be dropped.
-  var desk = Desk {}
-  desk.state.registry.register = Register.new()
-  for number in 1..=7 { _ = desk.state.registry.register.allocate(number, "red") }
+  var desk = Desk()
+  desk.registry.register = Register.new()
+  for number in 1..=7 { _ = desk.registry.register.allocate(number, "red") }
 
   for batch in batches_of(history, policy, [], delays: true) {
-    var before = copy desk.state.registry
+    var before = copy desk.registry
     for letter in batch.letters { before.receive(message_of(letter)) }
     known = desk.notices.size
-    in_force = desk.run(batch).rules()
+    in_force = run_batch(edit desk, batch).rules()
     for dropped in Party.all {
       var fewer = copy in_force
       _ = fewer.carriers.swap_remove(dropped.text)
