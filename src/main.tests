@@ -3,18 +3,19 @@ import codec
 import server/scenarios {
   CommandResult, checkpoint, move_clock, read_file, remove_file, run_command, write_file,
 }
-import ./helpers { december, example_rules, rules_with }
+import ./helpers { december, example_rules, moment, rules_with }
+import ./lines
 
 const example_numbers: Str = embed "../example/numbers.csv"
 const tuesday: Str = embed "../example/tuesday.jsonl"
 const wednesday: Str = embed "../example/wednesday.jsonl"
 
-// Runs a test's commands on a machine whose registry, r, has the example's rules and numbers.
-// It's the evening of Friday 4 December 2026 there.
-fn with_registry(scene: fn()) {
+// Runs a test's commands on a machine whose registry, r, has the example's rules, and by default
+// its numbers. It's the evening of Friday 4 December 2026 there.
+fn with_registry(numbers: Str = example_numbers, scene: fn()) {
   files = [
     ("r/rules.json", example_rules.bytes),
-    ("numbers", example_numbers.bytes),
+    ("numbers", numbers.bytes),
     ("tuesday", tuesday.bytes),
     ("wednesday", wednesday.bytes),
   ]
@@ -23,6 +24,15 @@ fn with_registry(scene: fn()) {
     move_clock(december(4, "18:00") - Moment.from_ms(checkpoint().at))
     scene()
   })
+}
+
+// The full forms of the numbers that end in these digits.
+fn ending_in(endings: [Int]) -> List<Text> {
+  endings.map(ending => "+493010000{ending.zero_pad(2)}")
+}
+
+fn rows_for(carrier: Str, endings: [Int]) -> Text {
+  ending_in(endings).map(number => "{number},{carrier}\n").join("")
 }
 
 fn failure(message: Str) -> CommandResult {
@@ -118,9 +128,9 @@ const third_release_state =
 
 test "a case that the third release booked can be put off, and its batch is still ignored"
     with scenarios {
-  batch = line_of("blue", "1", december(1, "10:00"), `"request", "numbers": ["+1"]`)
-    + line_of("red", "1", december(1, "11:00"), `"approval", "case": "blue/1"`)
-    + reschedule_line("blue", "2", december(1, "13:00"), "blue/1", "2026-12-15")
+  batch = lines.request("blue", "1", december(1, "10:00"), ["+1"])
+    + lines.approval("red", "1", december(1, "11:00"), "blue/1")
+    + lines.reschedule("blue", "2", december(1, "13:00"), "blue/1", "2026-12-15")
   with_registry(() => {
     write_file("r/state", codec.from_base64(third_release_state) else panic("that's base64"))
     write_file("batch", batch)
@@ -152,14 +162,16 @@ const fourth_release_state =
 
 test "a case that the fourth release paused can gain a number, and its batch is still ignored"
     with scenarios {
-  batch = line_of("blue", "1", december(1, "10:00"), `"request", "numbers": ["+1"]`)
-    + pause_line("1", december(1, "10:30"), "blue/1")
-    + line_of("blue", "2", december(1, "11:00"), `"correction", "case": "blue/1"`)
-    + pause_line("2", december(1, "11:30"), "blue/1")
-  adding = `"correction", "case": "blue/1", "add_numbers": ["+2"]`
+  batch = lines.request("blue", "1", december(1, "10:00"), ["+1"])
+    + lines.pause("red", "1", december(1, "10:30"), "blue/1")
+    + lines.correction("blue", "2", december(1, "11:00"), "blue/1")
+    + lines.pause("red", "2", december(1, "11:30"), "blue/1")
   with_registry(() => {
     write_file("r/state", codec.from_base64(fourth_release_state) else panic("that's base64"))
-    write_file("batch", batch + line_of("blue", "3", december(1, "13:00"), adding))
+    write_file(
+      "batch",
+      batch + lines.correction("blue", "3", december(1, "13:00"), "blue/1", ["+2"]),
+    )
     expect run_command("run r batch --until 2026-12-01T18:00:00+01:00") == CommandResult {}
     expect read_file("r/notices/blue/000000005.jsonl")
       == `{"type":"resumed","sequence":5,"at":"2026-12-01T12:00:00.000Z","case":"blue/1",`
@@ -181,12 +193,11 @@ const fifth_release_state =
 
 test "an addition that the fifth release saved isn't delayed, and its batch is still ignored"
     with scenarios {
-  adding = `"correction", "case": "blue/1", "add_numbers": ["+2"]`
-  batch = line_of("blue", "1", december(1, "10:00"), `"request", "numbers": ["+1"]`)
-    + pause_line("1", december(1, "13:00"), "blue/1")
-    + line_of("blue", "2", december(1, "14:00"), adding)
-  approvals = line_of("red", "2", december(1, "12:00"), `"approval", "case": "blue/1"`)
-    + line_of("red", "3", december(1, "14:00"), `"approval", "case": "blue/1"`)
+  batch = lines.request("blue", "1", december(1, "10:00"), ["+1"])
+    + lines.pause("red", "1", december(1, "13:00"), "blue/1")
+    + lines.correction("blue", "2", december(1, "14:00"), "blue/1", ["+2"])
+  approvals = lines.approval("red", "2", december(1, "12:00"), "blue/1")
+    + lines.approval("red", "3", december(1, "14:00"), "blue/1")
   with_registry(() => {
     write_file("r/state", codec.from_base64(fifth_release_state) else panic("that's base64"))
     write_file("batch", batch + approvals)
@@ -223,7 +234,10 @@ test "cases are carried from one run to the next" with scenarios {
 
 test "a carrier's id can't add a line or an escape to a lookup" with scenarios {
   with_registry(() => {
-    write_file("odd", tuesday.lines()[0].replace(`"id": "1"`, `"id": "1\n\u001b[2Ablue"`))
+    write_file(
+      "odd",
+      lines.request("blue", "1\n\u{1b}[2Ablue", december(1, "10:00"), ending_in([1, 2])),
+    )
     expect run_command("run r odd --until 2026-12-01T18:00:00+01:00") == CommandResult {}
     expect run_command("lookup r +49301000001").stdout
       == "red\nblue/1\u{fffd}\u{fffd}[2Ablue awaits an answer by 2026-12-02T09:00:00.000Z\n"
@@ -261,8 +275,9 @@ test "a run that can't go ahead changes nothing" with scenarios {
   })
 }
 
-const mistyped_objection = `{"from": "red", "id": "3", "received": "2206-12-09T11:00:00+01:00", `
-  + `"type": "objection", "case": "green/b", "reason": "fraud"}`
+fn mistyped_objection(reason: Str = "fraud") -> Text {
+  lines.objection("red", "3", moment("2206-12-09T11:00:00+01:00"), "green/b", reason)
+}
 
 fn from_the_future(batch: Str, line_number: Int, received: Str) -> CommandResult {
   failure("{batch}: line {line_number}: its time of receipt, {received}, is still to come")
@@ -270,7 +285,7 @@ fn from_the_future(batch: Str, line_number: Int, received: Str) -> CommandResult
 
 test "a mistyped year stops the run" with scenarios {
   with_registry(() => {
-    write_file("typo", mistyped_objection)
+    write_file("typo", mistyped_objection())
     expect run_command("run r tuesday typo")
       == from_the_future("typo", 1, "2206-12-09T10:00:00.000Z")
     expect run_command("lookup r +49301000003").stdout == "red\n"
@@ -280,27 +295,31 @@ test "a mistyped year stops the run" with scenarios {
 test "a copy of a saved message is ignored, even if its year was mistyped" with scenarios {
   with_registry(() => {
     write_file("r/state", codec.from_base64(second_release_state) else panic("that's base64"))
-    write_file("typo", mistyped_objection)
+    write_file("typo", mistyped_objection())
     expect run_command("run r typo") == CommandResult {}
-    write_file("typo", mistyped_objection.replace("fraud", "wrong_account"))
+    write_file("typo", mistyped_objection("wrong_account"))
     expect run_command("run r typo") == from_the_future("typo", 1, "2206-12-09T10:00:00.000Z")
   })
 }
 
-table Content  | fields: Str {
-  request      | `"numbers": ["+49301000005"]`
-  approval     | `"case": "green/1"`
-  objection    | `"case": "green/1", "reason": "fraud"`
-  correction   | `"case": "green/1"`
-  cancellation | `"case": "green/1"`
-  reschedule   | `"case": "green/1", "not_before": "2026-12-15"`
+type Kind = request | approval | objection | correction | cancellation | reschedule
+
+fn line_from_blue(kind: Kind, received: Moment) -> Text {
+  match kind {
+    :request => lines.request("blue", "9", received, ending_in([5]))
+    :approval => lines.approval("blue", "9", received, "green/1")
+    :objection => lines.objection("blue", "9", received, "green/1", "fraud")
+    :correction => lines.correction("blue", "9", received, "green/1")
+    :cancellation => lines.cancellation("blue", "9", received, "green/1")
+    :reschedule => lines.reschedule("blue", "9", received, "green/1", "2026-12-15")
+  }
 }
 
 type Count = Int where 0 <= it <= 6
 const units = [1m, 61s, 1h, 24h * 365 * 100]
 
 test "a message is answered within five minutes, or else it stops the run" (
-  content: Content,
+  kind: Kind,
   count: Count,
   unit: u8,
   blank_lines: Count,
@@ -308,7 +327,7 @@ test "a message is answered within five minutes, or else it stops the run" (
 ) with scenarios {
   ahead = units[Int(unit) % units.size] * count
   received = december(4, "18:00") + ahead
-  line = line_of("blue", "9", received, "\"{content.name}\", {content.fields}")
+  line = line_from_blue(kind, received)
   with_registry(() => {
     state = scenarios.read_file_bytes("r/state")
     write_file("more", wednesday + "\n".repeat(blank_lines) + line)
@@ -343,11 +362,6 @@ test "a run doesn't start afresh if the state has gone" with scenarios {
     remove_file("r/state")
     expect run_command(run_tuesday) == failure(StateError.missing.message)
   })
-}
-
-// A line of a batch. The `content` begins with the message's type.
-fn line_of(sender: Str, id: Str, received: Moment, content: Str) -> Text {
-  "\{\"from\": \"{sender}\", \"id\": \"{id}\", \"received\": \"{received}\", \"type\": {content}}\n"
 }
 
 fn drop_carrier(dropped: Str) {
@@ -393,35 +407,28 @@ test "a carrier whose case has lapsed can be dropped, until it would be revived"
 
     write_file("r/rules.json", strict.replace(`"blue", `, ""))
     expect run_command("run r request") == CommandResult {}
-    content = each(`"approval"`, `"objection", "reason": "wrong_account"`)
-    write_file("found", line_of("red", "1", december(1, "11:00"), content + `, "case": "blue/1"`))
+    answer = each(
+      lines.approval("red", "1", december(1, "11:00"), "blue/1"),
+      lines.pause("red", "1", december(1, "11:00"), "blue/1"),
+    )
+    write_file("found", answer)
     expect_needed("blue", "run r found")
   })
 }
 
 test "delays, a mistyped year and a dropped carrier cost a donor none of its numbers"
     with scenarios {
-  first = line_of("blue", "a", december(1, "10:00"), `"request", "numbers": ["+49301000001"]`)
-    + line_of(
-      "red",
-      "1",
-      december(1, "11:00"),
-      `"objection", "case": "blue/a", "reason": "wrong_account"`,
-    )
-    + line_of("blue", "c", december(7, "15:00"), `"request", "numbers": ["+49301000003"]`)
-  delayed = line_of("green", "b", december(1, "10:00"), `"request", "numbers": ["+49301000002"]`)
-    + line_of("blue", "d", december(1, "12:00"), `"correction", "case": "blue/a"`)
-    + line_of(
-      "red",
-      "2",
-      december(7, "16:00"),
-      `"objection", "case": "blue/c", "reason": "wrong_account"`,
-    )
+  first = lines.request("blue", "a", december(1, "10:00"), ending_in([1]))
+    + lines.pause("red", "1", december(1, "11:00"), "blue/a")
+    + lines.request("blue", "c", december(7, "15:00"), ending_in([3]))
+  delayed = lines.request("green", "b", december(1, "10:00"), ending_in([2]))
+    + lines.correction("blue", "d", december(1, "12:00"), "blue/a")
+    + lines.pause("red", "2", december(7, "16:00"), "blue/c")
   with_registry(() => {
     move_clock(24h * 7)
     write_file("first", first)
     write_file("delayed", delayed)
-    write_file("typo", mistyped_objection)
+    write_file("typo", mistyped_objection())
     expect run_command("run r first --until 2026-12-08T14:00:00+01:00") == CommandResult {}
     expect run_command("run r delayed --until 2026-12-09T10:00:00+01:00") == CommandResult {}
     expect run_command("lookup r +49301000001").stdout
@@ -441,11 +448,7 @@ test "delays, a mistyped year and a dropped carrier cost a donor none of its num
 // Leaves a batch called found, with a cancellation of a transfer that has since been completed.
 fn find_lost_cancellation() {
   expect run_command("run r tuesday") == CommandResult {}
-  write_file(
-    "found",
-    `{"from": "green", "id": "2", "received": "2026-12-01T12:00:00Z", `
-      + `"type": "cancellation", "case": "green/1"}`,
-  )
+  write_file("found", lines.cancellation("green", "2", december(1, "13:00"), "green/1"))
 }
 
 const overtaken_warning = "portclock: 1 overtaken by later events: see operator/overtaken.csv\n"
@@ -514,9 +517,9 @@ test "two commands at once act as if one ran after the other" (
 }
 
 test "lookup gives a case's date for as long as the case is open" with scenarios {
-  content = `"request", "numbers": ["+49301000001"], "not_before": "2026-12-03"`
+  dated = lines.request("blue", "a", december(1, "10:00"), ending_in([1]), "2026-12-03")
   with_registry(() => {
-    write_file("dated", line_of("blue", "a", december(1, "10:00"), content))
+    write_file("dated", dated)
     expect run_command("run r dated --until 2026-12-01T18:00:00+01:00") == CommandResult {}
     expect run_command("lookup r +49301000001").stdout
       == "red\nblue/a awaits an answer by 2026-12-02T09:00:00.000Z\nnot before 2026-12-03\n"
@@ -525,42 +528,30 @@ test "lookup gives a case's date for as long as the case is open" with scenarios
   })
 }
 
-fn dated_request_line(sender: Str, id: Str, received: Moment, numbers: [Int], date: Str) -> Text {
-  listed = numbers.map(number => "\"+4930100000{number}\"").join(", ")
-  line_of(sender, id, received, "\"request\", \"numbers\": [{listed}], \"not_before\": \"{date}\"")
-}
-
-fn reschedule_line(sender: Str, id: Str, received: Moment, case: Str, date: Str) -> Text {
-  line_of(sender, id, received, "\"reschedule\", \"case\": \"{case}\", \"not_before\": \"{date}\"")
-}
-
 test "customers choose their days and change them, promptly or not" with scenarios {
-  first = dated_request_line("blue", "a", december(1, "10:00"), [1, 2], "2026-12-25")
-    + dated_request_line("green", "b", december(1, "10:30"), [3, 4], "2026-12-28")
-    + line_of("blue", "e", december(1, "10:45"), `"request", "numbers": ["+49301000006"]`)
-    + line_of("red", "1", december(1, "11:00"), `"approval", "case": "blue/a"`)
-    + line_of("red", "2", december(1, "11:30"), `"approval", "case": "blue/e"`)
-    + dated_request_line("green", "c", december(1, "11:45"), [5], "2027-01-01")
-    + dated_request_line("blue", "d", december(1, "12:00"), [5], "2026-12-31")
-    + line_of(
-      "red",
-      "3",
-      december(1, "13:00"),
-      `"objection", "case": "blue/d", "reason": "wrong_account"`,
+  first = lines.request("blue", "a", december(1, "10:00"), ending_in([1, 2]), "2026-12-25")
+    + lines.request("green", "b", december(1, "10:30"), ending_in([3, 4]), "2026-12-28")
+    + lines.request("blue", "e", december(1, "10:45"), ending_in([6]))
+    + lines.approval("red", "1", december(1, "11:00"), "blue/a")
+    + lines.approval("red", "2", december(1, "11:30"), "blue/e")
+    + lines.request("green", "c", december(1, "11:45"), ending_in([5]), "2027-01-01")
+    + lines.request("blue", "d", december(1, "12:00"), ending_in([5]), "2026-12-31")
+    + lines.pause("red", "3", december(1, "13:00"), "blue/d")
+    + lines.reschedule("blue", "f", december(1, "14:00"), "blue/d", "2026-12-10")
+  second = lines.reschedule("blue", "g", december(2, "15:00"), "blue/a", "2026-12-02")
+    + lines.reschedule(
+      "green",
+      "i",
+      december(3, "10:00"),
+      "green/b",
+      "2026-12-26",
+      details: "contract ends early",
     )
-    + reschedule_line("blue", "f", december(1, "14:00"), "blue/d", "2026-12-10")
-  second = reschedule_line("blue", "g", december(2, "15:00"), "blue/a", "2026-12-02")
-    + reschedule_line("green", "i", december(3, "10:00"), "green/b", "2026-12-26")
-      .replace("}", `, "details": "contract ends early"}`)
-    + reschedule_line("green", "j", december(3, "11:00"), "green/b", "2027-01-02")
-    + reschedule_line("red", "4", december(3, "12:00"), "green/b", "2026-12-30")
-    + reschedule_line("blue", "h", december(1, "13:30"), "blue/d", "2026-12-11")
-  with_registry(() => {
-    remove_file("r/state")
+    + lines.reschedule("green", "j", december(3, "11:00"), "green/b", "2027-01-02")
+    + lines.reschedule("red", "4", december(3, "12:00"), "green/b", "2026-12-30")
+    + lines.reschedule("blue", "h", december(1, "13:30"), "blue/d", "2026-12-11")
+  with_registry(numbers: rows_for("red", [1, 2, 3, 4, 5, 6]), () => {
     write_file("r/rules.json", rules_with(`"silence"`, `"max_days_ahead": 30, "silence"`))
-    write_file("numbers", List.filled_by(6, index => "+4930100000{index + 1},red\n").join(""))
-    expect run_command("allocate r numbers") == CommandResult {}
-
     write_file("first", first)
     expect run_command("run r first --until 2026-12-02T18:00:00+01:00") == CommandResult {}
     expect run_command("lookup r +49301000003").stdout
@@ -575,40 +566,33 @@ test "customers choose their days and change them, promptly or not" with scenari
     expect run_command("lookup r +49301000004").stdout
       == "red\ngreen/b is scheduled for 2026-12-28T19:00:00.000Z\nnot before 2026-12-26\n"
 
-    write_file("third", reschedule_line("blue", "k", december(1, "15:00"), "blue/e", "2026-12-15"))
+    write_file("third", lines.reschedule("blue", "k", december(1, "15:00"), "blue/e", "2026-12-15"))
     expect run_command("run r third --until 2026-12-03T17:00:00+01:00")
       == CommandResult { exit_code: 1, stderr: overtaken_warning }
   })
 }
 
-fn pause_line(id: Str, received: Moment, case: Str) -> Text {
-  line_of("red", id, received, "\"objection\", \"case\": \"{case}\", \"reason\": \"wrong_account\"")
-}
-
-fn addition_line(sender: Str, id: Str, received: Moment, case: Str, numbers: [Int]) -> Text {
-  listed = numbers.map(number => "\"+493010000{number.zero_pad(2)}\"").join(", ")
-  line_of(sender, id, received, "\"correction\", \"case\": \"{case}\", \"add_numbers\": [{listed}]")
-}
-
 test "a correction adds a forgotten number, or is refused whole" with scenarios {
-  first = line_of("blue", "a", december(1, "10:00"), `"request", "numbers": ["+49301000001"]`)
-    + line_of("green", "b", december(1, "11:00"), `"request", "numbers": ["+49301000003"]`)
-    + pause_line("1", december(1, "13:00"), "blue/a")
-    + pause_line("2", december(1, "14:00"), "green/b")
-    + addition_line("blue", "c", december(2, "09:30"), "blue/a", [2, 1, 2])
-      .replace("}", `, "details": "and the fax line"}`)
-    + addition_line("green", "d", december(2, "10:00"), "green/b", [4, 99])
-    + addition_line("green", "e", december(2, "10:15"), "green/b", [4, 7])
-    + addition_line("green", "f", december(2, "10:30"), "green/b", [4, 5, 6])
-  second = line_of("red", "3", december(2, "14:00"), `"approval", "case": "blue/a"`)
-    + addition_line("green", "g", december(3, "09:30"), "green/b", [3])
-  not_a_list = `"correction", "case": "green/b", "add_numbers": "+49301000004"`
-  with_registry(() => {
-    remove_file("r/state")
-    reds = List.filled_by(6, index => "+4930100000{index + 1},red\n").join("")
-    write_file("numbers", reds + "+49301000007,blue\n")
-    expect run_command("allocate r numbers") == CommandResult {}
-
+  first = lines.request("blue", "a", december(1, "10:00"), ending_in([1]))
+    + lines.request("green", "b", december(1, "11:00"), ending_in([3]))
+    + lines.pause("red", "1", december(1, "13:00"), "blue/a")
+    + lines.pause("red", "2", december(1, "14:00"), "green/b")
+    + lines.correction(
+      "blue",
+      "c",
+      december(2, "09:30"),
+      "blue/a",
+      ending_in([2, 1, 2]),
+      details: "and the fax line",
+    )
+    + lines.correction("green", "d", december(2, "10:00"), "green/b", ending_in([4, 99]))
+    + lines.correction("green", "e", december(2, "10:15"), "green/b", ending_in([4, 7]))
+    + lines.correction("green", "f", december(2, "10:30"), "green/b", ending_in([4, 5, 6]))
+  second = lines.approval("red", "3", december(2, "14:00"), "blue/a")
+    + lines.correction("green", "g", december(3, "09:30"), "green/b", ending_in([3]))
+  not_a_list = `{"from": "green", "id": "h", "received": "2026-12-03T10:30:00+01:00", `
+    + `"type": "correction", "case": "green/b", "add_numbers": "+49301000004"}`
+  with_registry(numbers: rows_for("red", [1, 2, 3, 4, 5, 6]) + rows_for("blue", [7]), () => {
     write_file("first", first)
     expect run_command("run r first --until 2026-12-02T12:00:00+01:00") == CommandResult {}
     expect run_command("lookup r +49301000002").stdout
@@ -621,7 +605,7 @@ test "a correction adds a forgotten number, or is refused whole" with scenarios 
     expect run_command("lookup r +49301000003").stdout
       == "red\ngreen/b awaits an answer by 2026-12-03T13:30:00.000Z\n"
 
-    write_file("third", line_of("green", "h", december(3, "10:30"), not_a_list))
+    write_file("third", not_a_list)
     ran = run_command("run r third --until 2026-12-03T11:00:00+01:00")
     expect ran.exit_code == 2 and ran.stderr.starts_with("portclock: third: line 1: ")
   })
@@ -629,14 +613,14 @@ test "a correction adds a forgotten number, or is refused whole" with scenarios 
 
 test "the operator is told once of a correction that's overtaken when it's tried again"
     with scenarios {
-  first = line_of("blue", "1", december(1, "10:00"), `"request", "numbers": ["+49301000001"]`)
-    + addition_line("blue", "2", december(1, "14:00"), "blue/1", [2])
-    + line_of("green", "1", december(1, "15:00"), `"request", "numbers": ["+49301000002"]`)
-  third = addition_line("blue", "3", december(1, "13:15"), "blue/1", [])
-    + pause_line("2", december(1, "13:30"), "blue/1")
+  first = lines.request("blue", "1", december(1, "10:00"), ending_in([1]))
+    + lines.correction("blue", "2", december(1, "14:00"), "blue/1", ending_in([2]))
+    + lines.request("green", "1", december(1, "15:00"), ending_in([2]))
+  third = lines.correction("blue", "3", december(1, "13:15"), "blue/1", add_numbers: [])
+    + lines.pause("red", "2", december(1, "13:30"), "blue/1")
   with_registry(() => {
     write_file("first", first)
-    write_file("second", pause_line("1", december(1, "13:00"), "blue/1"))
+    write_file("second", lines.pause("red", "1", december(1, "13:00"), "blue/1"))
     expect run_command("run r first --until 2026-12-01T16:00:00+01:00") == CommandResult {}
     expect run_command("run r second --until 2026-12-01T17:00:00+01:00")
       == CommandResult { exit_code: 1, stderr: overtaken_warning }
@@ -651,16 +635,12 @@ test "the operator is told once of a correction that's overtaken when it's tried
   })
 }
 
-fn request_line(sender: Str, id: Str, received: Moment, number: Int) -> Text {
-  line_of(sender, id, received, "\"request\", \"numbers\": [\"+4930100000{number}\"]")
-}
-
-const approval_with_code = `"approval", "case": "blue/1", "details": "transfer code 8841"`
+const transfer_code = "transfer code 8841"
 
 test "an approval's details are in its scheduled notices, and in no others" with scenarios {
-  batch = request_line("blue", "1", december(1, "10:00"), 1)
-    + line_of("red", "1", december(1, "11:00"), approval_with_code)
-    + reschedule_line("blue", "2", december(1, "12:00"), "blue/1", "2026-12-02")
+  batch = lines.request("blue", "1", december(1, "10:00"), ending_in([1]))
+    + lines.approval("red", "1", december(1, "11:00"), "blue/1", details: transfer_code)
+    + lines.reschedule("blue", "2", december(1, "12:00"), "blue/1", "2026-12-02")
   with_registry(() => {
     write_file("batch", batch)
     expect run_command("run r batch") == CommandResult {}
@@ -677,11 +657,14 @@ test "an approval's details are in its scheduled notices, and in no others" with
 
 test "an approval that books nothing passes its details on in a notice of its own" with scenarios {
   (day, sequence) = each((1, 3), (2, 4))  // By the 2nd, the case is completed.
-  batch = request_line("blue", "1", december(1, "10:00"), 1)
-    + line_of("red", "2", december(1, "12:00"), `"approval", "case": "blue/1"`)
+  batch = lines.request("blue", "1", december(1, "10:00"), ending_in([1]))
+    + lines.approval("red", "2", december(1, "12:00"), "blue/1")
   with_registry(() => {
     write_file("batch", batch)
-    write_file("found", line_of("red", "1", december(1, "11:00"), approval_with_code))
+    write_file(
+      "found",
+      lines.approval("red", "1", december(1, "11:00"), "blue/1", details: transfer_code),
+    )
     for file in ["batch", "found"] {
       expect run_command("run r {file} --until {december(day, "13:00")}") == CommandResult {}
     }
@@ -697,31 +680,25 @@ test "an approval that books nothing passes its details on in a notice of its ow
 }
 
 test "reused ids and delayed messages lose no carrier its message or its time" with scenarios {
-  fraud = `"objection", "case": "blue/a", "reason": "fraud"`
-  first = request_line("blue", "b", december(1, "10:00"), 2)
-    + request_line("blue", "c", december(1, "10:00"), 4)
-    + request_line("blue", "d", december(1, "10:00"), 6)
-    + line_of("red", "7", december(1, "11:00"), fraud)
-    + request_line("red", "7", december(1, "13:00"), 8)
-    + pause_line("1", december(1, "13:00"), "blue/b")
-    + pause_line("2", december(1, "13:00"), "blue/c")
-    + addition_line("blue", "f", december(1, "14:00"), "blue/d", [7])
-    + line_of("green", "1", december(1, "14:00"), approval_with_code.replace("blue/1", "red/7"))
-    + request_line("green", "e", december(1, "15:00"), 7)
-  second = request_line("blue", "a", december(1, "10:00"), 1)
-    + pause_line("3", december(1, "13:00"), "blue/d")
-  third = addition_line("blue", "g", december(1, "14:00"), "blue/b", [3])
-    + addition_line("blue", "h", december(1, "14:00"), "blue/c", [5])
-    + pause_line("5", december(1, "16:30"), "blue/b")
-    + line_of("red", "6", december(1, "16:30"), `"approval", "case": "blue/c"`)
-    + addition_line("blue", "i", december(1, "16:45"), "blue/b", [3])
+  first = lines.request("blue", "b", december(1, "10:00"), ending_in([2]))
+    + lines.request("blue", "c", december(1, "10:00"), ending_in([4]))
+    + lines.request("blue", "d", december(1, "10:00"), ending_in([6]))
+    + lines.objection("red", "7", december(1, "11:00"), "blue/a", "fraud")
+    + lines.request("red", "7", december(1, "13:00"), ending_in([8]))
+    + lines.pause("red", "1", december(1, "13:00"), "blue/b")
+    + lines.pause("red", "2", december(1, "13:00"), "blue/c")
+    + lines.correction("blue", "f", december(1, "14:00"), "blue/d", ending_in([7]))
+    + lines.approval("green", "1", december(1, "14:00"), "red/7", details: transfer_code)
+    + lines.request("green", "e", december(1, "15:00"), ending_in([7]))
+  second = lines.request("blue", "a", december(1, "10:00"), ending_in([1]))
+    + lines.pause("red", "3", december(1, "13:00"), "blue/d")
+  third = lines.correction("blue", "g", december(1, "14:00"), "blue/b", ending_in([3]))
+    + lines.correction("blue", "h", december(1, "14:00"), "blue/c", ending_in([5]))
+    + lines.pause("red", "5", december(1, "16:30"), "blue/b")
+    + lines.approval("red", "6", december(1, "16:30"), "blue/c")
+    + lines.correction("blue", "i", december(1, "16:45"), "blue/b", ending_in([3]))
   warned = CommandResult { exit_code: 1, stderr: overtaken_warning }
-  with_registry(() => {
-    remove_file("r/state")
-    reds = List.filled_by(7, index => "+4930100000{index + 1},red\n").join("")
-    write_file("numbers", reds + "+49301000008,green\n")
-    expect run_command("allocate r numbers") == CommandResult {}
-
+  with_registry(numbers: rows_for("red", [1, 2, 3, 4, 5, 6, 7]) + rows_for("green", [8]), () => {
     write_file("first", first)
     write_file("second", second)
     write_file("third", third)
