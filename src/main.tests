@@ -1,43 +1,15 @@
 // These tests run the real main on a simulated machine.
-import codec
 import server/scenarios {
-  CommandResult, checkpoint, move_clock, read_file, remove_file, run_command, write_file,
+  CommandResult, move_clock, read_file, remove_file, run_command, write_file,
 }
-import ./helpers { december, example_rules, moment, rules_with }
+import ./helpers { december, example_rules, rules_with }
 import ./lines
-
-const example_numbers: Str = embed "../example/numbers.csv"
-const tuesday: Str = embed "../example/tuesday.jsonl"
-const wednesday: Str = embed "../example/wednesday.jsonl"
-
-// Runs a test's commands on a machine whose registry, r, has the example's rules, and by default
-// its numbers. It's the evening of Friday 4 December 2026 there.
-fn with_registry(numbers: Str = example_numbers, scene: fn()) {
-  files = [
-    ("r/rules.json", example_rules.bytes),
-    ("numbers", numbers.bytes),
-    ("tuesday", tuesday.bytes),
-    ("wednesday", wednesday.bytes),
-  ]
-  scenarios.run(main, autostart: false, files: files, () => {
-    expect run_command("allocate r numbers") == CommandResult {}
-    move_clock(december(4, "18:00") - Moment.from_ms(checkpoint().at))
-    scene()
-  })
+import ./machine {
+  ending_in, failure, from_the_future, mistyped_objection, overtaken_warning, run_tuesday, tuesday,
+  wednesday, with_registry,
 }
 
-// The full forms of the numbers that end in these digits.
-fn ending_in(endings: [Int]) -> List<Text> {
-  endings.map(ending => "+493010000{ending.zero_pad(2)}")
-}
-
-fn rows_for(carrier: Str, endings: [Int]) -> Text {
-  ending_in(endings).map(number => "{number},{carrier}\n").join("")
-}
-
-fn failure(message: Str) -> CommandResult {
-  CommandResult { exit_code: 2, stderr: "portclock: {message}\n" }
-}
+// Checking rules and allocating numbers
 
 test "check reads a file of rules" with scenarios {
   scenarios.run(main, autostart: false, files: [("good", example_rules), ("bad", "[]")], () => {
@@ -68,149 +40,7 @@ test "one wrong row keeps all of a file's numbers out" with scenarios {
   })
 }
 
-test "a damaged state is left as it is" with scenarios {
-  with_registry(() => {
-    write_file("r/state", "nonsense")
-    expect run_command("allocate r numbers") == failure(StateError.damaged.message)
-    expect read_file("r/state") == "nonsense"
-  })
-}
-
-test "a state in which one bit has changed doesn't give a number another carrier" with scenarios {
-  with_registry(() => {
-    state = scenarios.read_file_bytes("r/state") else panic("allocate has saved it")
-    write_file("r/state", state.replace("green", "greel"))
-    expect run_command("lookup r +49301000005") == failure(StateError.damaged.message)
-  })
-}
-
-// The first release saved this, with blue/1 booked for Tuesday at 20:00.
-const first_release_state =
-  "g64GCmEYnWRDcmVkAkRibHVlAoT5GrZFIkioXB4AjHdtkGEGZIYeNthdOnTfopSjwqoeAERQ"
-    + "wI5hBkExRGJsdWXBGDdhQisxRmJsdWUvMeDAgCqGHjbYXTp036KUo8KqHgDo45aPYQZBMUNy"
-    + "ZWTBtD/AJQRGYmx1ZS8x4MCAKmCCujn+pGJDcmVkQgECYkZibHVlLzGGuAV3Eukrujmyrti3"
-    + "RGJsdWXBYGYeAKwUIpdhBkNyZWRhAR4A6OOWj2EGHgBEUMCOYQZg"
-
-test "a state that the first release saved is carried on" with scenarios {
-  with_registry(() => {
-    write_file("r/state", codec.from_base64(first_release_state) else panic("that's base64"))
-    expect run_command("run r") == CommandResult {}
-    expect run_command("lookup r +1") == CommandResult { stdout: "blue\n" }
-    expect read_file("r/transfers/2026-12-01.csv")?.ends_with("+1,red,blue,completed\n") == true
-  })
-}
-
-// The second release saved this. It had timed the delayed request blue/1 from its receipt, and kept
-// an objection that's dated 2206.
-const second_release_state =
-  "cG9ydGNsb2NrIHN0YXRlCj8kDPgi1f5xha4GCmEYnVDlRfFkQ3JlZAFEYmx1ZQGF+Rq2RSJI"
-    + "qFwQ4R4AeDLxkmEGZIYeNthdOnTfopSjwqoeAERQwI5hBkExRGJsdWXBGDdhQisxRmJsdWUv"
-    + "MeDAgCqGHjbYXTp036KUo8KqHgCIxQZMkBpBM0NyZWTBtD/BA95FZnJhdWRHZ3JlZW4vYuDA"
-    + "g+Zggro5/qRiQ3JlZEEBYkZibHVlLzGGuAV3Eukrujmyrti3RGJsdWXBcuiDqxwE+7P8HgBE"
-    + "UMCOYQYeAKQn3qJhBsBfnUNyZWRhAR4ARFDAjmEGHgBEUMCOYQZgYGAA"
-
-test "a deadline that the second release saved stands" with scenarios {
-  with_registry(() => {
-    write_file("r/state", codec.from_base64(second_release_state) else panic("that's base64"))
-    expect run_command("run r") == CommandResult {}
-    expect read_file("r/missed/red.csv")
-      == "due,case,owed\n2026-12-02T10:00:00+01:00,blue/1,answer\n"
-  })
-}
-
-// The third release saved this, from the batch below. It had booked blue/1 for Tuesday at 20:00.
-const third_release_state =
-  "cG9ydGNsb2NrIHN0YXRlCgSFsSVeve22ha4GCmEYnVDlRfFkQ3JlZAJEYmx1ZQKF+Rq2RSJIqFwQ"
-    + "4R4AjHdtkGEGZIYeNthdOnTfopSjwqoeAERQwI5hBkExRGJsdWXBGDdhQisxRmJsdWUvMeDAgCqG"
-    + "HjbYXTp036KUo8KqHgDo45aPYQZBMUNyZWTBtD/AJQRGYmx1ZS8x4MCAKmCCujn+pGJDcmVkQgEC"
-    + "YkZibHVlLzGGuAV3Eukrujmyrti3RGJsdWXBYGYeAKwUIpdhBkNyZWRhAR4A6OOWj2EGHgBEUMCO"
-    + "YQZgYGIeAKwUIpdhBoKtt7LFWBkyMDI2LTEyLTAxVDIwOjAwOjAwKzAxOjAwGTRRAA=="
-
-test "a case that the third release booked can be put off, and its batch is still ignored"
-    with scenarios {
-  batch = lines.request("blue", "1", december(1, "10:00"), ["+1"])
-    + lines.approval("red", "1", december(1, "11:00"), "blue/1")
-    + lines.reschedule("blue", "2", december(1, "13:00"), "blue/1", "2026-12-15")
-  with_registry(() => {
-    write_file("r/state", codec.from_base64(third_release_state) else panic("that's base64"))
-    write_file("batch", batch)
-    expect run_command("run r batch") == CommandResult {}
-    expect read_file("r/notices/blue/000000003.jsonl")
-      == `{"type":"date_changed","sequence":3,"at":"2026-12-01T12:00:00.000Z","case":"blue/1",`
-        + `"not_before":"2026-12-15"}`
-        + "\n"
-        + `{"type":"scheduled","sequence":4,"at":"2026-12-01T12:00:00.000Z","case":"blue/1",`
-        + `"window":"2026-12-15T19:00:00.000Z","numbers":["+1"]}`
-        + "\n"
-
-    header = "window,case,number,donor,recipient,status\n"
-    expect read_file("r/transfers/2026-12-01.csv") == header
-    expect read_file("r/transfers/2026-12-15.csv")
-      == header + "2026-12-15T20:00:00+01:00,blue/1,+1,red,blue,scheduled\n"
-  })
-}
-
-// The fourth release saved this, from the batch below. It had paused blue/1 for the second time.
-const fourth_release_state =
-  "cG9ydGNsb2NrIHN0YXRlCmSjGdxEk1lzha4GCmEYnVDlRfFkQ3JlZAREYmx1ZQSF+Rq2RSJIqFwQ"
-    + "4R4AjHdtkGEGaIceNthdOnTfopSjwqqnvh4ARFDAjmEGQTFEYmx1ZcEYN2FCKzFGYmx1ZS8x4ODA"
-    + "gCqHHjbYXTp036KUo8Kqp74eABaaK49hBkExQ3JlZMG0P8ED3k13cm9uZ19hY2NvdW50RmJsdWUv"
-    + "MeDgwIAqhx422F06dN+ilKPCqqe+HgDo45aPYQZBMkRibHVlwbQ/wFU+RmJsdWUvMeDgwIAqhx42"
-    + "2F06dN+ilKPCqqe+HgC6LQKQYQZBMkNyZWTBtD/BA95Nd3JvbmdfYWNjb3VudEZibHVlLzHg4MCA"
-    + "KmCCujn+pGJDcmVkQgECYkZibHVlLzGIuAV3EukrujmMcbKu2LenvkRibHVlwXLohKsc+HgE+7P8"
-    + "HgC6LQKQYQbgHgB63D24YQbBVT4cAHwJ3gVDcmVkYQHgHgC6LQKQYQYeAERQwI5hBuBgYGAA"
-
-test "a case that the fourth release paused can gain a number, and its batch is still ignored"
-    with scenarios {
-  batch = lines.request("blue", "1", december(1, "10:00"), ["+1"])
-    + lines.pause("red", "1", december(1, "10:30"), "blue/1")
-    + lines.correction("blue", "2", december(1, "11:00"), "blue/1")
-    + lines.pause("red", "2", december(1, "11:30"), "blue/1")
-  with_registry(() => {
-    write_file("r/state", codec.from_base64(fourth_release_state) else panic("that's base64"))
-    write_file(
-      "batch",
-      batch + lines.correction("blue", "3", december(1, "13:00"), "blue/1", ["+2"]),
-    )
-    expect run_command("run r batch --until 2026-12-01T18:00:00+01:00") == CommandResult {}
-    expect read_file("r/notices/blue/000000005.jsonl")
-      == `{"type":"resumed","sequence":5,"at":"2026-12-01T12:00:00.000Z","case":"blue/1",`
-        + `"due":"2026-12-02T12:00:00.000Z","numbers":["+1","+2"]}`
-        + "\n"
-  })
-}
-
-// The fifth release saved this, from the batch below. The correction was delayed, until a run that
-// ended on Tuesday at 17:00.
-const fifth_release_state =
-  "cG9ydGNsb2NrIHN0YXRlCnPAIsN6DnFWha4GCmEYnVDlRfFkQ3JlZANEYmx1ZQOF+Rq2RSJIqFwQ"
-    + "4R4AwFmelGEGZogeNthdOnTfopSjwqqnvpDlHgBEUMCOYQZBMURibHVlwRg3YUIrMUZibHVlLzHg"
-    + "4GDAgCqIHjbYXTp036KUo8Kqp76Q5R4AMAtEkWEGQTFDcmVkwbQ/wQPeTXdyb25nX2FjY291bnRG"
-    + "Ymx1ZS8x4OBgwIAqiB422F06dN+ilKPCqqe+kOUeANSeGpJhBkEyRGJsdWXBtD/AVT5GYmx1ZS8x"
-    + "4OBhQisywIAqYIO6Obp7/qRiQ3JlZEIBAmICRmJsdWUvMWJGYmx1ZS8xibgFdxLpK7o5w12McbKu"
-    + "2LenvkRibHVlwXLohKsc+HgE+7P8HgDUnhqSYQaC9GEteh4AwFmelGEGHAAgnbQGHgAgMbyoYQbA"
-    + "X51DcmVkYgECYgIeANSeGpJhBuAeANSeGpJhBh4ARFDAjmEG4GBgYAA="
-
-test "an addition that the fifth release saved isn't delayed, and its batch is still ignored"
-    with scenarios {
-  batch = lines.request("blue", "1", december(1, "10:00"), ["+1"])
-    + lines.pause("red", "1", december(1, "13:00"), "blue/1")
-    + lines.correction("blue", "2", december(1, "14:00"), "blue/1", ["+2"])
-  approvals = lines.approval("red", "2", december(1, "12:00"), "blue/1")
-    + lines.approval("red", "3", december(1, "14:00"), "blue/1")
-  with_registry(() => {
-    write_file("r/state", codec.from_base64(fifth_release_state) else panic("that's base64"))
-    write_file("batch", batch + approvals)
-    expect run_command("run r batch --until 2026-12-01T18:00:00+01:00")
-      == CommandResult { exit_code: 1, stderr: overtaken_warning }
-    expect read_file("r/notices/blue/000000004.jsonl")
-      == `{"type":"scheduled","sequence":4,"at":"2026-12-01T13:00:00.000Z","case":"blue/1",`
-        + `"window":"2026-12-01T19:00:00.000Z","numbers":["+1","+2"]}`
-        + "\n"
-  })
-}
-
-const run_tuesday = "run r tuesday --until 2026-12-01T18:00:00+01:00"
+// Runs and lookups
 
 test "cases are carried from one run to the next" with scenarios {
   with_registry(() => {
@@ -232,18 +62,6 @@ test "cases are carried from one run to the next" with scenarios {
   })
 }
 
-test "a carrier's id can't add a line or an escape to a lookup" with scenarios {
-  with_registry(() => {
-    write_file(
-      "odd",
-      lines.request("blue", "1\n\u{1b}[2Ablue", december(1, "10:00"), ending_in([1, 2])),
-    )
-    expect run_command("run r odd --until 2026-12-01T18:00:00+01:00") == CommandResult {}
-    expect run_command("lookup r +49301000001").stdout
-      == "red\nblue/1\u{fffd}\u{fffd}[2Ablue awaits an answer by 2026-12-02T09:00:00.000Z\n"
-  })
-}
-
 test "notices that have been collected aren't written again" with scenarios {
   with_registry(() => {
     expect run_command(run_tuesday) == CommandResult {}
@@ -253,6 +71,74 @@ test "notices that have been collected aren't written again" with scenarios {
     expect read_file("r/notices/red/000000004.jsonl") is none
   })
 }
+
+test "lookup gives a case's date for as long as the case is open" with scenarios {
+  dated = lines.request("blue", "a", december(1, "10:00"), ending_in([1]), "2026-12-03")
+  with_registry(() => {
+    write_file("dated", dated)
+    expect run_command("run r dated --until 2026-12-01T18:00:00+01:00") == CommandResult {}
+    expect run_command("lookup r +49301000001").stdout
+      == "red\nblue/a awaits an answer by 2026-12-02T09:00:00.000Z\nnot before 2026-12-03\n"
+    expect run_command("run r") == CommandResult {}
+    expect run_command("lookup r +49301000001").stdout == "blue\n"
+  })
+}
+
+test "a carrier's id can't add a line or an escape to a lookup" with scenarios {
+  with_registry(() => {
+    id = "1\n\u{1b}[2Ablue"
+    write_file("odd", lines.request("blue", id, december(1, "10:00"), ending_in([1, 2])))
+    expect run_command("run r odd --until 2026-12-01T18:00:00+01:00") == CommandResult {}
+    expect run_command("lookup r +49301000001").stdout
+      == "red\nblue/1\u{fffd}\u{fffd}[2Ablue awaits an answer by 2026-12-02T09:00:00.000Z\n"
+  })
+}
+
+// An approval's details
+
+const transfer_code = "transfer code 8841"
+
+test "an approval's details are in its scheduled notices, and in no others" with scenarios {
+  batch = lines.request("blue", "1", december(1, "10:00"), ending_in([1]))
+    + lines.approval("red", "1", december(1, "11:00"), "blue/1", details: transfer_code)
+    + lines.reschedule("blue", "2", december(1, "12:00"), "blue/1", "2026-12-02")
+  with_registry(() => {
+    write_file("batch", batch)
+    expect run_command("run r batch") == CommandResult {}
+    for party in ["blue", "red"] {
+      written = read_file("r/notices/{party}/000000001.jsonl") else panic("it has notices")
+      expect written.lines().filter(line => line.contains("details")) == [
+        `{"type":"scheduled","sequence":2,"at":"2026-12-01T10:00:00.000Z","case":"blue/1",`
+          + `"window":"2026-12-01T19:00:00.000Z","numbers":["+49301000001"],`
+          + `"details":"transfer code 8841"}`,
+      ]
+    }
+  })
+}
+
+test "an approval that books nothing passes its details on in a notice of its own" with scenarios {
+  (day, sequence) = each((1, 3), (2, 4))  // By the 2nd, the case is completed.
+  batch = lines.request("blue", "1", december(1, "10:00"), ending_in([1]))
+    + lines.approval("red", "2", december(1, "12:00"), "blue/1")
+  found = lines.approval("red", "1", december(1, "11:00"), "blue/1", details: transfer_code)
+  with_registry(() => {
+    write_file("batch", batch)
+    write_file("found", found)
+    for file in ["batch", "found"] {
+      expect run_command("run r {file} --until {december(day, "13:00")}") == CommandResult {}
+    }
+
+    for party in ["blue", "red"] {
+      expect read_file("r/notices/{party}/00000000{sequence}.jsonl")
+        == `{"type":"approved","sequence":`
+          + "{sequence}"
+          + `,"at":"2026-12-01T10:00:00.000Z","case":"blue/1","details":"transfer code 8841"}`
+          + "\n"
+    }
+  })
+}
+
+// Bad input
 
 test "a run that can't go ahead changes nothing" with scenarios {
   with_registry(() => {
@@ -275,30 +161,12 @@ test "a run that can't go ahead changes nothing" with scenarios {
   })
 }
 
-fn mistyped_objection(reason: Str = "fraud") -> Text {
-  lines.objection("red", "3", moment("2206-12-09T11:00:00+01:00"), "green/b", reason)
-}
-
-fn from_the_future(batch: Str, line_number: Int, received: Str) -> CommandResult {
-  failure("{batch}: line {line_number}: its time of receipt, {received}, is still to come")
-}
-
 test "a mistyped year stops the run" with scenarios {
   with_registry(() => {
     write_file("typo", mistyped_objection())
     expect run_command("run r tuesday typo")
       == from_the_future("typo", 1, "2206-12-09T10:00:00.000Z")
     expect run_command("lookup r +49301000003").stdout == "red\n"
-  })
-}
-
-test "a copy of a saved message is ignored, even if its year was mistyped" with scenarios {
-  with_registry(() => {
-    write_file("r/state", codec.from_base64(second_release_state) else panic("that's base64"))
-    write_file("typo", mistyped_objection())
-    expect run_command("run r typo") == CommandResult {}
-    write_file("typo", mistyped_objection("wrong_account"))
-    expect run_command("run r typo") == from_the_future("typo", 1, "2206-12-09T10:00:00.000Z")
   })
 }
 
@@ -357,12 +225,32 @@ test "a message from exactly five minutes ahead is kept"
   expect registry.messages.values() == [:pending]
 }
 
+// A state that is damaged or missing
+
+test "a damaged state is left as it is" with scenarios {
+  with_registry(() => {
+    write_file("r/state", "nonsense")
+    expect run_command("allocate r numbers") == failure(StateError.damaged.message)
+    expect read_file("r/state") == "nonsense"
+  })
+}
+
+test "a state in which one bit has changed doesn't give a number another carrier" with scenarios {
+  with_registry(() => {
+    state = scenarios.read_file_bytes("r/state") else panic("allocate has saved it")
+    write_file("r/state", state.replace("green", "greel"))
+    expect run_command("lookup r +49301000005") == failure(StateError.damaged.message)
+  })
+}
+
 test "a run doesn't start afresh if the state has gone" with scenarios {
   with_registry(() => {
     remove_file("r/state")
     expect run_command(run_tuesday) == failure(StateError.missing.message)
   })
 }
+
+// Dropping a carrier
 
 fn drop_carrier(dropped: Str) {
   write_file("r/rules.json", rules_with("\"{dropped}\"", `"pink"`))
@@ -445,13 +333,13 @@ test "delays, a mistyped year and a dropped carrier cost a donor none of its num
   })
 }
 
+// The operator's warning
+
 // Leaves a batch called found, with a cancellation of a transfer that has since been completed.
 fn find_lost_cancellation() {
   expect run_command("run r tuesday") == CommandResult {}
   write_file("found", lines.cancellation("green", "2", december(1, "13:00"), "green/1"))
 }
-
-const overtaken_warning = "portclock: 1 overtaken by later events: see operator/overtaken.csv\n"
 
 test "the operator is told once of a message that was overtaken" with scenarios {
   with_registry(() => {
@@ -459,6 +347,30 @@ test "the operator is told once of a message that was overtaken" with scenarios 
     expect run_command("run r found").exit_code == 1
     expect run_command("run r found") == CommandResult {}
     expect read_file("r/operator/overtaken.csv")?.contains("green/2") == true
+  })
+}
+
+test "the operator is told once of a correction that's overtaken when it's tried again"
+    with scenarios {
+  first = lines.request("blue", "1", december(1, "10:00"), ending_in([1]))
+    + lines.correction("blue", "2", december(1, "14:00"), "blue/1", ending_in([2]))
+    + lines.request("green", "1", december(1, "15:00"), ending_in([2]))
+  third = lines.correction("blue", "3", december(1, "13:15"), "blue/1", add_numbers: [])
+    + lines.pause("red", "2", december(1, "13:30"), "blue/1")
+  with_registry(() => {
+    write_file("first", first)
+    write_file("second", lines.pause("red", "1", december(1, "13:00"), "blue/1"))
+    expect run_command("run r first --until 2026-12-01T16:00:00+01:00") == CommandResult {}
+    expect run_command("run r second --until 2026-12-01T17:00:00+01:00")
+      == CommandResult { exit_code: 1, stderr: overtaken_warning }
+    expect read_file("r/notices/blue/000000003.jsonl")?.contains(`"id":"2","reason":"overtaken"`)
+      == true
+
+    // These have the correction tried, and overtaken, once more.
+    write_file("third", third)
+    expect run_command("run r third --until 2026-12-01T17:00:00+01:00") == CommandResult {}
+    expect read_file("r/operator/overtaken.csv")
+      == "received,case,message\n2026-12-01T14:00:00+01:00,blue/1,blue/2\n"
   })
 }
 
@@ -487,6 +399,8 @@ test "whatever fails, the operator is told of a message that was overtaken" with
   })
 }
 
+// Crashes, and commands that run at the same time
+
 const lookups: List<Text> = ["lookup r +49301000001", "lookup r +49301000003", "lookup r +1"]
 const run_week = "run r tuesday wednesday --until 2026-12-04T12:00:00+01:00"
 
@@ -513,213 +427,5 @@ test "two commands at once act as if one ran after the other" (
   with_registry(() => {
     write_file("more", "+1,blue\n")
     scenarios.check_concurrent(first.arguments, second.arguments)
-  })
-}
-
-test "lookup gives a case's date for as long as the case is open" with scenarios {
-  dated = lines.request("blue", "a", december(1, "10:00"), ending_in([1]), "2026-12-03")
-  with_registry(() => {
-    write_file("dated", dated)
-    expect run_command("run r dated --until 2026-12-01T18:00:00+01:00") == CommandResult {}
-    expect run_command("lookup r +49301000001").stdout
-      == "red\nblue/a awaits an answer by 2026-12-02T09:00:00.000Z\nnot before 2026-12-03\n"
-    expect run_command("run r") == CommandResult {}
-    expect run_command("lookup r +49301000001").stdout == "blue\n"
-  })
-}
-
-test "customers choose their days and change them, promptly or not" with scenarios {
-  first = lines.request("blue", "a", december(1, "10:00"), ending_in([1, 2]), "2026-12-25")
-    + lines.request("green", "b", december(1, "10:30"), ending_in([3, 4]), "2026-12-28")
-    + lines.request("blue", "e", december(1, "10:45"), ending_in([6]))
-    + lines.approval("red", "1", december(1, "11:00"), "blue/a")
-    + lines.approval("red", "2", december(1, "11:30"), "blue/e")
-    + lines.request("green", "c", december(1, "11:45"), ending_in([5]), "2027-01-01")
-    + lines.request("blue", "d", december(1, "12:00"), ending_in([5]), "2026-12-31")
-    + lines.pause("red", "3", december(1, "13:00"), "blue/d")
-    + lines.reschedule("blue", "f", december(1, "14:00"), "blue/d", "2026-12-10")
-  second = lines.reschedule("blue", "g", december(2, "15:00"), "blue/a", "2026-12-02")
-    + lines.reschedule(
-      "green",
-      "i",
-      december(3, "10:00"),
-      "green/b",
-      "2026-12-26",
-      details: "contract ends early",
-    )
-    + lines.reschedule("green", "j", december(3, "11:00"), "green/b", "2027-01-02")
-    + lines.reschedule("red", "4", december(3, "12:00"), "green/b", "2026-12-30")
-    + lines.reschedule("blue", "h", december(1, "13:30"), "blue/d", "2026-12-11")
-  with_registry(numbers: rows_for("red", [1, 2, 3, 4, 5, 6]), () => {
-    write_file("r/rules.json", rules_with(`"silence"`, `"max_days_ahead": 30, "silence"`))
-    write_file("first", first)
-    expect run_command("run r first --until 2026-12-02T18:00:00+01:00") == CommandResult {}
-    expect run_command("lookup r +49301000003").stdout
-      == "red\ngreen/b is scheduled for 2026-12-29T19:00:00.000Z\nnot before 2026-12-28\n"
-    expect run_command("lookup r +49301000005").stdout
-      == "red\nblue/d awaits a correction by 2026-12-03T12:00:00.000Z\nnot before 2026-12-10\n"
-
-    write_file("second", second)
-    expect run_command("run r second --until 2026-12-03T16:00:00+01:00") == CommandResult {}
-    expect run_command("lookup r +49301000001").stdout
-      == "red\nblue/a is scheduled for 2026-12-04T19:00:00.000Z\nnot before 2026-12-02\n"
-    expect run_command("lookup r +49301000004").stdout
-      == "red\ngreen/b is scheduled for 2026-12-28T19:00:00.000Z\nnot before 2026-12-26\n"
-
-    write_file("third", lines.reschedule("blue", "k", december(1, "15:00"), "blue/e", "2026-12-15"))
-    expect run_command("run r third --until 2026-12-03T17:00:00+01:00")
-      == CommandResult { exit_code: 1, stderr: overtaken_warning }
-  })
-}
-
-test "a correction adds a forgotten number, or is refused whole" with scenarios {
-  first = lines.request("blue", "a", december(1, "10:00"), ending_in([1]))
-    + lines.request("green", "b", december(1, "11:00"), ending_in([3]))
-    + lines.pause("red", "1", december(1, "13:00"), "blue/a")
-    + lines.pause("red", "2", december(1, "14:00"), "green/b")
-    + lines.correction(
-      "blue",
-      "c",
-      december(2, "09:30"),
-      "blue/a",
-      ending_in([2, 1, 2]),
-      details: "and the fax line",
-    )
-    + lines.correction("green", "d", december(2, "10:00"), "green/b", ending_in([4, 99]))
-    + lines.correction("green", "e", december(2, "10:15"), "green/b", ending_in([4, 7]))
-    + lines.correction("green", "f", december(2, "10:30"), "green/b", ending_in([4, 5, 6]))
-  second = lines.approval("red", "3", december(2, "14:00"), "blue/a")
-    + lines.correction("green", "g", december(3, "09:30"), "green/b", ending_in([3]))
-  not_a_list = `{"from": "green", "id": "h", "received": "2026-12-03T10:30:00+01:00", `
-    + `"type": "correction", "case": "green/b", "add_numbers": "+49301000004"}`
-  with_registry(numbers: rows_for("red", [1, 2, 3, 4, 5, 6]) + rows_for("blue", [7]), () => {
-    write_file("first", first)
-    expect run_command("run r first --until 2026-12-02T12:00:00+01:00") == CommandResult {}
-    expect run_command("lookup r +49301000002").stdout
-      == "red\nblue/a awaits an answer by 2026-12-03T08:30:00.000Z\n"
-    expect run_command("lookup r +49301000004").stdout == "red\n"
-
-    write_file("second", second)
-    expect run_command("run r second --until 2026-12-03T10:00:00+01:00") == CommandResult {}
-    expect run_command("lookup r +49301000002").stdout == "blue\n"
-    expect run_command("lookup r +49301000003").stdout
-      == "red\ngreen/b awaits an answer by 2026-12-03T13:30:00.000Z\n"
-
-    write_file("third", not_a_list)
-    ran = run_command("run r third --until 2026-12-03T11:00:00+01:00")
-    expect ran.exit_code == 2 and ran.stderr.starts_with("portclock: third: line 1: ")
-  })
-}
-
-test "the operator is told once of a correction that's overtaken when it's tried again"
-    with scenarios {
-  first = lines.request("blue", "1", december(1, "10:00"), ending_in([1]))
-    + lines.correction("blue", "2", december(1, "14:00"), "blue/1", ending_in([2]))
-    + lines.request("green", "1", december(1, "15:00"), ending_in([2]))
-  third = lines.correction("blue", "3", december(1, "13:15"), "blue/1", add_numbers: [])
-    + lines.pause("red", "2", december(1, "13:30"), "blue/1")
-  with_registry(() => {
-    write_file("first", first)
-    write_file("second", lines.pause("red", "1", december(1, "13:00"), "blue/1"))
-    expect run_command("run r first --until 2026-12-01T16:00:00+01:00") == CommandResult {}
-    expect run_command("run r second --until 2026-12-01T17:00:00+01:00")
-      == CommandResult { exit_code: 1, stderr: overtaken_warning }
-    expect read_file("r/notices/blue/000000003.jsonl")?.contains(`"id":"2","reason":"overtaken"`)
-      == true
-
-    // These have the correction tried, and overtaken, once more.
-    write_file("third", third)
-    expect run_command("run r third --until 2026-12-01T17:00:00+01:00") == CommandResult {}
-    expect read_file("r/operator/overtaken.csv")
-      == "received,case,message\n2026-12-01T14:00:00+01:00,blue/1,blue/2\n"
-  })
-}
-
-const transfer_code = "transfer code 8841"
-
-test "an approval's details are in its scheduled notices, and in no others" with scenarios {
-  batch = lines.request("blue", "1", december(1, "10:00"), ending_in([1]))
-    + lines.approval("red", "1", december(1, "11:00"), "blue/1", details: transfer_code)
-    + lines.reschedule("blue", "2", december(1, "12:00"), "blue/1", "2026-12-02")
-  with_registry(() => {
-    write_file("batch", batch)
-    expect run_command("run r batch") == CommandResult {}
-    for party in ["blue", "red"] {
-      written = read_file("r/notices/{party}/000000001.jsonl") else panic("it has notices")
-      expect written.lines().filter(line => line.contains("details")) == [
-        `{"type":"scheduled","sequence":2,"at":"2026-12-01T10:00:00.000Z","case":"blue/1",`
-          + `"window":"2026-12-01T19:00:00.000Z","numbers":["+49301000001"],`
-          + `"details":"transfer code 8841"}`,
-      ]
-    }
-  })
-}
-
-test "an approval that books nothing passes its details on in a notice of its own" with scenarios {
-  (day, sequence) = each((1, 3), (2, 4))  // By the 2nd, the case is completed.
-  batch = lines.request("blue", "1", december(1, "10:00"), ending_in([1]))
-    + lines.approval("red", "2", december(1, "12:00"), "blue/1")
-  with_registry(() => {
-    write_file("batch", batch)
-    write_file(
-      "found",
-      lines.approval("red", "1", december(1, "11:00"), "blue/1", details: transfer_code),
-    )
-    for file in ["batch", "found"] {
-      expect run_command("run r {file} --until {december(day, "13:00")}") == CommandResult {}
-    }
-
-    for party in ["blue", "red"] {
-      expect read_file("r/notices/{party}/00000000{sequence}.jsonl")
-        == `{"type":"approved","sequence":`
-          + "{sequence}"
-          + `,"at":"2026-12-01T10:00:00.000Z","case":"blue/1","details":"transfer code 8841"}`
-          + "\n"
-    }
-  })
-}
-
-test "reused ids and delayed messages lose no carrier its message or its time" with scenarios {
-  first = lines.request("blue", "b", december(1, "10:00"), ending_in([2]))
-    + lines.request("blue", "c", december(1, "10:00"), ending_in([4]))
-    + lines.request("blue", "d", december(1, "10:00"), ending_in([6]))
-    + lines.objection("red", "7", december(1, "11:00"), "blue/a", "fraud")
-    + lines.request("red", "7", december(1, "13:00"), ending_in([8]))
-    + lines.pause("red", "1", december(1, "13:00"), "blue/b")
-    + lines.pause("red", "2", december(1, "13:00"), "blue/c")
-    + lines.correction("blue", "f", december(1, "14:00"), "blue/d", ending_in([7]))
-    + lines.approval("green", "1", december(1, "14:00"), "red/7", details: transfer_code)
-    + lines.request("green", "e", december(1, "15:00"), ending_in([7]))
-  second = lines.request("blue", "a", december(1, "10:00"), ending_in([1]))
-    + lines.pause("red", "3", december(1, "13:00"), "blue/d")
-  third = lines.correction("blue", "g", december(1, "14:00"), "blue/b", ending_in([3]))
-    + lines.correction("blue", "h", december(1, "14:00"), "blue/c", ending_in([5]))
-    + lines.pause("red", "5", december(1, "16:30"), "blue/b")
-    + lines.approval("red", "6", december(1, "16:30"), "blue/c")
-    + lines.correction("blue", "i", december(1, "16:45"), "blue/b", ending_in([3]))
-  warned = CommandResult { exit_code: 1, stderr: overtaken_warning }
-  with_registry(numbers: rows_for("red", [1, 2, 3, 4, 5, 6, 7]) + rows_for("green", [8]), () => {
-    write_file("first", first)
-    write_file("second", second)
-    write_file("third", third)
-    expect run_command("run r first --until 2026-12-01T16:00:00+01:00") == CommandResult {}
-    expect run_command("run r second --until 2026-12-01T16:15:00+01:00") == warned
-    expect run_command("run r third --until 2026-12-04T09:00:00+01:00") == warned
-
-    expect run_command("lookup r +49301000001").stdout == "red\n"
-    expect run_command("lookup r +49301000008").stdout == "red\n"
-    expect run_command("lookup r +49301000003").stdout
-      == "red\nblue/b awaits an answer by 2026-12-04T16:00:00.000Z\n"
-    expect run_command("lookup r +49301000005").stdout
-      == "red\nblue/c awaits an answer by 2026-12-04T16:00:00.000Z\n"
-    expect read_file("r/operator/overtaken.csv") == """
-      received,case,message
-      2026-12-01T14:00:00+01:00,blue/d,blue/f
-      2026-12-01T16:30:00+01:00,blue/c,red/6
-
-      """
-    expect read_file("r/notices/red/000000001.jsonl")
-        ?.contains(`"numbers":["+49301000008"],"details":"transfer code 8841"}`)
-      == true
   })
 }
