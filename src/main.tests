@@ -18,6 +18,15 @@ test "check reads a file of rules" with scenarios {
   })
 }
 
+test "check refuses two windows at one time" with scenarios {
+  second = `{"days": ["fri", "sat"], "at": "20:00", "capacity": 1}`
+  with_registry(() => {
+    write_file("clash", rules_with(`"capacity": 3}`, `"capacity": 3}, ` + second))
+    expect run_command("check clash")
+      == failure("the rules are invalid: two windows open at 20:00:00 on the same day")
+  })
+}
+
 test "allocated numbers are remembered" with scenarios {
   with_registry(() => {
     expect run_command("allocate r numbers") == CommandResult {}

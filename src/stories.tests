@@ -1,8 +1,45 @@
 // Longer examples, which follow several cases through several runs of the command.
 import server/scenarios { CommandResult, read_file, run_command, write_file }
-import ./helpers { december, rules_with }
+import ./helpers { december, moment, rules_with }
 import ./lines
-import ./machine { ending_in, overtaken_warning, rows_for, with_registry }
+import ./machine { ending_in, failure, overtaken_warning, rows_for, with_registry }
+
+test "cases share the windows after the clocks change, and silence is a no" with scenarios {
+  friday = moment("2026-10-23T15:00:00+02:00")
+  first = lines.request("blue", "a", friday, ending_in([1, 2]))
+    + lines.request("green", "b", friday, ending_in([3, 4]))
+    + lines.request("blue", "c", friday, ending_in([5]))
+    + lines.request("blue", "d", friday, ending_in([6]))
+    + lines.approval("red", "1", moment("2026-10-26T10:00:00+01:00"), "blue/a")
+    + lines.approval("red", "2", moment("2026-10-26T11:00:00+01:00"), "green/b")
+    + lines.approval("red", "3", moment("2026-10-26T15:00:00+01:00"), "blue/c")
+  second = lines.cancellation("blue", "e", moment("2026-10-26T20:00:00+01:00"), "blue/c")
+    + lines.request("green", "f", moment("2026-10-27T10:00:00+01:00"), ending_in([5, 6]))
+  with_registry(numbers: rows_for("red", [1, 2, 3, 4, 5, 6]), () => {
+    write_file("r/rules.json", rules_with(`"silence": "approve"`, `"silence": "reject"`))
+    write_file("first", first)
+    expect run_command("run r first --until 2026-10-26T20:00:00+01:00") == CommandResult {}
+    expect run_command("lookup r +49301000003").stdout
+      == "red\ngreen/b is scheduled for 2026-10-27T19:00:00.000Z\n"
+    expect run_command("lookup r +49301000005").stdout
+      == "red\nblue/c is scheduled for 2026-10-26T19:00:00.000Z\n"
+
+    write_file("second", second)
+    expect run_command("run r first second --until 2026-10-27T12:00:00+01:00") == CommandResult {}
+    expect run_command("lookup r +49301000005").stdout
+      == "red\ngreen/f awaits an answer by 2026-10-28T09:00:00.000Z\n"
+    expect run_command("allocate r numbers")
+      == failure("numbers: line 1: +49301000001 has another carrier already")
+    expect read_file("r/missed/red.csv")
+      == "due,case,owed\n2026-10-26T15:00:00+01:00,blue/d,answer\n"
+    expect read_file("r/transfers/2026-10-26.csv") == """
+      window,case,number,donor,recipient,status
+      2026-10-26T20:00:00+01:00,blue/a,+49301000001,red,blue,completed
+      2026-10-26T20:00:00+01:00,blue/a,+49301000002,red,blue,completed
+
+      """
+  })
+}
 
 test "customers choose their days and change them, promptly or not" with scenarios {
   first = lines.request("blue", "a", december(1, "10:00"), ending_in([1, 2]), "2026-12-25")
