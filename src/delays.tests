@@ -4,14 +4,14 @@ import ./cases { Case }
 import ./desk { Desk }
 import ./helpers { hour_of, moment_of, sample_register }
 import ./histories {
-  Batch, History, Step, batches_of, contest_of, day_near, expect_files, extra_numbers, message_of,
-  run_batch,
+  Batch, History, Step, batches_of, contest_of, expect_files, message_of, run_batch,
 }
-import ./model { Action, Letter, Model, Party }
+import ./model { Letter, Model, Party }
 import ./notices { Notice }
 import ./paperwork { Entry, News, Paperwork }
 import ./policies { Policy }
 import ./registry { Verdict }
+import ./single_case { Content, Move, one_case, skip_runs }
 
 // The refusals, and each case's events as its recipient heard of them, in the model's form.
 fn entries_of(notices: [Notice]) -> List<Entry> {
@@ -523,52 +523,6 @@ test "the rules hold if cases compete to add numbers while messages are delayed"
   play(batches_of(contest_of(steps), policy, [], delays: true)).expect_prompt_outcomes(policy)
 }
 
-// A reply that comes some hours after the one before it, and reaches the command some hours later.
-data Move { action: u8, pause: u8, delay: u8, new_day: u8?, extra: u8 }
-
-const actions: List<Action> = [
-  :query,
-  :correct,
-  :approve,
-  :reject,
-  :query,
-  :correct,
-  :cancel,
-  :grumble,
-]
-
-const pauses = [1, 1, 2, 5, 24]
-const delays = [0, 3, 0, 12, 0, 48, 200]
-
-// Histories of many cases seldom pause and resume one of them and then delay a reply to it.
-fn one_case(
-  moves: [Move],
-  policy: Policy,
-  has_reschedules: Bool,
-  has_additions: Bool = false,
-  request_delay: u8 = 0,
-) -> List<Batch> {
-  var hour = 10
-  request = Letter { id: 0, hour, sender: :blue, case: "blue/0", action: :ask([1]) }
-  var post: List<(Int, Letter)> = [(hour + delays[Int(request_delay) % delays.size], request)]
-  for move in moves {
-    hour += pauses[Int(move.pause) % pauses.size]
-    action: Action = match move.new_day {
-      some(day) if has_reschedules => :redate(day_near(hour, day))
-      else => actions[Int(move.action) % actions.size]
-    }
-
-    sender = if action is :correct | :cancel | :redate(_) { Party.blue } else { Party.red }
-    arrival = hour + delays[Int(move.delay) % delays.size]
-    extra = if has_additions and action is :correct { extra_numbers(move.extra | 1) } else { [] }
-    post.push((arrival, Letter { id: post.size, hour, sender, case: "blue/0", action, extra }))
-  }
-
-  post.sort_by(((arrival, _)) => arrival)
-  batches = post.map(((arrival, letter)) => Batch { policy, letters: [letter], until: arrival })
-  batches + [Batch { policy, letters: [], until: 24 * 90 }]
-}
-
 test "the rules hold however one case's replies are delayed" (moves: [Move; 6], policy: Policy) {
   play(one_case(moves, policy, has_reschedules: false)).expect_prompt_outcomes(policy)
 }
@@ -601,30 +555,17 @@ test "the rules hold if one case's request is delayed too, and runs take several
 }
 
 test "the rules hold however an added number and the approval after it are delayed" (
-  drawn: [Move; 8],
+  moves: [Move; 8],
   policy: Policy,
   is_skipped: [Bool; 8],
 ) {
-  // The history begins with a pause, a correction that lists the number 2, and an approval.
-  var moves = drawn
-  for index in 0..3 {
-    moves[index] = Move { ..moves[index], action: u8(index), extra: 9 }
-  }
-
-  batches = one_case(moves, policy, has_reschedules: false, has_additions: true)
+  opening = [
+    Content { action: :query },
+    Content { action: :correct, extra: [2] },
+    Content { action: :approve },
+  ]
+  batches = one_case(moves, policy, has_reschedules: false, has_additions: true, opening: opening)
   play(skip_runs(batches, is_skipped)).expect_prompt_outcomes(policy)
-}
-
-// A skipped run's letters go to the next, which then has both delayed and prompt ones.
-fn skip_runs(batches: [Batch], is_skipped: [Bool]) -> List<Batch> {
-  var kept = List<Batch>(), letters = List<Letter>()
-  for index, batch in batches {
-    letters += batch.letters
-    if is_skipped.get(index) == true { continue }
-    kept.push(Batch { ..batch, letters: replace(edit letters, []) })
-  }
-
-  kept
 }
 
 // Plays the batches twice. The second time, each letter takes its sender's oldest id that's free:

@@ -16,6 +16,8 @@ pub data Step {
   choice: u8,
   size: u8,
   day: u8,
+  lists_numbers: Bool,  // If it's a correction.
+  listed: u8,           // It chooses those numbers.
   is_run: Bool,
   is_held_back: Bool,
 }
@@ -31,13 +33,7 @@ pub fn contest_of(steps: [Step; 24]) -> History {
     rounds.extend([
       Step { ..round[0], kind: :ask, size: 0 },
       Step { ..round[1], kind: :query, size: 0, pause: round[1].pause % 5 },
-      Step {
-        ..round[2],
-        kind: :correct,
-        size: 0,
-        pause: round[2].pause % 5,
-        day: round[2].day | 1,
-      },
+      Step { ..round[2], kind: :correct, size: 0, pause: round[2].pause % 5, lists_numbers: true },
       round[3],
     ])
   }
@@ -56,13 +52,12 @@ pub fn day_near(hour: Int, choice: u8) -> Date {
   time.date(moment_of(hour + 24 * (Int(choice) % 9 - 1)))
 }
 
-// Half of the corrections list numbers, which are mostly Red's. 0 is malformed, and 8 is nobody's.
-pub fn extra_numbers(choice: u8) -> List<Int> {
-  pool = [1, 2, 3, 4, 5, 5, 3, 1, 4, 2, 6, 8, 5, 7, 0, 3]
-  List.filled_by(
-    [0, 1, 0, 1, 0, 2, 0, 3][choice % 8],
-    offset => pool[(Int(choice) / 8 + offset) % 16],
-  )
+// One to three numbers for a correction to list, which are mostly Red's. 0 is malformed, and 8 is
+// nobody's.
+pub fn numbers_to_list(choice: u8) -> List<Int> {
+  (sizes, pool) = ([1, 1, 2, 3], [1, 2, 3, 4, 5, 5, 3, 1, 4, 2, 6, 8, 5, 7, 0, 3])
+  (size, first) = (sizes[Int(choice) % sizes.size], Int(choice) / sizes.size)
+  List.filled_by(size, offset => pool[(first + offset) % pool.size])
 }
 
 // Most replies are to a recent request, and from the party that's likely to owe them.
@@ -102,7 +97,11 @@ fn letters_of(steps: [Step]) -> List<Letter> {
       sender: if size % 5 == 4 { Party.all[size % 3] } else { sender },
       case: asked.case,
       action,
-      extra: if action is :correct { extra_numbers(step.day) } else { [] },
+      extra: if action is :correct and step.lists_numbers {
+        numbers_to_list(step.listed)
+      } else {
+        []
+      },
     })
   }
 
